@@ -1,0 +1,122 @@
+// A wheel that's being assembled: the supplied wedges, and which of them are on the axle.
+import ./rim { Rim }
+import ./wedge { Radius, Wedge, full_turn }
+
+// A wedge's id is its position among the supplied wedges.
+pub data Slot { key id: Size, is_flipped: Bool = false }
+
+pub type Wheel { pub readonly wedges: List<Wedge>, pub readonly slots: List<Slot> }
+  // Only supplied wedges are on the axle, and none is there twice.
+  claim every slot in @slots { slot.id < @wedges.size }
+  claim every later in 0..@slots.size {
+    every earlier in 0..later { @slots[earlier].id != @slots[later].id }
+  }
+  // The wedges never overlap.
+  claim total_span(@wedges, @slots) <= full_turn
+
+spec fn total_span(wedges: [Wedge], slots: [Slot]) -> Int {
+  slots.sum(slot => if slot.id < wedges.size { wedges[slot.id].radii.size } else { 0 })
+}
+
+// Makes a bare axle, with all the wedges in the pile.
+pub fn Wheel.new(take wedges: List<Wedge>) -> Wheel {
+  claim result.wedges == wedges and result.slots.is_empty()
+
+  Wheel { wedges, slots: [] }
+}
+
+// Puts on as many of the slots as it can, in order. They may be anything, as saved ones are.
+pub fn Wheel.assembled(take wedges: List<Wedge>, slots: [Slot]) -> Wheel {
+  claim result.wedges == wedges
+
+  var wheel = Wheel(wedges)
+  for slot in slots { _ = wheel.add(slot, wheel.slots.size) }
+
+  wheel
+}
+
+pub fn Wheel.degrees(self) -> Int {
+  claim result == total_span(@wedges, @slots)
+
+  @slots.sum(slot => @wedges[slot.id].span())
+}
+
+pub fn Wheel.gap(self) -> Int { full_turn - @degrees() }
+pub fn Wheel.has(self, id: Size) -> Bool { @slots.any(slot => slot.id == id) }
+pub fn Wheel.position(self, id: Size) -> Size? { @slots.find_where(slot => slot.id == id) }
+
+// The wedge in a slot, the way round that it's mounted.
+pub fn Wheel.wedge_in(self, slot: Slot) -> Wedge {
+  if slot.is_flipped { @wedges[slot.id].flipped() } else { @wedges[slot.id] }
+}
+
+pub fn Wheel.can_add(self, id: Size) -> Bool {
+  id < @wedges.size and not @has(id) and @wedges[id].span() <= @gap()
+}
+
+// Puts a wedge from the pile after the first `at` others, if there's room for it.
+pub fn Wheel.add(edit self, slot: Slot, at: Size) -> Bool {
+  require at <= @slots.size
+  claim result == old @can_add(slot.id) and @wedges == old @wedges
+  claim if result { @slots == (old @slots)[..at] + [slot] + (old @slots)[at..] }
+  claim if not result { @slots == old @slots }
+
+  if not @can_add(slot.id) { return false }
+  @slots.insert(at, slot)
+  true
+}
+
+// Returns the wedge at this position to the pile.
+pub fn Wheel.remove(edit self, at: Size) {
+  require at < @slots.size
+  claim @slots == (old @slots).without(at) and @wedges == old @wedges
+
+  _ = @slots.remove(at)
+}
+
+pub fn Wheel.flip(edit self, at: Size) {
+  require at < @slots.size
+  spec slot = (old @slots)[at]
+  claim @slots == (old @slots).with_item_at(at, Slot { ..slot, is_flipped: not slot.is_flipped })
+  claim @degrees() == old @degrees() and @wedges == old @wedges
+
+  @slots[at].is_flipped = not @slots[at].is_flipped
+}
+
+// Takes a wedge from the pile or from its place on the axle, and puts it after the first `at`
+// others, or else last. A wedge that's too wide for the gap stays in the pile.
+pub fn Wheel.place(edit self, id: Size, at: Size) {
+  claim @has(id) == (old @has(id) or old @can_add(id)) and @wedges == old @wedges
+
+  // Reordering a wheel never loses or flips a wedge.
+  claim if old @has(id) { is_permutation(@slots, old @slots) }
+
+  if @position(id) is some(from) {
+    slot = @slots.remove(from)
+    @slots.insert(min(at, @slots.size), slot)
+  } else {
+    _ = @add(Slot { id }, min(at, @slots.size))
+  }
+}
+
+// The radius of each degree that has a wedge, from degree 0.
+pub fn Wheel.radii(self) -> List<Radius> {
+  claim result.size == @degrees()
+
+  var radii = List<Radius>()
+  for at, slot in @slots {
+    invariant radii.size == total_span(@wedges, @slots[..at])
+
+    radii.extend(@wedge_in(slot).radii)
+  }
+
+  radii
+}
+
+// A wheel can roll if its wedges total exactly one turn, and not otherwise.
+pub fn Wheel.rim(self) -> Rim? {
+  claim (result is not none) == (total_span(@wedges, @slots) == 360)
+
+  if @degrees() != full_turn { return none }
+  Rim { radii: @radii() }
+}
