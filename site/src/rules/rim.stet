@@ -2,20 +2,36 @@
 import ./wedge { Radius, full_turn }
 
 // A rim is the only thing that can roll, and it has exactly one turn of radii. Degree 0 is under
-// the axle at the start line, and each step of a ride brings the next degree there.
-pub data Rim { radii: List<Radius> } where radii.size == full_turn
+// the axle at the start line, and each step of a ride brings the next degree there. `marks` has how
+// far the axle has come at each step of the first turn.
+pub type Rim { pub readonly radii: List<Radius>, pub readonly marks: List<Int> }
+  claim @radii.size == full_turn and @marks.size == full_turn + 1
+  claim @marks[0] == 0 and @marks[full_turn] > 0
+  claim every step in 0..full_turn { @marks[step] < @marks[step + 1] }
+
+pub fn Rim.new(take radii: List<Radius>) -> Rim {
+  proved require radii.size == full_turn
+  claim result.radii == radii
+
+  var marks: List<Int> = [0], distance = 0
+  for step in 0..full_turn {
+    distance += half_stride(radii[step]) + half_stride(radii[(step + 1) % full_turn])
+    marks.push(distance)
+  }
+
+  Rim { radii, marks }
+}
+
+// How far the axle moves in half a degree, when this radius is under it. 355 / 113 is π.
+pub fn half_stride(radius: Radius) -> Int { radius * 355 / (113 * full_turn) }
 
 // Degrees go on counting past a turn, in both directions.
 pub fn Rim.radius(self, degree: Int) -> Radius { @radii[degree.floor_mod(full_turn)] }
 
-// How far the axle moves in half a degree, when this radius is under it. 355 / 113 is π.
-pub fn half_stride(radius: Radius) -> Int {
-  claim 1745 <= result <= 6283
+// How far the axle moves in one turn.
+pub fn Rim.lap(self) -> Int { @marks[full_turn] }
 
-  radius * 355 / (113 * full_turn)
-}
-
-// How far the axle moves between the middle of this degree and the middle of the next.
-pub fn Rim.stride(self, degree: Int) -> Int {
-  half_stride(@radius(degree)) + half_stride(@radius(degree + 1))
+// How far the axle is from the start line, after turning this many degrees.
+pub fn Rim.distance(self, step: Int) -> Int {
+  step.floor_div(full_turn) * @lap() + @marks[step.floor_mod(full_turn)]
 }

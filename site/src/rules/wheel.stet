@@ -118,5 +118,5 @@ pub fn Wheel.rim(self) -> Rim? {
   claim (result is not none) == (total_span(@wedges, @slots) == 360)
 
   if @degrees() != full_turn { return none }
-  Rim { radii: @radii() }
+  Rim(@radii())
 }

@@ -1,0 +1,17 @@
+// Wheels whose behavior can be worked out on paper.
+import ./cut { cut }
+import ./rim { Rim }
+import ./wedge { Wedge }
+import ./wheel { Slot, Wheel }
+
+pub fn rim_of(wedges: [Wedge]) -> Rim {
+  slots = List.filled_by(wedges.size, id => Slot { id })
+  Wheel.assembled(wedges, slots).rim() else panic("the wedges should total a turn")
+}
+
+pub fn circle(radius: Int) -> Rim { rim_of([cut(360, radius, radius, :spiral)]) }
+
+// Its corners are 600 mm from the axle, and its sides 424 mm. It starts on a corner.
+pub fn square() -> Rim { rim_of(List.filled(4, cut(90, 600, 600, :straight))) }
+
+pub fn millimeters(length: Int) -> F64 { F64(length) / 1000.0 }
