@@ -1,0 +1,34 @@
+import ./cut { Curve, cut }
+import ./samples { circle, millimeters, rim_of }
+
+// A round wheel, apart from degrees 100 to 159, on a flat road.
+fn ride_with(flaw: Curve) -> Ride {
+  wedges = [cut(100, 500, 500, :spiral), cut(60, 500, 500, flaw), cut(200, 500, 500, :spiral)]
+  roll(rim_of(wedges), Road { template: circle(500) }, 20_000)
+}
+
+test "a wheel that isn't the road's own wins if it stays in the band" {
+  expect ride_with(:bulge(19)).is_win()
+  expect not ride_with(:bulge(21)).is_win()
+}
+
+test "a bulge is blamed for one bump in each turn" {
+  ride = ride_with(:bulge(80))
+  expect ride.jolts.map(jolt => jolt.lurch) == [:bump, :bump]
+  expect millimeters(ride.worst_height()).is_near(80.0, 0.1)
+  for turn, jolt in ride.jolts {
+    expect 100 <= jolt.rim.first - 360 * turn <= 129 < jolt.rim.last - 360 * turn <= 159
+  }
+}
+
+test "a hollow is blamed for a drop, and not the corners that the wheel rests on" {
+  ride = ride_with(:hollow(120))
+  jolt = ride.jolts[0]
+  expect jolt.lurch == :drop
+
+  // The wheel tips over a corner, and is 20 mm down after acos(480 / 500), which is 16.3°.
+  expect (jolt.rim.first, jolt.rim.last) == (99 + 17, 160 - 17)
+
+  // It's lowest 29° past the hollow's first radius, which is 496.9 mm, at 500 - 496.9 cos 29°.
+  expect millimeters(ride.path[jolt.peak].height).is_near(-65.4, 0.1)
+}
