@@ -120,3 +120,18 @@ pub fn Wheel.rim(self) -> Rim? {
   if @degrees() != full_turn { return none }
   Rim(@radii())
 }
+
+// A wedge as it sits on the axle. `start` is the first degree that it covers.
+pub data Mounted { id: Size, start: Int, wedge: Wedge }
+
+pub fn Mounted.end(self) -> Int { @start + @wedge.span() }
+
+pub fn Wheel.mounted(self) -> List<Mounted> {
+  var all = List<Mounted>(), start = 0
+  for slot in @slots {
+    all.push(Mounted { id: slot.id, start, wedge: @wedge_in(slot) })
+    start += @wedges[slot.id].span()
+  }
+
+  all
+}

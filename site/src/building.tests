@@ -1,0 +1,28 @@
+import test_tabs { css, open_tab }
+import ./paint/colors
+import ./playing { add, bench_color, fullness }
+
+with test_tabs
+
+test "wedges go round the axle in the order that they're added" {
+  tab = open_tab("/")
+  expect tab.texts(css(".pile button")) == ["A 90°", "B 45°", "C 90°", "D 45°", "E 90°", "F 90°"]
+  expect fullness(tab) == "0°, 360° to go"
+  add(tab, "BAC")
+  expect fullness(tab) == "225°, 135° to go"
+  expect tab.is_disabled("Add A")
+  expect bench_color(tab, 10.0, 400.0) == colors.of_wedge(1)
+  expect bench_color(tab, 90.0, 590.0) == colors.of_wedge(0)
+  expect bench_color(tab, 180.0, 410.0) == colors.of_wedge(2)
+  expect bench_color(tab, 180.0, 470.0) == "clear"
+  expect bench_color(tab, 250.0, 400.0) == "clear"
+}
+
+test "a wedge that doesn't fit is refused, with the reason" {
+  tab = open_tab("/")
+  add(tab, "ABCEF")
+  expect tab.is_visible("Wedge F spans 90°, and the gap is only 45°.")
+  add(tab, "DF")
+  expect tab.is_visible("The wheel is full. Take a wedge off first.")
+  expect fullness(tab) == "360°, one full turn"
+}

@@ -1,0 +1,13 @@
+// style.css repeats the ones that the markup uses too.
+
+pub const ink = "#1a1330"
+pub const cream = "#fff3d6"
+pub const faint = "#fff3d655"
+pub const brass = "#ffc457"
+
+const wedge_paints: List<Literal> = [
+  "#f6c667", "#8fd0b0", "#c9a4f2", "#f5a58a", "#9db8f0", "#cfdc7e",
+  "#f2a9cf", "#e9dcc3", "#d99f5f", "#7fbfc2", "#a7c48b", "#b7a9c9",
+]
+
+pub fn of_wedge(id: Size) -> Literal { wedge_paints[id % wedge_paints.size] }

@@ -1,0 +1,27 @@
+// Steps that the page tests share.
+//
+// On the first road, A is a round quarter, and C, E and F are sides of the square. B and D are half
+// sides, which both run from a side's middle out to a corner until they're flipped.
+import test_tabs { BrowserTab, TestColor, css }
+
+pub fn add(tab: BrowserTab, letters: Str) {
+  for letter in letters.chars { tab.click("Add {letter}") }
+}
+
+pub fn fullness(tab: BrowserTab) -> Text { tab.texts(css(".bench figcaption")).join("") }
+
+// Where a point of the wheel is on the bench's canvas, which is 1,600 mm across.
+pub fn on_bench(tab: BrowserTab, degrees: F64, radius: F64) -> (F64, F64) {
+  half = tab.bounding_box(css("#bench")).width / 2.0
+  (angle, reach) = (degrees.to_radians(), half * radius / 800.0)
+  (half + reach * angle.sin(), half + reach * angle.cos())
+}
+
+pub fn bench_color(tab: BrowserTab, degrees: F64, radius: F64) -> Text {
+  (x, y) = on_bench(tab, degrees, radius)
+  hex(tab.color_at(css("#bench"), x, y))
+}
+
+fn hex(color: TestColor) -> Text {
+  if color.a < 128 { "clear" } else { "#{color.r.hex(2)}{color.g.hex(2)}{color.b.hex(2)}" }
+}
