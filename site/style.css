@@ -4,7 +4,9 @@
 
 /* The canvases have the same colors, in src/paint/colors.stet. */
 :root {
-  --ink: #1a1330;
+  --background: #1a1330;
+  --card: #261d42;
+  --popover: #332850;
   --panel: #261d42;
   --tile: #332850;
   --cream: #fff3d6;
@@ -14,8 +16,6 @@
   --radius: 10px;
   --font-heading: "Iowan Old Style", "Palatino Linotype", Palatino, Georgia, serif;
 }
-
-body { background: var(--ink); }
 
 .page {
   max-width: 100rem;
@@ -51,6 +51,42 @@ body { background: var(--ink); }
 }
 
 .wedge { display: block; flex: none; }
+
+.axle {
+  outline: none;
+
+  > header { display: flex; align-items: center; margin-bottom: 0.2rem; }
+  > header h2 { margin: 0 auto 0 0; }
+  ul { display: flex; flex-wrap: wrap; gap: 0.35rem; }
+
+  .bare {
+    display: grid;
+    place-items: center;
+    min-height: 7rem;
+    margin: 0;
+    padding: 1rem;
+    border: 1px dashed #fff3d644;
+    border-radius: var(--radius);
+    color: var(--dim);
+  }
+
+  li {
+    display: grid;
+    grid-template: "handle name name" 1.6rem "picture picture tools" 1fr / auto 1fr auto;
+    gap: 0;
+    height: 7rem;
+    padding: 0.2rem 0.2rem 0.2rem 0.4rem;
+    border: 1px solid transparent;
+    border-radius: var(--radius);
+    background: var(--tile);
+    color: var(--cream);
+  }
+
+  .name { grid-area: name; font-size: 0.85rem; white-space: nowrap; }
+  .wedge { grid-area: picture; justify-self: center; }
+  .tools { grid-area: tools; display: grid; }
+  .tools button { width: 2rem; min-width: 0; height: 2.2rem; min-height: 0; color: inherit; }
+}
 
 .pile {
   display: flex;

@@ -1,4 +1,5 @@
 import widgets/toasts
+import widgets/tooltips
 import ./views/workshop { Workshop }
 
 view Page() {
@@ -10,5 +11,6 @@ view Page() {
       <Workshop/>
     </main>
     <toasts.ToastList/>
+    <tooltips.Tooltips/>
   </div>
 }

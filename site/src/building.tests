@@ -1,6 +1,6 @@
 import test_tabs { css, open_tab }
 import ./paint/colors
-import ./playing { add, bench_color, fullness }
+import ./playing { add, bench_color, fullness, order }
 
 with test_tabs
 
@@ -25,4 +25,38 @@ test "a wedge that doesn't fit is refused, with the reason" {
   add(tab, "DF")
   expect tab.is_visible("The wheel is full. Take a wedge off first.")
   expect fullness(tab) == "360°, one full turn"
+}
+
+test "flipping a wedge swaps its long and short edges" {
+  tab = open_tab("/")
+  add(tab, "B")
+  expect bench_color(tab, 41.0, 520.0) == colors.of_wedge(1)
+  expect bench_color(tab, 4.0, 520.0) == "clear"
+  tab.click("Flip B")
+  expect bench_color(tab, 41.0, 520.0) == "clear"
+  expect bench_color(tab, 4.0, 520.0) == colors.of_wedge(1)
+}
+
+test "the keyboard reorders the wedges" {
+  tab = open_tab("/")
+  add(tab, "ABC")
+  tab.press_in("Move wedge A", "space")
+  for key in ["right", "space"] { tab.press(key) }
+  expect order(tab) == "BAC"
+  expect bench_color(tab, 90.0, 590.0) == colors.of_wedge(0)
+}
+
+test "removing and clearing can be undone and redone" {
+  tab = open_tab("/")
+  expect tab.is_disabled("Undo") and tab.is_disabled("Clear")
+  add(tab, "ABC")
+  tab.click("Remove B")
+  expect order(tab) == "AC" and tab.is_enabled("Add B")
+  tab.click("Clear")
+  expect fullness(tab) == "0°, 360° to go"
+  tab.click("Undo")
+  tab.click("Undo")
+  expect order(tab) == "ABC"
+  tab.click("Redo")
+  expect order(tab) == "AC"
 }

@@ -8,6 +8,8 @@ pub fn add(tab: BrowserTab, letters: Str) {
   for letter in letters.chars { tab.click("Add {letter}") }
 }
 
+pub fn order(tab: BrowserTab) -> Text { tab.texts(css(".axle .name b")).join("") }
+
 pub fn fullness(tab: BrowserTab) -> Text { tab.texts(css(".bench figcaption")).join("") }
 
 // Where a point of the wheel is on the bench's canvas, which is 1,600 mm across.

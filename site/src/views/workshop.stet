@@ -4,6 +4,7 @@ import widgets/toasts
 import ../paint/bench { paint_bench }
 import ../state/game
 import ../words { letter }
+import ./axle { Axle }
 import ./easel
 import ./wedge_picture { WedgePicture }
 
@@ -11,6 +12,7 @@ pub view Workshop() {
   <div class="workshop">
     <Bench/>
     <div class="shelves">
+      <Axle/>
       <Pile/>
     </div>
   </div>
@@ -39,7 +41,7 @@ view Bench() {
 // A wedge that's on the wheel keeps its place in the pile, so that the others don't shift about.
 view Pile() {
   <section>
-    <h2>"The pile" <small>"Click a wedge to add it."</small></h2>
+    <h2>"The pile " <small>"Click a wedge to add it."</small></h2>
     <div class="pile">
       for id, wedge in game.wheel.wedges key id {
         <button

@@ -1,0 +1,66 @@
+// The wheel's wedges in a row, in the order that they meet the road.
+import icons { Icon }
+import extra/sortable { Sortable }
+import ../rules/wedge { Wedge }
+import ../state/game
+import ../words { letter }
+import ./wedge_picture { WedgePicture }
+
+pub view Axle() {
+  <section class="axle" tabindex="-1">
+    <header>
+      <h2>"On the axle " <small>"In the order that they meet the road."</small></h2>
+      <button
+        class="ghost small"
+        disabled={not game.history.can_undo()}
+        on.click={game.undo_step()}
+      >
+        <Icon name={icons.undo_2}/>"Undo"
+      </button>
+      <button
+        class="ghost small"
+        disabled={not game.history.can_redo()}
+        on.click={game.redo_step()}
+      >
+        <Icon name={icons.redo_2}/>"Redo"
+      </button>
+      <button class="ghost small" disabled={game.wheel.slots.is_empty()} on.click={game.clear()}>
+        <Icon name={icons.eraser}/>"Clear"
+      </button>
+    </header>
+    if game.wheel.slots.is_empty() {
+      <p class="bare">"The axle is bare. Add wedges from the pile until they total 360°."</p>
+    } else {
+      <Sortable
+        items={game.wheel.mounted()}
+        id={mounted => mounted.id}
+        name={mounted => "wedge {letter(mounted.id)}"}
+        label="Wedges on the axle"
+        flow={:across}
+        on.move={game.place(value.id, value.to.index)}
+      >
+        view row(mounted) { <Card id={mounted.id} wedge={mounted.wedge}/> }
+      </Sortable>
+    }
+  </section>
+}
+
+view Card(id: Size, wedge: Wedge) {
+  name = letter(id)
+
+  <span class="name"><b>{name}</b>" {wedge.span()}°"</span>
+  <WedgePicture id={id} wedge={wedge}/>
+  <div class="tools">
+    <button class="ghost icon" aria-label="Flip {name}" data-tip="Flip" on.click={game.flip(id)}>
+      <Icon name={icons.flip_vertical_2}/>
+    </button>
+    <button
+      class="ghost icon"
+      aria-label="Remove {name}"
+      data-tip="Back to the pile"
+      on.click={game.remove(id)}
+    >
+      <Icon name={icons.x}/>
+    </button>
+  </div>
+}
