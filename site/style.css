@@ -28,6 +28,27 @@
   main { display: grid; grid-template-columns: minmax(0, 1fr); gap: 0.6rem; }
 }
 
+/* The street */
+
+.stage {
+  overflow: hidden;
+  border-radius: 14px;
+  background: var(--panel);
+
+  > header {
+    display: flex;
+    flex-wrap: wrap;
+    align-items: baseline;
+    gap: 0 0.8rem;
+    padding: 0.35rem 0.9rem;
+  }
+
+  h2 { margin: 0; font-size: 1.1rem; }
+  > header p { margin: 0 auto 0 0; font-size: 0.9rem; color: var(--dim); }
+  .band { font-size: 0.85rem; color: var(--level); }
+  canvas { display: block; width: 100%; height: min(clamp(15rem, 100vh - 30rem, 28rem), 60vw); }
+}
+
 /* The workshop */
 
 .workshop { display: grid; grid-template-columns: 18.5rem minmax(0, 1fr); gap: 1.25rem; }

@@ -1,5 +1,6 @@
 import widgets/toasts
 import widgets/tooltips
+import ./views/stage { Stage }
 import ./views/workshop { Workshop }
 
 view Page() {
@@ -8,6 +9,7 @@ view Page() {
       <h1>"Wheels for a Bumpy Road"</h1>
     </header>
     <main>
+      <Stage/>
       <Workshop/>
     </main>
     <toasts.ToastList/>

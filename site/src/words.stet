@@ -1,7 +1,11 @@
 // What the page says.
+import ./rules/wedge { millimeter }
 import ./rules/wheel { Wheel }
 
 pub fn letter(id: Size) -> Text { "{Char(u8('A' + id))}" }
+
+// This rounds away from zero, so that a jolt never reads as though it were inside the band.
+pub fn length(micrometers: Int) -> Text { "{micrometers.abs().ceil_div(millimeter)} mm" }
 
 pub fn fullness(wheel: Wheel) -> Text {
   if wheel.gap() == 0 { "360°, one full turn" } else { "{wheel.degrees()}°, {wheel.gap()}° to go" }

@@ -2,8 +2,8 @@
 import ../rules/wheel { Wheel }
 import ./colors
 import ./pen { Pen }
-import ./shapes { around, origin, point }
-import ./wheels { paint_hub, paint_wedges }
+import ./shapes { around, point }
+import ./wheels { paint_gap, paint_hub, paint_wedges }
 
 // How many millimeters the canvas shows on each side of the axle.
 const reach = 800.0
@@ -14,6 +14,7 @@ pub fn paint_bench(pen: Pen, wheel: Wheel) {
   pen.at(middle, scale: middle.x / reach, () => {
     paint_dial(pen)
     paint_gap(pen, wheel)
+    label_gap(pen, wheel)
     paint_wedges(pen, wheel.mounted(), 0.0, 84.0)
     paint_hub(pen)
   })
@@ -30,12 +31,7 @@ fn paint_dial(pen: Pen) {
   pen.polygon([point(0.0, 700.0), point(-42.0, 775.0), point(42.0, 775.0)], colors.brass)
 }
 
-fn paint_gap(pen: Pen, wheel: Wheel) {
-  if wheel.gap() == 0 { return }
-  var outline = List.filled_by(wheel.gap() + 1, at => around(F64(wheel.degrees() + at), 500.0))
-  if wheel.degrees() > 0 { outline.extend([origin, outline[0]]) }
-  pen.polygon(outline, "#ffffff0d")
-  pen.line(outline, colors.faint, 8.0, dash: 26.0)
+fn label_gap(pen: Pen, wheel: Wheel) {
   middle = around(F64(wheel.degrees()) + F64(wheel.gap()) / 2.0, 350.0)
   if wheel.gap() >= 30 { pen.write("{wheel.gap()}°", middle, 72.0, colors.cream) }
 }

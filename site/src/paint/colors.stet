@@ -4,6 +4,10 @@ pub const ink = "#1a1330"
 pub const cream = "#fff3d6"
 pub const faint = "#fff3d655"
 pub const brass = "#ffc457"
+pub const level = "#6cf0a8"
+pub const road = "#8c5a48"
+pub const mortar = "#744739"
+pub const curb = "#f0c793"
 
 const wedge_paints: List<Literal> = [
   "#f6c667", "#8fd0b0", "#c9a4f2", "#f5a58a", "#9db8f0", "#cfdc7e",

@@ -1,6 +1,6 @@
 // The few strokes that every picture is made from.
 import browser
-import math { tau }
+import math { pi, tau }
 import ./shapes { Point }
 
 // The width and the height are in CSS pixels.
@@ -39,7 +39,15 @@ pub fn Pen.faded(self, opacity: F64, draw: fn()) {
   @context.restore()
 }
 
-pub fn Pen.follow(self, points: [Point]) {
+// Draws only inside the shape that was drawn last.
+pub fn Pen.within_shape(self, draw: fn()) {
+  @context.save()
+  @context.clip()
+  draw()
+  @context.restore()
+}
+
+fn Pen.follow(self, points: [Point]) {
   @context.begin_path()
   for point in points { @context.line_to(point.x, point.y) }
 }
@@ -54,6 +62,18 @@ pub fn Pen.disc(self, center: Point, radius: F64, color: Str) {
   @context.begin_path()
   @context.arc(center.x, center.y, radius, 0, tau)
   @fill(color)
+}
+
+// The lower half of a disc.
+pub fn Pen.half_disc(self, center: Point, radius: F64, color: Str) {
+  @context.begin_path()
+  @context.arc(center.x, center.y, radius, 0, pi)
+  @fill(color)
+}
+
+pub fn Pen.box(self, left: F64, top: F64, right: F64, bottom: F64, color: Str) {
+  @context.fill_style = color
+  @context.fill_rect(left, top, right - left, bottom - top)
 }
 
 pub fn Pen.line(self, points: [Point], color: Str, width: F64, dash: F64 = 0.0) {

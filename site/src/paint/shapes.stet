@@ -1,4 +1,5 @@
 // The geometry of the pictures. Lengths are in millimeters, and y runs down the screen.
+import ../rules/rolling { Pose }
 import ../rules/wedge { Wedge, millimeter }
 
 pub data Point { x: F64, y: F64 }
@@ -7,6 +8,12 @@ pub const origin = Point { x: 0.0, y: 0.0 }
 
 pub fn point(x: F64, y: F64) -> Point { Point { x, y } }
 pub fn to_mm(length: Int) -> F64 { F64(length) / F64(millimeter) }
+pub fn axle_point(pose: Pose) -> Point { point(to_mm(pose.x), -to_mm(pose.height)) }
+
+// A number from 0 to 1 that looks random, but is the same in every frame.
+pub fn scatter(number: Int, salt: Int) -> F64 {
+  ((F64(number) * 12.9898 + F64(salt) * 78.233).sin() * 43758.5453).floor_mod(1.0)
+}
 
 // Angles begin straight down and run toward the front of the cart, which is the order in which a
 // rim meets the road.

@@ -1,5 +1,5 @@
 // Paints a wheel about the origin, for both the bench and the street.
-import ../rules/wheel { Mounted }
+import ../rules/wheel { Mounted, Wheel }
 import ../words { letter }
 import ./colors
 import ./pen { Pen }
@@ -21,4 +21,13 @@ pub fn paint_hub(pen: Pen) {
   pen.disc(origin, 58.0, colors.brass)
   pen.edge(colors.ink, 12.0)
   pen.disc(origin, 20.0, colors.ink)
+}
+
+// A dashed outline shows the part of the turn that has no wedge yet.
+pub fn paint_gap(pen: Pen, wheel: Wheel) {
+  if wheel.gap() == 0 { return }
+  var outline = List.filled_by(wheel.gap() + 1, at => around(F64(wheel.degrees() + at), 500.0))
+  if wheel.degrees() > 0 { outline.extend([origin, outline[0]]) }
+  pen.polygon(outline, "#ffffff0d")
+  pen.line(outline, colors.faint, 8.0, dash: 26.0)
 }

@@ -1,0 +1,25 @@
+import test_tabs { open_tab }
+import ./paint/colors
+import ./playing { add, street_color }
+
+with test_tabs
+
+test "the road is drawn with its arches 438 mm below the level line, and its notches 620" {
+  tab = open_tab("/")
+  expect tab.is_visible("Level band ±30 mm")
+
+  // The third arch's crown is 2.5 arches along, and the notch after it is 3 along.
+  expect street_color(tab, 1927.0, 465.0) == colors.road
+  expect street_color(tab, 1927.0, 415.0) != colors.road
+  expect street_color(tab, 2313.0, 660.0) == colors.road
+  expect street_color(tab, 2313.0, 570.0) != colors.road
+}
+
+test "each wedge's track lies under the road that it will roll over" {
+  tab = open_tab("/")
+  add(tab, "CB")
+  expect street_color(tab, 740.0, 800.0) == colors.of_wedge(2)
+  expect street_color(tab, 800.0, 800.0) == colors.of_wedge(1)
+  expect street_color(tab, 1130.0, 800.0) == colors.of_wedge(1)
+  expect street_color(tab, 1190.0, 830.0) == colors.road
+}
