@@ -49,6 +49,19 @@
   canvas { display: block; width: 100%; height: min(clamp(15rem, 100vh - 30rem, 28rem), 60vw); }
 }
 
+.report {
+  display: flex;
+  flex-wrap: wrap;
+  align-items: center;
+  gap: 0.4rem 0.9rem;
+  min-height: 4.3rem;
+  padding: 0.4rem 0.9rem;
+
+  .roll { width: 7.5rem; height: 2.9rem; font-size: 1.1rem; font-weight: 700; }
+  .findings { flex: 1 1 11rem; display: grid; gap: 0.25rem; }
+  p { margin: 0; }
+}
+
 /* The workshop */
 
 .workshop { display: grid; grid-template-columns: 18.5rem minmax(0, 1fr); gap: 1.25rem; }

@@ -8,6 +8,18 @@ pub fn add(tab: BrowserTab, letters: Str) {
   for letter in letters.chars { tab.click("Add {letter}") }
 }
 
+// This isn't the order that the road was derived from.
+pub fn build_square(tab: BrowserTab) {
+  add(tab, "CBDEF")
+  tab.click("Flip B")
+}
+
+pub fn roll(tab: BrowserTab) {
+  tab.click("Roll")
+  tab.click("Skip")
+}
+
+pub fn verdict(tab: BrowserTab) -> Text { tab.texts(css("#verdict")).join("") }
 pub fn order(tab: BrowserTab) -> Text { tab.texts(css(".axle .name b")).join("") }
 
 pub fn fullness(tab: BrowserTab) -> Text { tab.texts(css(".bench figcaption")).join("") }

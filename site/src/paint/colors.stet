@@ -1,10 +1,13 @@
 // style.css repeats the ones that the markup uses too.
+import ../rules/jolts { Lurch }
 
 pub const ink = "#1a1330"
 pub const cream = "#fff3d6"
 pub const faint = "#fff3d655"
 pub const brass = "#ffc457"
 pub const level = "#6cf0a8"
+pub const bump = "#ff3d5a"
+pub const drop = "#2eb8ff"
 pub const road = "#8c5a48"
 pub const mortar = "#744739"
 pub const curb = "#f0c793"
@@ -15,3 +18,7 @@ const wedge_paints: List<Literal> = [
 ]
 
 pub fn of_wedge(id: Size) -> Literal { wedge_paints[id % wedge_paints.size] }
+
+pub fn of_lurch(lurch: Lurch) -> Text {
+  if lurch == :bump { bump } else { drop }
+}

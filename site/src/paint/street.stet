@@ -1,37 +1,53 @@
 // The whole picture of the cart on the road.
+import ../rules/playback { Playback }
 import ../rules/puzzle { Puzzle }
-import ../rules/rolling { Pose, settle }
+import ../rules/rolling { settle }
 import ../rules/wheel { Wheel }
 import ./camera { Camera }
 import ./cart { paint_cart, paint_trestle }
 import ./pen { Pen }
 import ./roadway { paint_band, paint_finish, paint_road, paint_tracks }
 import ./scenery { paint_scenery }
-import ./shapes { axle_point, origin, point }
+import ./shapes { Point, axle_point, origin, point }
+import ./trace { axle_now, paint_trace }
 import ./wheels { paint_gap, paint_hub, paint_wedges }
 
-pub fn paint_street(pen: Pen, puzzle: Puzzle, wheel: Wheel) {
-  axle = wheel.rim().map(rim => axle_point(settle(rim, puzzle.road, 0))) else origin
-  camera = Camera(pen.width, pen.height, puzzle.road, axle.x)
-  pen.at(
-    point(-camera.left * camera.scale, -camera.top * camera.scale),
-    scale: camera.scale,
-    () => {
-      paint_scenery(pen, camera)
-      paint_finish(pen, puzzle.road)
-      if wheel.gap() > 0 {
-        paint_trestle(pen)
-        paint_gap(pen, wheel)
-      }
+pub data Scene { puzzle: Puzzle, wheel: Wheel, playback: Playback?, outdated: Playback? }
 
-      paint_road(pen, puzzle.road, camera)
-      paint_tracks(pen, wheel)
-      paint_band(pen, puzzle.band, camera)
-      pen.at(axle, () => {
-        paint_cart(pen, 0.0)
-        paint_wedges(pen, wheel.mounted(), 0.5, 105.0)
-        paint_hub(pen)
-      })
-    },
-  )
+pub fn Scene.paint(self, pen: Pen) {
+  axle = @axle()
+  camera = Camera(pen.width, pen.height, @puzzle.road, axle.x)
+  corner = point(-camera.left * camera.scale, -camera.top * camera.scale)
+  pen.at(corner, scale: camera.scale, () => {
+    paint_scenery(pen, camera)
+    @paint_course(pen, camera)
+    pen.at(axle, () => @paint_vehicle(pen))
+    if @playback is some(playback) { paint_trace(pen, playback) }
+    pen.at(axle, () => paint_hub(pen))
+  })
+}
+
+fn Scene.axle(self) -> Point {
+  if @playback is some(playback) { return axle_now(playback) }
+  @wheel.rim().map(rim => axle_point(settle(rim, @puzzle.road, 0))) else origin
+}
+
+fn Scene.paint_course(self, pen: Pen, camera: Camera) {
+  paint_finish(pen, @puzzle.road)
+  if @wheel.gap() > 0 {
+    paint_trestle(pen)
+    paint_gap(pen, @wheel)
+  }
+
+  paint_road(pen, @puzzle.road, camera)
+  paint_tracks(pen, @wheel)
+  paint_band(pen, @puzzle.band, camera)
+  if @outdated is some(outdated) { pen.faded(0.3, () => paint_trace(pen, outdated)) }
+}
+
+fn Scene.paint_vehicle(self, pen: Pen) {
+  // At step 0 it's the middle of degree 0 that points down, and not its edge.
+  turned = 0.5 + (@playback.map(shown => min(shown.clock, F64(shown.last_step()))) else 0.0)
+  paint_cart(pen, 0.0)
+  paint_wedges(pen, @wheel.mounted(), turned, 105.0)
 }

@@ -1,17 +1,25 @@
 // The road's name, and the picture of it.
 import browser
-import ../paint/street { paint_street }
+import ../paint/street { Scene }
 import ../state/game
+import ../state/trial
 import ../words
 import ./easel
+import ./report { Report }
 
 pub view Stage() {
   live canvas = easel.easel()
+  live scene = Scene {
+    puzzle: game.route.puzzle,
+    wheel: game.wheel,
+    playback: trial.playback,
+    outdated: trial.outdated,
+  }
 
   task paint {
-    restart on @canvas.resizes, game.number, game.wheel.slots
+    restart on @canvas.resizes, @scene
 
-    if @canvas.fresh_pen() is some(pen) { paint_street(pen, game.route.puzzle, game.wheel) }
+    if @canvas.fresh_pen() is some(pen) { @scene.paint(pen) }
   }
 
   <section class="stage">
@@ -26,5 +34,6 @@ pub view Stage() {
       aria-label="The cart on the road"
       on.mount={@canvas.watch(element)}
     ></canvas>
+    <Report/>
   </section>
 }

@@ -1,0 +1,68 @@
+import test_tabs { open_tab, wait }
+import ./paint/colors
+import ./playing { add, build_square, roll, street_color, verdict }
+
+with test_tabs
+
+test "the wheel can't roll until it's exactly one turn" {
+  tab = open_tab("/")
+  add(tab, "CEFB")
+  expect tab.is_disabled("Roll")
+  expect verdict(tab) == "The wheel needs 45° more before it can roll."
+  add(tab, "D")
+  expect tab.is_enabled("Roll")
+  expect verdict(tab) == "The wheel is whole. Roll it!"
+}
+
+test "a square rolls level, and its trace grows behind it" {
+  tab = open_tab("/")
+  tab.set_frame_rate(5)
+  build_square(tab)
+  tab.double_click("Roll")
+  wait(3s)
+  expect verdict(tab) == "Rolling…"
+  expect street_color(tab, 1500.0, 0.0) == colors.level
+  expect street_color(tab, 5000.0, 0.0) != colors.level
+  wait(3s)
+  expect verdict(tab) == "Perfectly level! The axle stayed within 1 mm."
+  expect street_color(tab, 5000.0, 0.0) == colors.level
+}
+
+test "a round quarter lifts the axle over the first arch" {
+  tab = open_tab("/")
+  add(tab, "ACEF")
+  roll(tab)
+
+  // Its radius is 620 mm, and the crown is 438 mm below the level line.
+  expect street_color(tab, 381.0, -182.0) == colors.bump
+  expect street_color(tab, 381.0, 0.0) != colors.level
+}
+
+test "changing the wheel in mid-roll calls the ride off, even if the change is undone" {
+  tab = open_tab("/")
+  tab.set_frame_rate(5)
+  build_square(tab)
+  tab.click("Roll")
+  wait(1s)
+  tab.click("Flip B")
+  wait(1s)
+  tab.click("Undo")
+  wait(8s)
+  expect verdict(tab) == "The wheel is whole. Roll it!"
+}
+
+test "a verdict goes when the wheel changes" {
+  tab = open_tab("/")
+  build_square(tab)
+  roll(tab)
+  tab.click("Flip B")
+  expect verdict(tab) == "The wheel is whole. Roll it!"
+}
+
+test "with reduced motion, the result comes at once" {
+  tab = open_tab("/")
+  tab.set_reduced_motion(true)
+  build_square(tab)
+  tab.click("Roll")
+  expect verdict(tab) == "Perfectly level! The axle stayed within 1 mm."
+}

@@ -1,0 +1,20 @@
+// A moment in the showing of a ride.
+import ./jolts { Jolt }
+import ./ride { Ride }
+
+pub const steps_per_second = 130.0
+
+// `clock` counts steps. It runs on past the finish, while things settle. Until the cart has
+// arrived, the rest of the ride is kept from the player.
+pub data Playback { ride: Frozen<Ride>, clock: F64 = 0.0, has_arrived: Bool = false }
+
+pub fn Playback.last_step(self) -> Int { @ride.path.size - 1 }
+pub fn Playback.step(self) -> Int { @clock.floor().to_int_clamped(0, @last_step()) }
+
+pub fn Playback.last_seen(self) -> Int {
+  if @has_arrived { @last_step() } else { @step() }
+}
+
+pub fn Playback.seen_jolts(self) -> List<Jolt> {
+  @ride.jolts.filter(jolt => jolt.steps.first <= @last_seen())
+}

@@ -1,0 +1,66 @@
+// The latest roll, and how much of it has been shown.
+import ../rules/playback { Playback, steps_per_second }
+import ../rules/ride
+import ../rules/routes { RoadNumber }
+import ../rules/wheel { Slot }
+import ./game
+
+const settling_steps = 3.0 * steps_per_second
+const longest_frame_ms = 250.0
+
+data Trial { number: RoadNumber, slots: List<Slot>, playback: Playback }
+
+var latest: Trial? = none
+
+// A ride is only shown with the wheel and the road that it was made on.
+pub live playback: Playback? = match @latest {
+  some(trial) if trial.number == game.number and trial.slots == game.wheel.slots => trial.playback
+  else => none
+}
+
+// Once the wheel has been changed, its last trace stays as a reminder.
+pub live outdated: Playback? = match @latest {
+  some(trial) if trial.number == game.number and trial.slots != game.wheel.slots => trial.playback
+  else => none
+}
+
+pub live is_rolling = @playback is some(shown) and not shown.has_arrived
+
+pub fn roll() {
+  rim = game.wheel.rim() else return
+  puzzle = game.route.puzzle
+  fresh = Playback { ride: Frozen.of(ride.roll(rim, puzzle.road, puzzle.band)) }
+  @latest = Trial { number: game.number, slots: game.wheel.slots, playback: fresh }
+  if Window.matches_media("(prefers-reduced-motion: reduce)") {
+    set_clock(F64(fresh.last_step()) + settling_steps)
+  } else {
+    play()
+  }
+}
+
+pub fn skip_to_finish() {
+  if @playback is some(shown) { set_clock(F64(shown.last_step() + 1)) }
+}
+
+action play() {
+  restart if running
+
+  var last_frame = await Window.next_frame()
+  loop {
+    now = await Window.next_frame()
+    shown = @playback else break
+    if shown.clock >= F64(shown.last_step()) + settling_steps { return }
+    set_clock(shown.clock + steps_per_second * min(now - last_frame, longest_frame_ms) / 1000.0)
+    last_frame = now
+  }
+
+  // A ride that was cut short is dropped, or Undo would bring it back stranded halfway.
+  if @latest is some(trial) and not trial.playback.has_arrived { @latest = none }
+}
+
+fn set_clock(clock: F64) {
+  if edit @latest is some(trial) {
+    trial.playback.clock = clock
+    if clock >= F64(trial.playback.last_step()) { trial.playback.has_arrived = true }
+  }
+}
