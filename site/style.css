@@ -13,6 +13,8 @@
   --dim: #b9aed3;
   --brass: #ffc457;
   --level: #6cf0a8;
+  --bump: #ff6b81;
+  --drop: #2eb8ff;
   --radius: 10px;
   --font-heading: "Iowan Old Style", "Palatino Linotype", Palatino, Georgia, serif;
 }
@@ -60,6 +62,31 @@
   .roll { width: 7.5rem; height: 2.9rem; font-size: 1.1rem; font-weight: 700; }
   .findings { flex: 1 1 11rem; display: grid; gap: 0.25rem; }
   p { margin: 0; }
+  .replay { display: flex; align-items: center; gap: 0.6rem; color: var(--dim); }
+  .replay input { width: 11rem; }
+}
+
+.jolts {
+  display: flex;
+  flex-wrap: wrap;
+  gap: 0.25rem;
+
+  .bump { --lurch: var(--bump); }
+  .drop { --lurch: var(--drop); }
+  b { color: var(--lurch); }
+
+  button {
+    display: block;
+    width: auto;
+    padding: 0.15rem 0.5rem;
+    border: 1px solid var(--lurch);
+    border-radius: 1rem;
+    font-size: 0.8rem;
+  }
+
+  button:hover { background: var(--tile); }
+  button[aria-pressed="true"] { background: var(--lurch); color: var(--background); }
+  button[aria-pressed="true"] b { color: inherit; }
 }
 
 /* The workshop */
@@ -107,6 +134,7 @@
   li {
     display: grid;
     grid-template: "handle name name" 1.6rem "picture picture tools" 1fr / auto 1fr auto;
+    position: relative;
     gap: 0;
     height: 7rem;
     padding: 0.2rem 0.2rem 0.2rem 0.4rem;
@@ -116,6 +144,8 @@
     color: var(--cream);
   }
 
+  li:has(.blamed) { border-color: var(--cream); }
+  .blamed::after { content: "⚠"; position: absolute; bottom: 0.1rem; left: 0.4rem; color: var(--brass); }
   .name { grid-area: name; font-size: 0.85rem; white-space: nowrap; }
   .wedge { grid-area: picture; justify-self: center; }
   .tools { grid-area: tools; display: grid; }

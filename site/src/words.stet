@@ -1,7 +1,9 @@
 // What the page says.
+import ./rules/blame { blamed_wedges }
+import ./rules/jolts { Jolt }
 import ./rules/playback { Playback }
 import ./rules/ride { Ride }
-import ./rules/wedge { millimeter }
+import ./rules/wedge { full_turn, millimeter }
 import ./rules/wheel { Wheel }
 
 pub fn letter(id: Size) -> Text { "{Char(u8('A' + id))}" }
@@ -25,13 +27,33 @@ pub fn verdict(wheel: Wheel, playback: Playback?) -> Text {
 
   shown = playback else return "The wheel is whole. Roll it!"
   if not shown.has_arrived { return "Rolling…" }
-  outcome(shown.ride)
+  at = shown.current_jolt() else return outcome(shown.ride)
+  "Jolt {at + 1}: {cause(wheel, shown.ride.jolts[at])}"
+}
+
+fn cause(wheel: Wheel, jolt: Jolt) -> Text {
+  fault = match jolt.lurch {
+    :bump => "props the cart up"
+    :drop => "falls short of the road"
+  }
+
+  if jolt.rim.last - jolt.rim.first + 1 >= full_turn { return "the whole rim {fault}." }
+  (from, to) = (jolt.rim.first.floor_mod(full_turn), jolt.rim.last.floor_mod(full_turn) + 1)
+  wedges = wedge_list(blamed_wedges(wheel.mounted(), jolt.rim))
+  "the rim from {from}° to {to}°, on {wedges}, {fault}."
+}
+
+fn wedge_list(ids: [Size]) -> Text {
+  (letters, last) = (ids.map(letter), ids.size - 1)
+  if last == 0 { return "wedge {letters[0]}" }
+  "wedges {letters[..last].join(", ")} and {letters[last]}"
 }
 
 fn outcome(ride: Ride) -> Text {
   worst = ride.worst_height()
   if not ride.is_win() {
-    return "{ride.jolts.size.with_noun("jolt", "jolts")}, up to {length(worst)} off level."
+    jolts = ride.jolts.size.with_noun("jolt", "jolts")
+    return "{jolts}, up to {length(worst)} off level. Pick one to see its cause."
   }
 
   praise = if worst <= millimeter { "Perfectly level!" } else { "Level enough!" }

@@ -1,15 +1,18 @@
 // The large picture of the wheel that's being assembled.
+import ../rules/playback { Playback }
 import ../rules/wheel { Wheel }
 import ./colors
+import ./highlights { paint_badge, paint_blame }
 import ./pen { Pen }
-import ./shapes { around, point }
+import ./shapes { Point, around, point, to_mm }
 import ./wheels { paint_gap, paint_hub, paint_wedges }
 
 // How many millimeters the canvas shows on each side of the axle.
 const reach = 800.0
 const dial_radius = 760.0
+const badge_radius = 50.0
 
-pub fn paint_bench(pen: Pen, wheel: Wheel) {
+pub fn paint_bench(pen: Pen, wheel: Wheel, playback: Playback?) {
   middle = point(pen.width / 2.0, pen.height / 2.0)
   pen.at(middle, scale: middle.x / reach, () => {
     paint_dial(pen)
@@ -17,6 +20,10 @@ pub fn paint_bench(pen: Pen, wheel: Wheel) {
     label_gap(pen, wheel)
     paint_wedges(pen, wheel.mounted(), 0.0, 84.0)
     paint_hub(pen)
+    if playback is some(shown) {
+      paint_blame(pen, wheel.mounted(), shown, 0.0)
+      number_stretches(pen, wheel, shown)
+    }
   })
 }
 
@@ -34,4 +41,23 @@ fn paint_dial(pen: Pen) {
 fn label_gap(pen: Pen, wheel: Wheel) {
   middle = around(F64(wheel.degrees()) + F64(wheel.gap()) / 2.0, 350.0)
   if wheel.gap() >= 30 { pen.write("{wheel.gap()}°", middle, 72.0, colors.cream) }
+}
+
+// A stretch usually causes a jolt in each turn, so a number moves along until it has room.
+fn number_stretches(pen: Pen, wheel: Wheel, playback: Playback) {
+  rim = wheel.rim() else return
+  var taken = List<Point>()
+  for at, jolt in playback.ride.jolts {
+    if not playback.lit_jolts().has(jolt) { continue }
+    spots = List.filled_by(45, shift => {
+      degree = (jolt.rim.first + jolt.rim.last) / 2 + shift
+      around(F64(degree), min(to_mm(rim.radius(degree)) + 95.0, reach - badge_radius))
+    })
+
+    center = spots.first_where(
+      spot => taken.all(other => spot.distance_to(other) > 2.0 * badge_radius)
+    ) else spots[0]
+    paint_badge(pen, at, jolt, center, badge_radius)
+    taken.push(center)
+  }
 }

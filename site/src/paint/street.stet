@@ -5,11 +5,12 @@ import ../rules/rolling { settle }
 import ../rules/wheel { Wheel }
 import ./camera { Camera }
 import ./cart { paint_cart, paint_trestle }
+import ./highlights { paint_blame }
 import ./pen { Pen }
 import ./roadway { paint_band, paint_finish, paint_road, paint_tracks }
 import ./scenery { paint_scenery }
 import ./shapes { Point, axle_point, origin, point }
-import ./trace { axle_now, paint_trace }
+import ./trace { axle_now, number_peaks, paint_trace }
 import ./wheels { paint_gap, paint_hub, paint_wedges }
 
 pub data Scene { puzzle: Puzzle, wheel: Wheel, playback: Playback?, outdated: Playback? }
@@ -22,7 +23,11 @@ pub fn Scene.paint(self, pen: Pen) {
     paint_scenery(pen, camera)
     @paint_course(pen, camera)
     pen.at(axle, () => @paint_vehicle(pen))
-    if @playback is some(playback) { paint_trace(pen, playback) }
+    if @playback is some(playback) {
+      paint_trace(pen, playback)
+      number_peaks(pen, playback)
+    }
+
     pen.at(axle, () => paint_hub(pen))
   })
 }
@@ -50,4 +55,5 @@ fn Scene.paint_vehicle(self, pen: Pen) {
   turned = 0.5 + (@playback.map(shown => min(shown.clock, F64(shown.last_step()))) else 0.0)
   paint_cart(pen, 0.0)
   paint_wedges(pen, @wheel.mounted(), turned, 105.0)
+  if @playback is some(playback) { paint_blame(pen, @wheel.mounted(), playback, turned) }
 }

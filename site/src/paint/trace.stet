@@ -1,6 +1,7 @@
 // The axle's path.
 import ../rules/playback { Playback }
 import ./colors
+import ./highlights { paint_badge }
 import ./pen { Pen }
 import ./shapes { Point, axle_point, point }
 
@@ -20,5 +21,14 @@ pub fn paint_trace(pen: Pen, playback: Playback) {
     // It's joined to the step before, so that even a jolt of one step makes a line.
     part = points[max(0, jolt.steps.first - 1)..min(jolt.steps.last + 1, points.size)]
     pen.line(part, colors.of_lurch(jolt.lurch), 30.0)
+  }
+}
+
+pub fn number_peaks(pen: Pen, playback: Playback) {
+  for at, jolt in playback.ride.jolts {
+    if jolt.peak > playback.last_seen() { break }
+    peak = axle_point(playback.ride.path[jolt.peak])
+    away = if jolt.lurch == :bump { -135.0 } else { 135.0 }
+    paint_badge(pen, at, jolt, point(peak.x, peak.y + away), 72.0)
   }
 }

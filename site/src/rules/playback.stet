@@ -18,3 +18,14 @@ pub fn Playback.last_seen(self) -> Int {
 pub fn Playback.seen_jolts(self) -> List<Jolt> {
   @ride.jolts.filter(jolt => jolt.steps.first <= @last_seen())
 }
+
+// The position of the jolt that the cart is in. There's none once it's past the finish.
+pub fn Playback.current_jolt(self) -> Size? {
+  if @clock > F64(@last_step()) { return none }
+  @ride.jolts.find_where(jolt => jolt.steps.has(@step()))
+}
+
+// While the cart is in a jolt, only that one is lit, since their stretches of rim may overlap.
+pub fn Playback.lit_jolts(self) -> List<Jolt> {
+  if @current_jolt() is some(current) { [@ride.jolts[current]] } else { @seen_jolts() }
+}

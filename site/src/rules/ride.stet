@@ -21,8 +21,8 @@ pub fn Ride.is_win(self) -> Bool { @jolts.is_empty() }
 // The farthest that the axle gets from the level line, up or down.
 pub fn Ride.worst_height(self) -> Int { @path.map(pose => pose.height.abs()).max() else 0 }
 
-// A degree of rim that fits the road is never blamed. For the blamed one to touch the road, the
-// axle would have to be outside the band.
+// A step's culprit never fits the road. For it to touch, the axle would have to be outside the
+// band.
 pub proof fn the_blame_is_fair(rim: Rim, road: Road, band: Size, step: Int) {
   spec pose = settle(rim, road, step)
   claim if lurch_at(pose, band) is some(lurch) {

@@ -26,6 +26,8 @@ pub live outdated: Playback? = match @latest {
 
 pub live is_rolling = @playback is some(shown) and not shown.has_arrived
 
+pub live lit_jolts = @playback?.lit_jolts() else []
+
 pub fn roll() {
   rim = game.wheel.rim() else return
   puzzle = game.route.puzzle
@@ -40,6 +42,13 @@ pub fn roll() {
 
 pub fn skip_to_finish() {
   if @playback is some(shown) { set_clock(F64(shown.last_step() + 1)) }
+}
+
+// Parks the cart at a step of a ride that's over.
+pub fn inspect(step: Int) {
+  if @playback is none or @is_rolling { return }
+  play.stop()
+  set_clock(F64(step))
 }
 
 action play() {

@@ -1,8 +1,10 @@
 // The wheel's wedges in a row, in the order that they meet the road.
 import icons { Icon }
 import extra/sortable { Sortable }
+import ../rules/blame { blamed_wedges }
 import ../rules/wedge { Wedge }
 import ../state/game
+import ../state/trial
 import ../words { letter }
 import ./wedge_picture { WedgePicture }
 
@@ -46,9 +48,11 @@ pub view Axle() {
 }
 
 view Card(id: Size, wedge: Wedge) {
+  live is_blamed =
+    trial.lit_jolts.any(jolt => blamed_wedges(game.wheel.mounted(), jolt.rim).has(id))
   name = letter(id)
 
-  <span class="name"><b>{name}</b>" {wedge.span()}°"</span>
+  <span class="name" class.blamed={@is_blamed}><b>{name}</b>" {wedge.span()}°"</span>
   <WedgePicture id={id} wedge={wedge}/>
   <div class="tools">
     <button class="ghost icon" aria-label="Flip {name}" data-tip="Flip" on.click={game.flip(id)}>

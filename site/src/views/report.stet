@@ -9,7 +9,20 @@ pub view Report() {
     <RollButton/>
     <div class="findings">
       <p id="verdict" role="status">{words.verdict(game.wheel, trial.playback)}</p>
+      <Jolts/>
     </div>
+    if trial.playback is some(shown) and shown.has_arrived {
+      <label class="replay">
+        "Replay"
+        <input
+          type="range"
+          min="0"
+          max={shown.last_step()}
+          value={shown.step()}
+          on.input={trial.inspect(value)}
+        />
+      </label>
+    }
   </footer>
 }
 
@@ -29,4 +42,24 @@ view RollButton() {
 fn press_roll(event: PointerEvent) {
   if event.click_count > 1 { return }
   if trial.is_rolling { trial.skip_to_finish() } else { trial.roll() }
+}
+
+view Jolts() {
+  shown = trial.playback else return
+
+  if not shown.has_arrived or shown.ride.is_win() { return }
+  <div class="jolts" role="group" aria-label="Jolts">
+    for at, jolt in shown.ride.jolts key at {
+      size = words.length(shown.ride.path[jolt.peak].height)
+      <button
+        class="plain {jolt.lurch.name}"
+        aria-label="Jolt {at + 1}, a {jolt.lurch.name} of {size}"
+        aria-pressed={shown.current_jolt() == at}
+        on.click={trial.inspect(jolt.peak)}
+      >
+        <b>"{at + 1} {if jolt.lurch == :bump { "▲" } else { "▼" }}"</b>
+        " {size}"
+      </button>
+    }
+  </div>
 }

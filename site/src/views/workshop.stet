@@ -3,6 +3,7 @@ import browser
 import widgets/toasts
 import ../paint/bench { paint_bench }
 import ../state/game
+import ../state/trial
 import ../words { letter }
 import ./axle { Axle }
 import ./easel
@@ -22,9 +23,9 @@ view Bench() {
   live canvas = easel.easel()
 
   task paint {
-    restart on @canvas.resizes, game.wheel
+    restart on @canvas.resizes, game.wheel, trial.lit_jolts
 
-    if @canvas.fresh_pen() is some(pen) { paint_bench(pen, game.wheel) }
+    if @canvas.fresh_pen() is some(pen) { paint_bench(pen, game.wheel, trial.playback) }
   }
 
   <figure class="bench">

@@ -1,0 +1,21 @@
+import ./rules/cut { cut }
+import ./rules/jolts { Lurch, Stretch }
+import ./rules/wheel { Slot }
+
+fn cause_of(lurch: Lurch, first: Int, last: Int) -> Text {
+  thirds = List.filled(3, cut(120, 500, 500, :spiral))
+  wheel = Wheel.assembled(thirds, [Slot { id: 2 }, Slot { id: 0 }, Slot { id: 1 }])
+  stretch = Stretch { first, last }
+  cause(wheel, Jolt { lurch, steps: stretch, peak: first, rim: stretch })
+}
+
+test "a jolt's cause names its degrees and its wedges, in whichever turn it came" {
+  expect cause_of(:bump, 480, 599) == "the rim from 120° to 240°, on wedge A, props the cart up."
+  expect cause_of(:drop, -10, 120)
+    == "the rim from 350° to 121°, on wedges B, C and A, falls short of the road."
+  expect cause_of(:drop, 5, 364) == "the whole rim falls short of the road."
+}
+
+test "a jolt that's barely outside the band reads as outside it" {
+  expect (length(20_000), length(20_001), length(-20_001)) == ("20 mm", "21 mm", "21 mm")
+}
