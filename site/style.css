@@ -27,7 +27,38 @@
 
   > header { display: flex; flex-wrap: wrap; align-items: center; gap: 0.4rem; padding: 0.5rem 0; }
   h1 { margin: 0 auto 0 0; font-size: clamp(1.1rem, 4.6vw, 1.5rem); color: var(--brass); }
-  main { display: grid; grid-template-columns: minmax(0, 1fr); gap: 0.6rem; }
+}
+
+[role="tabpanel"] { display: grid; grid-template-columns: minmax(0, 1fr); gap: 0.6rem; margin: 0; padding: 0; }
+[role="tablist"] { gap: 0.25rem; margin: 0; border: 0; box-shadow: none; overflow: visible; }
+
+[role="tab"] {
+  position: relative;
+  justify-content: center;
+  width: 2.1rem;
+  height: 2.1rem;
+  min-height: 0;
+  padding: 0;
+  border: 0;
+  border-radius: 50%;
+  box-shadow: none;
+  background: var(--tile);
+  color: var(--cream);
+  font-weight: 700;
+
+  &[aria-selected="true"] { background: var(--brass); color: var(--background); }
+
+  .won {
+    position: absolute;
+    inset: -0.2rem -0.2rem auto auto;
+    display: grid;
+    padding: 0.12rem;
+    border-radius: 50%;
+    background: var(--level);
+    color: var(--background);
+  }
+
+  .won svg { width: 0.7rem; height: 0.7rem; stroke-width: 4; }
 }
 
 /* The street */
@@ -47,6 +78,7 @@
 
   h2 { margin: 0; font-size: 1.1rem; }
   > header p { margin: 0 auto 0 0; font-size: 0.9rem; color: var(--dim); }
+  .score { font-size: 0.85rem; color: var(--brass); }
   .band { font-size: 0.85rem; color: var(--level); }
   canvas { display: block; width: 100%; height: min(clamp(15rem, 100vh - 30rem, 28rem), 60vw); }
 }
@@ -60,6 +92,7 @@
   padding: 0.4rem 0.9rem;
 
   .roll { width: 7.5rem; height: 2.9rem; font-size: 1.1rem; font-weight: 700; }
+  .next { height: 2.9rem; background: var(--level); color: var(--background); font-weight: 700; }
   .findings { flex: 1 1 11rem; display: grid; gap: 0.25rem; }
   p { margin: 0; }
   .replay { display: flex; align-items: center; gap: 0.6rem; color: var(--dim); }

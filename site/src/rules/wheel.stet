@@ -1,9 +1,11 @@
 // A wheel that's being assembled: the supplied wedges, and which of them are on the axle.
+import json { Json }
 import ./rim { Rim }
 import ./wedge { Radius, Wedge, full_turn }
 
 // A wedge's id is its position among the supplied wedges.
 pub data Slot { key id: Size, is_flipped: Bool = false }
+pub Slot is Json
 
 pub type Wheel { pub readonly wedges: List<Wedge>, pub readonly slots: List<Slot> }
   // Only supplied wedges are on the axle, and none is there twice.

@@ -68,8 +68,8 @@ action play() {
 }
 
 fn set_clock(clock: F64) {
-  if edit @latest is some(trial) {
-    trial.playback.clock = clock
-    if clock >= F64(trial.playback.last_step()) { trial.playback.has_arrived = true }
-  }
+  shown = @playback else return
+  has_arrived = shown.has_arrived or clock >= F64(shown.last_step())
+  if edit @latest is some(trial) { trial.playback = Playback { ..shown, clock, has_arrived } }
+  if has_arrived and not shown.has_arrived { game.count_ride(shown.ride.is_win()) }
 }

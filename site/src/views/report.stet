@@ -3,6 +3,8 @@ import icons { Icon }
 import ../state/game
 import ../state/trial
 import ../words
+import ../rules/routes { festival_roads }
+import ./roads { NextRoad }
 
 pub view Report() {
   <footer class="report">
@@ -23,6 +25,7 @@ pub view Report() {
         />
       </label>
     }
+    if game.attempt.is_won and game.number < festival_roads { <NextRoad/> }
   </footer>
 }
 

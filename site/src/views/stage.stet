@@ -26,6 +26,9 @@ pub view Stage() {
     <header>
       <h2>{game.route.title}</h2>
       <p>{game.route.tip}</p>
+      if game.attempt.is_won {
+        <span class="score">"Won in {game.attempt.rolls.with_noun("roll", "rolls")}"</span>
+      }
       <span class="band">"Level band ±{words.length(game.route.puzzle.band)}"</span>
     </header>
     <canvas

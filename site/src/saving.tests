@@ -1,0 +1,60 @@
+import test_tabs { css, open_blank_tab, open_tab, wait }
+import ./playing { add, build_square, order, roll, verdict }
+
+with test_tabs
+
+test "a win is counted once, leads to the next road and outlasts a reload" {
+  tab = open_tab("/")
+  add(tab, "CBDEF")
+  roll(tab)
+  expect not tab.is_visible("Next road")
+  tab.click("Flip B")
+  roll(tab)
+  roll(tab)
+  tab.click("Next road")
+  tab.reload()
+  expect tab.is_visible("The Ramps")
+  tab.click("Road 1 won")
+  expect tab.is_visible("Won in 2 rolls")
+  expect order(tab) == "CBDEF"
+}
+
+test "a ride and its undo steps don't follow the player to another road" {
+  tab = open_tab("/")
+  tab.set_frame_rate(4)
+  build_square(tab)
+  tab.click("Roll")
+  tab.click("Road 2")
+  wait(8s)
+  expect order(tab) == "" and tab.is_disabled("Undo")
+  expect tab.count(css(".won")) == 0
+  tab.click("Road 1")
+  expect verdict(tab) == "The wheel is whole. Roll it!"
+}
+
+test "a saved wheel that breaks the rules keeps only what fits" {
+  tab = open_blank_tab()
+  slots = [0, 0, 77, 2, 4, 1, 5].map(id => "\{\"id\":{id}}").join(",")
+  tab.store(:local, "progress", `{"attempts":[[1,{"slots":[` + slots + "]}]]}")
+  tab.visit("/")
+  expect order(tab) == "ACEB"
+}
+
+test "two tabs share their wheels, and each keeps its own road" {
+  (first, second) = (open_tab("/"), open_tab("/"))
+  add(first, "A")
+  add(second, "B")
+  expect order(first) == "AB" and first.is_disabled("Undo")
+  second.click("Road 2")
+  add(second, "C")
+  add(first, "D")
+  expect (order(first), order(second)) == ("ABD", "C")
+}
+
+test "the game can be won while storage is full" {
+  tab = open_tab("/")
+  tab.set_storage_full(true)
+  build_square(tab)
+  roll(tab)
+  expect tab.is_visible("Won in 1 roll")
+}
