@@ -124,13 +124,14 @@
 
 /* The workshop */
 
-.workshop { display: grid; grid-template-columns: 18.5rem minmax(0, 1fr); gap: 1.25rem; }
+.workshop { display: grid; grid-template-columns: 18.5rem minmax(0, 1fr); gap: 1.25rem; user-select: none; }
 
 .bench {
   margin: 0;
   text-align: center;
 
   canvas { display: block; width: 100%; max-width: 18.5rem; aspect-ratio: 1; margin: 0 auto; }
+  canvas { cursor: grab; touch-action: none; }
   figcaption { margin: 0; font-weight: 600; color: var(--cream); }
   .whole { color: var(--level); }
 }
@@ -145,6 +146,14 @@
 }
 
 .wedge { display: block; flex: none; }
+
+.held {
+  position: fixed;
+  z-index: 2;
+  translate: -50% -45%;
+  filter: drop-shadow(0 2px 5px #000c);
+  pointer-events: none;
+}
 
 .axle {
   outline: none;

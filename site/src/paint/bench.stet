@@ -1,4 +1,6 @@
 // The large picture of the wheel that's being assembled.
+import ../rules/aiming { Polar }
+import ../rules/wedge { full_turn, millimeter }
 import ../rules/playback { Playback }
 import ../rules/wheel { Wheel }
 import ./colors
@@ -25,6 +27,14 @@ pub fn paint_bench(pen: Pen, wheel: Wheel, playback: Playback?) {
       number_stretches(pen, wheel, shown)
     }
   })
+}
+
+// Finds a point of the canvas, given as fractions of its size. It's none if that's off the dial.
+pub fn spot_on_bench(across: F64, down: F64) -> Polar? {
+  (x, y) = ((2.0 * across - 1.0) * reach, (2.0 * down - 1.0) * reach)
+  if x.hypot(y) > reach { return none }
+  degree = x.atan2(y).to_degrees().floor().to_int_clamped().floor_mod(full_turn)
+  Polar { degree, radius: x.hypot(y).to_int_clamped() * millimeter }
 }
 
 // The dial has a tick every five degrees, and an arrow at the edge that starts on the road.

@@ -1,8 +1,9 @@
 // Where the wheel is assembled.
 import browser
-import widgets/toasts
 import ../paint/bench { paint_bench }
+import ../rules/wheel { Slot }
 import ../state/game
+import ../state/hand
 import ../state/trial
 import ../words { letter }
 import ./axle { Axle }
@@ -10,12 +11,13 @@ import ./easel
 import ./wedge_picture { WedgePicture }
 
 pub view Workshop() {
-  <div class="workshop">
+  <div class="workshop" on.touchmove={if hand.held is not none { event.prevent_default() }}>
     <Bench/>
     <div class="shelves">
       <Axle/>
       <Pile/>
     </div>
+    <HeldWedge/>
   </div>
 }
 
@@ -23,9 +25,10 @@ view Bench() {
   live canvas = easel.easel()
 
   task paint {
-    restart on @canvas.resizes, game.wheel, trial.lit_jolts
+    restart on @canvas.resizes, hand.preview, hand.held, trial.lit_jolts
 
-    if @canvas.fresh_pen() is some(pen) { paint_bench(pen, game.wheel, trial.playback) }
+    playback = if hand.held is none { trial.playback } else { none }
+    if @canvas.fresh_pen() is some(pen) { paint_bench(pen, hand.preview, playback) }
   }
 
   <figure class="bench">
@@ -34,6 +37,8 @@ view Bench() {
       role="img"
       aria-label="Your wheel"
       on.mount={@canvas.watch(element)}
+      on.pointerdown={hand.press_bench(event)}
+      on.click={hand.click_bench(event)}
     ></canvas>
     <figcaption class.whole={game.wheel.gap() == 0}>{words.fullness(game.wheel)}</figcaption>
   </figure>
@@ -42,7 +47,7 @@ view Bench() {
 // A wedge that's on the wheel keeps its place in the pile, so that the others don't shift about.
 view Pile() {
   <section>
-    <h2>"The pile " <small>"Click a wedge to add it."</small></h2>
+    <h2>"The pile " <small>"Click a wedge to add it, or drag it onto the wheel."</small></h2>
     <div class="pile">
       for id, wedge in game.wheel.wedges key id {
         <button
@@ -50,7 +55,8 @@ view Pile() {
           class.too-wide={not game.wheel.can_add(id)}
           disabled={game.wheel.has(id)}
           aria-label="Add {letter(id)}"
-          on.click={add(id)}
+          on.click={hand.click_pile(id)}
+          on.pointerdown={hand.press_pile(id, event)}
         >
           <WedgePicture id={id} wedge={wedge}/>
           <span><b>{letter(id)}</b>" {wedge.span()}°"</span>
@@ -60,10 +66,11 @@ view Pile() {
   </section>
 }
 
-fn add(id: Size) {
-  if game.wheel.can_add(id) {
-    game.place(id, game.wheel.slots.size)
-  } else {
-    toasts.show(words.too_wide(game.wheel, id))
-  }
+view HeldWedge() {
+  id = hand.held?.id else return
+  slot = game.wheel.slots.first_where(other => other.id == id) else Slot { id }
+
+  <div class="held" style.left="{hand.pointer.x}px" style.top="{hand.pointer.y}px">
+    <WedgePicture id={id} wedge={game.wheel.wedge_in(slot)}/>
+  </div>
 }

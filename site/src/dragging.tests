@@ -1,0 +1,69 @@
+import test_tabs { BrowserTab, css, open_tab }
+import ./paint/colors
+import ./playing { add, bench_color, on_bench, order }
+
+with test_tabs
+
+fn point_at_bench(tab: BrowserTab, degrees: F64, radius: F64 = 300.0) {
+  (x, y) = on_bench(tab, degrees, radius)
+  tab.point_at(css("#bench"), x, y)
+}
+
+test "a click on the wheel flips the wedge there, and a click beside it does nothing" {
+  tab = open_tab("/")
+  add(tab, "B")
+  for radius in [300.0, 680.0] {
+    point_at_bench(tab, 22.0, radius: radius)
+    tab.pointer_down()
+    tab.pointer_up()
+    expect bench_color(tab, 4.0, 520.0) == colors.of_wedge(1)
+  }
+}
+
+test "a drag round the axle shows where the wedge will go, and moves it in one step unflipped" {
+  tab = open_tab("/")
+  add(tab, "BAC")
+  point_at_bench(tab, 20.0)
+  tab.pointer_down()
+  for degrees in [110.0, 200.0] { point_at_bench(tab, degrees) }
+  expect order(tab) == "BAC" and bench_color(tab, 20.0, 550.0) == colors.of_wedge(0)
+  tab.pointer_up()
+  expect order(tab) == "ACB" and bench_color(tab, 221.0, 520.0) == colors.of_wedge(1)
+  tab.click("Undo")
+  expect order(tab) == "BAC"
+}
+
+test "wedges can be dragged from the pile, and back to it" {
+  tab = open_tab("/")
+  add(tab, "AC")
+  tab.hover("Add B")
+  tab.pointer_down()
+  point_at_bench(tab, 110.0)
+  tab.pointer_up()
+  expect order(tab) == "ABC"
+  tab.drag("Add E", css(".axle h2"))
+  expect order(tab) == "ABCE"
+  point_at_bench(tab, 45.0)
+  tab.pointer_down()
+  tab.point_at(css(".pile"), 200.0, 50.0)
+  tab.pointer_up()
+  expect order(tab) == "BCE"
+}
+
+test "a drag that's interrupted changes nothing" {
+  tab = open_tab("/")
+  add(tab, "BAC")
+  (from, to) = (on_bench(tab, 20.0, 300.0), on_bench(tab, 200.0, 300.0))
+  tab.finger_down(css("#bench"), from.0, from.1)
+  tab.finger_move(css("#bench"), to.0, to.1)
+  expect tab.count(css(".held")) == 1
+  tab.cancel_touch()
+  expect order(tab) == "BAC" and tab.count(css(".held")) == 0
+
+  point_at_bench(tab, 180.0)
+  tab.pointer_down()
+  point_at_bench(tab, 20.0)
+  tab.press("escape")
+  tab.pointer_up()
+  expect order(tab) == "BAC" and bench_color(tab, 41.0, 520.0) == colors.of_wedge(1)
+}

@@ -1,0 +1,104 @@
+// Clicking and dragging wedges, in the pile and on the bench. A drag changes nothing until its
+// drop.
+import page
+import extra/sortable/dragging
+import widgets/toasts
+import ../paint/bench { spot_on_bench }
+import ../rules/aiming { position_near, wedge_at }
+import ../rules/routes { RoadNumber }
+import ../rules/wheel { Wheel }
+import ../words
+import ./game
+
+// `position` is where the wedge would go on the axle, or none if it would go to the pile.
+pub data Held { id: Size, position: Size? }
+
+// The keyboard can change the road in mid-drag, and the wedge doesn't belong to the new one.
+var grip: (RoadNumber, Held)? = none
+pub live held: Held? = if @grip is some((road, it)) and road == game.number { it } else { none }
+
+// The browser sends a click after a drag too, and that one mustn't flip anything.
+var has_dragged = false
+
+live drag = dragging.drag<Size>(
+  on.lift: carry(value),
+  on.follow: follow(),
+  on.drop: put_down(),
+  on.cancel: @grip = none,
+)
+
+pub live pointer = @drag.pointer
+
+// The wheel as it would be if the held wedge were dropped now.
+pub live preview = after_drop(game.wheel, @held)
+
+task let_go_on_escape {
+  run while @held is not none
+
+  await Window.wait_for_key("Escape")
+  @drag.stop()
+  @grip = none
+}
+
+fn after_drop(take wheel: Wheel, in_hand: Held?) -> Wheel {
+  Held { id, position } = in_hand else return wheel
+  if position is some(at) {
+    wheel.place(id, at)
+  } else if wheel.position(id) is some(at) {
+    wheel.remove(at)
+  }
+
+  wheel
+}
+
+pub fn press_pile(id: Size, event: PointerEvent) { @drag.begin(id, event.handle) }
+pub fn click_pile(id: Size) { place(id, game.wheel.slots.size) }
+
+pub fn press_bench(event: PointerEvent) {
+  if @held is none { @has_dragged = false }
+  if wedge_under(event) is some(id) { @drag.begin(id, event.handle, on_handle: true) }
+}
+
+pub fn click_bench(event: PointerEvent) {
+  if not @has_dragged and wedge_under(event) is some(id) { game.flip(id) }
+}
+
+fn wedge_under(event: PointerEvent) -> Size? {
+  wedge_at(game.wheel, try spot_on_bench(event.x / event.width, event.y / event.height))
+}
+
+fn carry(id: Size) {
+  @has_dragged = true
+  @grip = (game.number, Held { id, position: aim(id) })
+}
+
+fn follow() {
+  if @held is some(in_hand) { carry(in_hand.id) }
+}
+
+fn aim(id: Size) -> Size? {
+  // The row of cards stands for the axle too, so a wedge that's dropped there goes on or stays on.
+  if pointer_in(".axle") is not none { return game.wheel.position(id) else game.wheel.slots.size }
+  (across, down) = try pointer_in("#bench")
+  spot = try spot_on_bench(across, down)
+  position_near(game.wheel, id, spot.degree)
+}
+
+// How far the pointer is across and down an element, from 0 to 1, if it's over it.
+fn pointer_in(selector: Str) -> (F64, F64)? {
+  box = try page.rect(selector)
+  (across, down) = ((@pointer.x - box.x) / box.width, (@pointer.y - box.y) / box.height)
+  if 0.0 <= across <= 1.0 and 0.0 <= down <= 1.0 { (across, down) } else { none }
+}
+
+fn put_down() {
+  dropped = copy @held
+  @grip = none
+  Held { id, position } = dropped else return
+  if position is some(at) { place(id, at) } else { game.remove(id) }
+}
+
+fn place(id: Size, at: Size) {
+  game.place(id, at)
+  if not game.wheel.has(id) { toasts.show(words.too_wide(game.wheel, id)) }
+}
