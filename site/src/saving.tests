@@ -58,3 +58,15 @@ test "the game can be won while storage is full" {
   roll(tab)
   expect tab.is_visible("Won in 1 roll")
 }
+
+test "the open road follows the festival, and its tab goes to the first mile that isn't won" {
+  tab = open_blank_tab()
+  won = `[[8,{"is_won":true}],[9,{"is_won":true}]]`
+  tab.store(:local, "progress", `{"last_road":8,"attempts":` + won + "}")
+  tab.visit("/")
+  tab.click("Next road")
+  expect tab.is_visible("Open Road, mile 1")
+  tab.click("Road 1")
+  tab.click("Open road")
+  expect tab.is_visible("Open Road, mile 2")
+}

@@ -14,6 +14,13 @@ pub fn Progress.attempt(self, number: RoadNumber) -> Attempt {
   @attempts.get(number) else Attempt {}
 }
 
+pub fn Progress.first_unwon(self, from: RoadNumber) -> RoadNumber {
+  var number = from
+  while @attempt(number).is_won { number += 1 }
+
+  number
+}
+
 pub fn Progress.keep_wheel(edit self, number: RoadNumber, slots: [Slot]) {
   claim keeps_wins(old self, self)
 

@@ -1,6 +1,7 @@
-// The roads by number, from 1.
+// The roads by number, from 1. The festival's come first, and the open road goes on after them.
 import random
 import ./festival { Street }
+import ./open_road { invent_puzzle }
 import ./puzzle { Puzzle, deal }
 import ./wedge { millimeter }
 
@@ -12,7 +13,12 @@ pub const festival_roads = Street.all.size
 // A number always gives the same road and the same pile, so that a saved wheel still fits it.
 pub fn route(number: RoadNumber) -> Route {
   var rng = random.new(number)
-  street = Street.all[number - 1]
+  street = Street.all.get(number - 1) else return Route {
+    title: "Open Road, mile {number - festival_roads}",
+    tip: "Beyond the festival, there's always another road.",
+    puzzle: invent_puzzle(edit rng),
+  }
+
   puzzle = deal(street.wheel(), street.spares(), street.band * millimeter, edit rng)
     else panic("a festival road can't be won")
   Route { title: street.title, tip: street.tip, puzzle }

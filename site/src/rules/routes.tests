@@ -14,3 +14,10 @@ test "no festival road is won by taking the pile as it lies" {
     expect not roll(rim, puzzle.road, puzzle.band).is_win()
   }
 }
+
+test "each of the first miles of open road has a winning wheel and three spares" {
+  puzzle = route(festival_roads + each(1..=150)).puzzle
+  rim = puzzle.wheel(puzzle.answer.slots).rim() else panic("the answer is whole")
+  expect roll(rim, puzzle.road, puzzle.band).is_win()
+  expect puzzle.answer.wedges.size == puzzle.answer.slots.size + 3
+}

@@ -3,7 +3,6 @@ import icons { Icon }
 import ../state/game
 import ../state/trial
 import ../words
-import ../rules/routes { festival_roads }
 import ./roads { NextRoad }
 
 pub view Report() {
@@ -25,7 +24,7 @@ pub view Report() {
         />
       </label>
     }
-    if game.attempt.is_won and game.number < festival_roads { <NextRoad/> }
+    if game.attempt.is_won { <NextRoad/> }
   </footer>
 }
 
