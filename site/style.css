@@ -79,6 +79,7 @@
   h2 { margin: 0; font-size: 1.1rem; }
   > header p { margin: 0 auto 0 0; font-size: 0.9rem; color: var(--dim); }
   .score { font-size: 0.85rem; color: var(--brass); }
+  .chalk { align-self: center; margin: 0; min-height: 0; font-size: 0.85rem; }
   .band { font-size: 0.85rem; color: var(--level); }
   canvas { display: block; width: 100%; height: min(clamp(15rem, 100vh - 30rem, 28rem), 60vw); }
 }

@@ -23,3 +23,11 @@ test "each wedge's track lies under the road that it will roll over" {
   expect street_color(tab, 1130.0, 800.0) == colors.of_wedge(1)
   expect street_color(tab, 1190.0, 830.0) == colors.road
 }
+
+test "the chalk hint draws the flat road that a round wedge would need" {
+  tab = open_tab("/")
+  add(tab, "CA")
+  expect street_color(tab, 1150.0, 620.0) == colors.road
+  tab.click("Chalk hint")
+  expect street_color(tab, 1150.0, 620.0) == colors.of_wedge(0)
+}

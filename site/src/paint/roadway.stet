@@ -1,11 +1,8 @@
-// The road, the level band over it, and the marks that the player's wedges leave on it.
+// The road, the level band over it and the finish line.
 import browser
-import ../rules/rim { half_stride }
 import ../rules/road { Road }
 import ../rules/rolling { finish_line }
 import ../rules/wedge { full_turn }
-import ../rules/wheel { Wheel }
-import ../words { letter }
 import ./camera { Camera, ground }
 import ./colors
 import ./pen { Pen }
@@ -57,28 +54,5 @@ pub fn paint_finish(pen: Pen, road: Road) {
       color = if (row + column) % 2 == 0 { colors.cream } else { colors.ink }
       pen.box(left, top, left + 66.0, top + 66.0, color)
     }
-  }
-}
-
-// The stretch of road that a wedge will roll over.
-data Track { id: Size, left: F64, right: F64 }
-
-fn tracks(wheel: Wheel) -> List<Track> {
-  first_radius = wheel.radii().first() else return []
-  var all = List<Track>(), x = -half_stride(first_radius)
-  for mounted in wheel.mounted() {
-    left = to_mm(x)
-    x += 2 * mounted.wedge.radii.sum(half_stride)
-    all.push(Track { id: mounted.id, left, right: to_mm(x) })
-  }
-
-  all
-}
-
-pub fn paint_tracks(pen: Pen, wheel: Wheel) {
-  for track in tracks(wheel) {
-    pen.line([point(track.right, 740.0), point(track.right, 260.0)], colors.faint, 7.0, dash: 24.0)
-    pen.box(track.left + 5.0, 740.0, track.right - 5.0, 860.0, colors.of_wedge(track.id))
-    pen.write(letter(track.id), point((track.left + track.right) / 2.0, 800.0), 96.0, colors.ink)
   }
 }

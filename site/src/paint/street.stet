@@ -7,13 +7,20 @@ import ./camera { Camera }
 import ./cart { paint_cart, paint_trestle }
 import ./highlights { paint_blame }
 import ./pen { Pen }
-import ./roadway { paint_band, paint_finish, paint_road, paint_tracks }
+import ./roadway { paint_band, paint_finish, paint_road }
 import ./scenery { paint_scenery }
 import ./shapes { Point, axle_point, origin, point }
 import ./trace { axle_now, number_peaks, paint_trace }
+import ./tracks { paint_chalk, paint_tracks }
 import ./wheels { paint_gap, paint_hub, paint_wedges }
 
-pub data Scene { puzzle: Puzzle, wheel: Wheel, playback: Playback?, outdated: Playback? }
+pub data Scene {
+  puzzle: Puzzle,
+  wheel: Wheel,
+  playback: Playback?,
+  outdated: Playback?,
+  shows_chalk: Bool,
+}
 
 pub fn Scene.paint(self, pen: Pen) {
   axle = @axle()
@@ -23,6 +30,7 @@ pub fn Scene.paint(self, pen: Pen) {
     paint_scenery(pen, camera)
     @paint_course(pen, camera)
     pen.at(axle, () => @paint_vehicle(pen))
+    if @shows_chalk { paint_chalk(pen, @wheel) }
     if @playback is some(playback) {
       paint_trace(pen, playback)
       number_peaks(pen, playback)

@@ -8,12 +8,14 @@ import ./easel
 import ./report { Report }
 
 pub view Stage() {
+  var shows_chalk = false
   live canvas = easel.easel()
   live scene = Scene {
     puzzle: game.route.puzzle,
     wheel: game.wheel,
     playback: trial.playback,
     outdated: trial.outdated,
+    shows_chalk: @shows_chalk,
   }
 
   task paint {
@@ -30,6 +32,10 @@ pub view Stage() {
         <span class="score">"Won in {game.attempt.rolls.with_noun("roll", "rolls")}"</span>
       }
       <span class="band">"Level band ±{words.length(game.route.puzzle.band)}"</span>
+      <label class="chalk" data-tip="Draw the road that each of your wedges would need">
+        <input type="checkbox" role="switch" checked={edit @shows_chalk}/>
+        "Chalk hint"
+      </label>
     </header>
     <canvas
       id="street"
