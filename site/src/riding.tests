@@ -66,3 +66,13 @@ test "with reduced motion, the result comes at once" {
   tab.click("Roll")
   expect verdict(tab) == "Perfectly level! The axle stayed within 1 mm."
 }
+
+test "the top orange is still aboard after a level ride, and not after a bumpy one" {
+  tab = open_tab("/")
+  build_square(tab)
+  roll(tab)
+  expect street_color(tab, 6182.0 - 150.0, -1075.0) == colors.orange
+  tab.click("Flip B")
+  roll(tab)
+  expect street_color(tab, 6182.0 - 150.0, -1075.0) != colors.orange
+}

@@ -8,6 +8,7 @@ pub const brass = "#ffc457"
 pub const level = "#6cf0a8"
 pub const bump = "#ff3d5a"
 pub const drop = "#2eb8ff"
+pub const orange = "#ff9626"
 pub const road = "#8c5a48"
 pub const mortar = "#744739"
 pub const curb = "#f0c793"

@@ -7,6 +7,7 @@ pub data Point { x: F64, y: F64 }
 pub const origin = Point { x: 0.0, y: 0.0 }
 
 pub fn point(x: F64, y: F64) -> Point { Point { x, y } }
+pub fn Point.plus(self, other: Point) -> Point { point(@x + other.x, @y + other.y) }
 pub fn Point.distance_to(self, other: Point) -> F64 { (@x - other.x).hypot(@y - other.y) }
 pub fn to_mm(length: Int) -> F64 { F64(length) / F64(millimeter) }
 pub fn axle_point(pose: Pose) -> Point { point(to_mm(pose.x), -to_mm(pose.height)) }

@@ -4,7 +4,9 @@ import ../rules/puzzle { Puzzle }
 import ../rules/rolling { settle }
 import ../rules/wheel { Wheel }
 import ./camera { Camera }
+import ./cargo { lantern_swing, paint_oranges }
 import ./cart { paint_cart, paint_trestle }
+import ./fireworks { paint_fireworks }
 import ./highlights { paint_blame }
 import ./pen { Pen }
 import ./roadway { paint_band, paint_finish, paint_road }
@@ -28,7 +30,9 @@ pub fn Scene.paint(self, pen: Pen) {
   corner = point(-camera.left * camera.scale, -camera.top * camera.scale)
   pen.at(corner, scale: camera.scale, () => {
     paint_scenery(pen, camera)
+    if @playback is some(playback) { paint_fireworks(pen, camera, playback) }
     @paint_course(pen, camera)
+    paint_oranges(pen, axle, @puzzle.road, @playback)
     pen.at(axle, () => @paint_vehicle(pen))
     if @shows_chalk { paint_chalk(pen, @wheel) }
     if @playback is some(playback) {
@@ -61,7 +65,7 @@ fn Scene.paint_course(self, pen: Pen, camera: Camera) {
 fn Scene.paint_vehicle(self, pen: Pen) {
   // At step 0 it's the middle of degree 0 that points down, and not its edge.
   turned = 0.5 + (@playback.map(shown => min(shown.clock, F64(shown.last_step()))) else 0.0)
-  paint_cart(pen, 0.0)
+  paint_cart(pen, @playback.map(lantern_swing) else 0.0)
   paint_wedges(pen, @wheel.mounted(), turned, 105.0)
   if @playback is some(playback) { paint_blame(pen, @wheel.mounted(), playback, turned) }
 }
