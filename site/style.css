@@ -22,7 +22,7 @@
 .page {
   max-width: 100rem;
   margin: 0 auto;
-  padding: 0 1rem 1rem;
+  padding: 0 1rem 0.5rem;
   color: var(--cream);
 
   > header { display: flex; flex-wrap: wrap; align-items: center; gap: 0.4rem; padding: 0.5rem 0; }
@@ -81,7 +81,7 @@
   .score { font-size: 0.85rem; color: var(--brass); }
   .chalk { align-self: center; margin: 0; min-height: 0; font-size: 0.85rem; }
   .band { font-size: 0.85rem; color: var(--level); }
-  canvas { display: block; width: 100%; height: min(clamp(15rem, 100vh - 30rem, 28rem), 60vw); }
+  canvas { display: block; width: 100%; height: min(clamp(15rem, 100vh - 30.5rem, 28rem), 60vw); }
 }
 
 .report {
@@ -96,6 +96,7 @@
   .next { height: 2.9rem; background: var(--level); color: var(--background); font-weight: 700; }
   .findings { flex: 1 1 11rem; display: grid; gap: 0.25rem; }
   p { margin: 0; }
+  .win { font-size: 1.15rem; font-weight: 700; color: var(--level); }
   .replay { display: flex; align-items: center; gap: 0.6rem; color: var(--dim); }
   .replay input { width: 11rem; }
 }
@@ -188,8 +189,20 @@
   }
 
   li:has(.blamed) { border-color: var(--cream); }
-  .blamed::after { content: "⚠"; position: absolute; bottom: 0.1rem; left: 0.4rem; color: var(--brass); }
-  .name { grid-area: name; font-size: 0.85rem; white-space: nowrap; }
+
+  .blamed::after {
+    content: "!" / "causes a jolt";
+    position: absolute;
+    inset: -0.35rem -0.25rem auto auto;
+    width: 1rem;
+    border-radius: 50%;
+    background: var(--cream);
+    color: var(--background);
+    font: 700 0.75rem / 1rem var(--font-sans);
+    text-align: center;
+  }
+
+  .name { grid-area: name; padding-right: 0.4rem; font-size: 0.85rem; white-space: nowrap; }
   .wedge { grid-area: picture; justify-self: center; }
   .tools { grid-area: tools; display: grid; }
   .tools button { width: 2rem; min-width: 0; height: 2.2rem; min-height: 0; color: inherit; }
@@ -217,7 +230,28 @@
   button:disabled .wedge { opacity: 0.3; }
 }
 
+@media (min-width: 100rem) and (min-height: 64rem) {
+  .workshop { grid-template-columns: 23rem minmax(0, 1fr); }
+  .bench canvas { max-width: 23rem; }
+  .wedge { zoom: 1.4; }
+  .axle li, .axle .bare { height: 9rem; }
+}
+
+/* On a phone the pile comes first, so that it's on the screen with the road. */
 @media (max-width: 44rem) {
   .page { padding-inline: 0.6rem; }
+  .stage > header { gap: 0.15rem 0.6rem; padding-inline: 0.6rem; }
+  .report { padding: 0.6rem; gap: 0.5rem; }
+  .report .roll { width: 6rem; }
+  .report .findings { order: 1; flex-basis: 100%; }
+  .report .replay { flex: 1; }
+  .report .replay input { width: 100%; }
+  .report .next { order: 2; flex: 1; }
   .workshop { grid-template-columns: minmax(0, 1fr); gap: 0.6rem; }
+  .bench, .axle { order: 1; }
+  .bench canvas { max-width: 15rem; }
+  .shelves h2 small { display: none; }
+  .wedge { zoom: 0.7; }
+  .axle li { height: 6.2rem; padding-inline: 0.2rem 0; }
+  .pile button { min-width: 3.3rem; padding-inline: 0.25rem; }
 }

@@ -1,6 +1,6 @@
-import test_tabs { open_tab }
+import test_tabs { css, open_tab }
 import ./paint/colors
-import ./playing { add, street_color }
+import ./playing { add, roll, street_color }
 
 with test_tabs
 
@@ -30,4 +30,15 @@ test "the chalk hint draws the flat road that a round wedge would need" {
   expect street_color(tab, 1150.0, 620.0) == colors.road
   tab.click("Chalk hint")
   expect street_color(tab, 1150.0, 620.0) == colors.of_wedge(0)
+}
+
+test "the busiest road fits a phone, with its whole pile on the first screen" {
+  tab = open_tab("/")
+  tab.resize(390, 800)
+  tab.click("Road 8")
+  pile = tab.bounding_box(css(".pile"))
+  expect pile.y + pile.height < 800.0
+  add(tab, "GDAFHELB")
+  roll(tab)
+  expect not tab.overflows_horizontally(css("html"))
 }

@@ -57,5 +57,5 @@ fn outcome(ride: Ride) -> Text {
   }
 
   praise = if worst <= millimeter { "Perfectly level!" } else { "Level enough!" }
-  "{praise} The axle stayed within {length(worst)}."
+  "{praise} The axle stayed within {length(max(worst, millimeter))}."
 }

@@ -47,10 +47,10 @@ pub fn paint_band(pen: Pen, band: Size, camera: Camera) {
 
 pub fn paint_finish(pen: Pen, road: Road) {
   x = to_mm(finish_line(road))
-  pen.line([point(x, ground), point(x, -1180.0)], colors.cream, 18.0)
+  pen.line([point(x, ground), point(x, -700.0)], colors.cream, 18.0)
   for row in 0..3 {
     for column in 0..5 {
-      (left, top) = (x + F64(column) * 66.0, -1170.0 + F64(row) * 66.0)
+      (left, top) = (x + F64(column) * 66.0, -690.0 + F64(row) * 66.0)
       color = if (row + column) % 2 == 0 { colors.cream } else { colors.ink }
       pen.box(left, top, left + 66.0, top + 66.0, color)
     }

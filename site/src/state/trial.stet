@@ -26,6 +26,7 @@ pub live outdated: Playback? = match @latest {
 
 pub live is_rolling = @playback is some(shown) and not shown.has_arrived
 
+pub live has_won = @playback is some(shown) and shown.has_arrived and shown.ride.is_win()
 pub live lit_jolts = @playback?.lit_jolts() else []
 
 pub fn roll() {

@@ -9,7 +9,9 @@ pub view Report() {
   <footer class="report">
     <RollButton/>
     <div class="findings">
-      <p id="verdict" role="status">{words.verdict(game.wheel, trial.playback)}</p>
+      <p id="verdict" role="status" class.win={trial.has_won}>
+        {words.verdict(game.wheel, trial.playback)}
+      </p>
       <Jolts/>
     </div>
     if trial.playback is some(shown) and shown.has_arrived {
