@@ -61,6 +61,13 @@
   .won svg { width: 0.7rem; height: 0.7rem; stroke-width: 4; }
 }
 
+.help {
+  width: 34rem;
+
+  li + li { margin-top: 0.5rem; }
+  b { color: var(--brass); }
+}
+
 /* The street */
 
 .stage {
@@ -240,6 +247,7 @@
 /* On a phone the pile comes first, so that it's on the screen with the road. */
 @media (max-width: 44rem) {
   .page { padding-inline: 0.6rem; }
+  [role="tablist"] { order: 1; flex-basis: 100%; justify-content: space-between; gap: 0; }
   .stage > header { gap: 0.15rem 0.6rem; padding-inline: 0.6rem; }
   .report { padding: 0.6rem; gap: 0.5rem; }
   .report .roll { width: 6rem; }

@@ -1,15 +1,26 @@
+import icons { Icon }
+import widgets/shortcuts
 import widgets/tabs
 import widgets/toasts
 import widgets/tooltips
+import ./state/sound
+import ./views/help { Help }
 import ./views/roads { RoadTabs }
 import ./views/stage { Stage }
 import ./views/workshop { Workshop }
 
 view Page() {
-  <div class="page dark">
+  var keys = shortcuts.Listener()
+
+  <div
+    class="page dark"
+    on.keydown={if @keys.press(event, help.commands) is some(id) { help.run(id) }}
+  >
     <header>
       <h1>"Wheels for a Bumpy Road"</h1>
       <RoadTabs/>
+      <SoundButton/>
+      <HelpButton/>
     </header>
     <main>
       <tabs.Panel id="roads">
@@ -20,4 +31,26 @@ view Page() {
     <toasts.ToastList/>
     <tooltips.Tooltips/>
   </div>
+}
+
+view SoundButton() {
+  label = if sound.is_on { "Mute" } else { "Unmute" }
+
+  <button class="ghost icon" aria-label={label} data-tip={label} on.click={sound.toggle()}>
+    <Icon name={if sound.is_on { icons.volume_2 } else { icons.volume_x }}/>
+  </button>
+}
+
+view HelpButton() {
+  var is_open = false
+
+  <button
+    class="ghost icon"
+    aria-label="How to play"
+    data-tip="How to play"
+    on.click={@is_open = true}
+  >
+    <Icon name={icons.circle_question_mark}/>
+  </button>
+  if @is_open { <Help on.close={@is_open = false}/> }
 }

@@ -8,6 +8,10 @@ pub const steps_per_second = 130.0
 // arrived, the rest of the ride is kept from the player.
 pub data Playback { ride: Frozen<Ride>, clock: F64 = 0.0, has_arrived: Bool = false }
 
+pub fn Playback.moved_to(self, clock: F64) -> Playback {
+  Playback { ride: @ride, clock, has_arrived: @has_arrived or clock >= F64(@last_step()) }
+}
+
 pub fn Playback.last_step(self) -> Int { @ride.path.size - 1 }
 pub fn Playback.step(self) -> Int { @clock.floor().to_int_clamped(0, @last_step()) }
 

@@ -4,6 +4,7 @@ import ../rules/ride
 import ../rules/routes { RoadNumber }
 import ../rules/wheel { Slot }
 import ./game
+import ./sound
 
 const settling_steps = 3.0 * steps_per_second
 const longest_frame_ms = 250.0
@@ -29,8 +30,13 @@ pub live is_rolling = @playback is some(shown) and not shown.has_arrived
 pub live has_won = @playback is some(shown) and shown.has_arrived and shown.ride.is_win()
 pub live lit_jolts = @playback?.lit_jolts() else []
 
-pub fn roll() {
+pub fn roll_or_skip() {
+  if @is_rolling { skip_to_finish() } else { roll() }
+}
+
+fn roll() {
   rim = game.wheel.rim() else return
+  sound.wake()
   puzzle = game.route.puzzle
   fresh = Playback { ride: Frozen.of(ride.roll(rim, puzzle.road, puzzle.band)) }
   @latest = Trial { number: game.number, slots: game.wheel.slots, playback: fresh }
@@ -41,7 +47,7 @@ pub fn roll() {
   }
 }
 
-pub fn skip_to_finish() {
+fn skip_to_finish() {
   if @playback is some(shown) { set_clock(F64(shown.last_step() + 1)) }
 }
 
@@ -69,8 +75,12 @@ action play() {
 }
 
 fn set_clock(clock: F64) {
-  shown = @playback else return
-  has_arrived = shown.has_arrived or clock >= F64(shown.last_step())
-  if edit @latest is some(trial) { trial.playback = Playback { ..shown, clock, has_arrived } }
-  if has_arrived and not shown.has_arrived { game.count_ride(shown.ride.is_win()) }
+  before = @playback else return
+  after = before.moved_to(clock)
+  if edit @latest is some(trial) { trial.playback = after }
+  if after.seen_jolts().size > before.seen_jolts().size { sound.thud() }
+  if after.has_arrived and not before.has_arrived {
+    game.count_ride(after.ride.is_win())
+    if after.ride.is_win() { sound.chime() }
+  }
 }

@@ -44,8 +44,7 @@ view RollButton() {
 
 // The second half of a double click would land on Skip, and the ride would never be seen.
 fn press_roll(event: PointerEvent) {
-  if event.click_count > 1 { return }
-  if trial.is_rolling { trial.skip_to_finish() } else { trial.roll() }
+  if event.click_count <= 1 { trial.roll_or_skip() }
 }
 
 view Jolts() {
