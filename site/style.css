@@ -2,11 +2,11 @@
 
 @palette { color: #ffc457 }
 
-/* The canvases have the same colors, in src/paint/colors.stet. */
+/* The page is always dark. The canvases' colors are in src/paint/colors.stet. */
 :root {
-  --background: #1a1330;
-  --card: #261d42;
-  --popover: #332850;
+  --background: light-dark(white, #1a1330);
+  --card: light-dark(white, #261d42);
+  --popover: light-dark(white, #332850);
   --panel: #261d42;
   --tile: #332850;
   --cream: #fff3d6;

@@ -7,9 +7,9 @@ with test_tabs
 test "wedges go round the axle in the order that they're added" {
   tab = open_tab("/")
   expect tab.texts(css(".pile button")) == ["A 90°", "B 45°", "C 90°", "D 45°", "E 90°", "F 90°"]
-  expect fullness(tab) == "0°, 360° to go"
+  expect fullness(tab) == "0° of 360°"
   add(tab, "BAC")
-  expect fullness(tab) == "225°, 135° to go"
+  expect fullness(tab) == "225° of 360°"
   expect tab.is_disabled("Add A")
   expect bench_color(tab, 10.0, 400.0) == colors.of_wedge(1)
   expect bench_color(tab, 90.0, 590.0) == colors.of_wedge(0)
@@ -53,7 +53,7 @@ test "removing and clearing can be undone and redone" {
   tab.click("Remove B")
   expect order(tab) == "AC" and tab.is_enabled("Add B")
   tab.click("Clear")
-  expect fullness(tab) == "0°, 360° to go"
+  expect fullness(tab) == "0° of 360°"
   tab.click("Undo")
   tab.click("Undo")
   expect order(tab) == "ABC"

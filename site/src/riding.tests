@@ -6,6 +6,7 @@ with test_tabs
 
 test "the wheel can't roll until it's exactly one turn" {
   tab = open_tab("/")
+  expect verdict(tab).starts_with("Build a wheel") and tab.is_disabled("Roll")
   add(tab, "CEFB")
   expect tab.is_disabled("Roll")
   expect verdict(tab) == "The wheel needs 45° more before it can roll."

@@ -12,7 +12,7 @@ pub fn letter(id: Size) -> Text { "{Char(u8('A' + id))}" }
 pub fn length(micrometers: Int) -> Text { "{micrometers.abs().ceil_div(millimeter)} mm" }
 
 pub fn fullness(wheel: Wheel) -> Text {
-  if wheel.gap() == 0 { "360°, one full turn" } else { "{wheel.degrees()}°, {wheel.gap()}° to go" }
+  if wheel.gap() == 0 { "360°, one full turn" } else { "{wheel.degrees()}° of 360°" }
 }
 
 pub fn too_wide(wheel: Wheel, id: Size) -> Text {
@@ -21,6 +21,10 @@ pub fn too_wide(wheel: Wheel, id: Size) -> Text {
 }
 
 pub fn verdict(wheel: Wheel, playback: Playback?) -> Text {
+  if wheel.slots.is_empty() {
+    return "Build a wheel that keeps the axle in the green band, all the way to the flag."
+  }
+
   if wheel.gap() > 0 {
     return "The wheel needs {wheel.gap()}° more before it can roll."
   }

@@ -1,4 +1,4 @@
-// style.css repeats the ones that the markup uses too.
+// The canvases' colors. The markup's are in style.css.
 import ../rules/jolts { Lurch }
 
 pub const ink = "#1a1330"

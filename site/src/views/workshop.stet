@@ -21,6 +21,7 @@ pub view Workshop() {
   </div>
 }
 
+// The row of cards offers all of this to a keyboard and a screen reader.
 view Bench() {
   live canvas = easel.easel()
 
@@ -34,8 +35,7 @@ view Bench() {
   <figure class="bench">
     <canvas
       id="bench"
-      role="img"
-      aria-label="Your wheel"
+      role="presentation"
       on.mount={@canvas.watch(element)}
       on.pointerdown={hand.press_bench(event)}
       on.click={hand.click_bench(event)}
