@@ -1,4 +1,4 @@
-import test_tabs { open_tab, wait }
+import test_tabs { BrowserTab, open_tab, wait }
 import ./paint/colors
 import ./playing { add, build_square, roll, street_color, verdict }
 
@@ -76,4 +76,22 @@ test "the top orange is still aboard after a level ride, and not after a bumpy o
   tab.click("Flip B")
   roll(tab)
   expect street_color(tab, 6182.0 - 150.0, -1075.0) != colors.orange
+}
+
+fn sky(tab: BrowserTab) -> List<Text> {
+  List.filled_by(12, at => street_color(tab, -1300.0 + F64(at) * 25.0, -1050.0))
+}
+
+test "fireworks that are cut short don't hang in the sky when Undo brings the win back" {
+  tab = open_tab("/")
+  tab.set_frame_rate(5)
+  build_square(tab)
+  quiet = sky(tab)
+  roll(tab)
+  wait(600ms)
+  expect sky(tab) != quiet
+  tab.click("Flip B")
+  wait(1s)
+  tab.click("Undo")
+  expect verdict(tab).starts_with("Perfectly level!") and sky(tab) == quiet
 }

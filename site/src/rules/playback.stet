@@ -3,6 +3,7 @@ import ./jolts { Jolt }
 import ./ride { Ride }
 
 pub const steps_per_second = 130.0
+const settling_steps = 3.0 * steps_per_second
 
 // `clock` counts steps. It runs on past the finish, while things settle. Until the cart has
 // arrived, the rest of the ride is kept from the player.
@@ -13,6 +14,7 @@ pub fn Playback.moved_to(self, clock: F64) -> Playback {
 }
 
 pub fn Playback.last_step(self) -> Int { @ride.path.size - 1 }
+pub fn Playback.end(self) -> F64 { F64(@last_step()) + settling_steps }
 pub fn Playback.step(self) -> Int { @clock.floor().to_int_clamped(0, @last_step()) }
 
 pub fn Playback.last_seen(self) -> Int {

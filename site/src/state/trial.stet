@@ -6,7 +6,6 @@ import ../rules/wheel { Slot }
 import ./game
 import ./sound
 
-const settling_steps = 3.0 * steps_per_second
 const longest_frame_ms = 250.0
 
 data Trial { number: RoadNumber, slots: List<Slot>, playback: Playback }
@@ -41,7 +40,7 @@ fn roll() {
   fresh = Playback { ride: Frozen.of(ride.roll(rim, puzzle.road, puzzle.band)) }
   @latest = Trial { number: game.number, slots: game.wheel.slots, playback: fresh }
   if Window.matches_media("(prefers-reduced-motion: reduce)") {
-    set_clock(F64(fresh.last_step()) + settling_steps)
+    set_clock(fresh.end())
   } else {
     play()
   }
@@ -65,13 +64,21 @@ action play() {
   loop {
     now = await Window.next_frame()
     shown = @playback else break
-    if shown.clock >= F64(shown.last_step()) + settling_steps { return }
+    if shown.clock >= shown.end() { return }
     set_clock(shown.clock + steps_per_second * min(now - last_frame, longest_frame_ms) / 1000.0)
     last_frame = now
   }
 
-  // A ride that was cut short is dropped, or Undo would bring it back stranded halfway.
-  if @latest is some(trial) and not trial.playback.has_arrived { @latest = none }
+  cut_short()
+}
+
+// Undo can bring a ride back, and it mustn't come back frozen in the middle. So one that had
+// arrived jumps to its end, and one that hadn't is dropped.
+fn cut_short() {
+  trial = @latest.take() else return
+  if trial.playback.has_arrived {
+    @latest = Trial { ..trial, playback: trial.playback.moved_to(trial.playback.end()) }
+  }
 }
 
 fn set_clock(clock: F64) {
