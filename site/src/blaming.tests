@@ -51,3 +51,21 @@ test "the blame goes when the wheel changes, and comes back with Undo" {
   tab.click("Undo")
   expect tab.count(css(".jolts button")) == 2
 }
+
+test "a wedge that's too short is blamed in blue for a drop" {
+  tab = open_tab("/")
+  tab.click("Road 2")
+
+  // B is a spare whose radius is 510 mm, in the place of one whose radius is 640.
+  add(tab, "DBAC")
+  tab.click("Flip A")
+  roll(tab)
+  tab.type("Replay", "145")
+
+  // The wheel tips over D's last degree, 109, which slips back up the ramp to a depth of 627 mm.
+  // It's first over 30 mm down 21° later, since 638.5 cos 21° is 596.
+  expect verdict(tab).starts_with("Jolt 1: the rim from 130° to ")
+  expect verdict(tab).ends_with("on wedge B, falls short of the road.")
+  expect tab.texts(css(".axle .name.blamed b")) == ["B"]
+  expect bench_color(tab, 140.0, 510.0) == colors.drop
+}

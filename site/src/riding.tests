@@ -95,3 +95,15 @@ test "fireworks that are cut short don't hang in the sky when Undo brings the wi
   tab.click("Undo")
   expect verdict(tab).starts_with("Perfectly level!") and sky(tab) == quiet
 }
+
+test "a changed wheel's trace stays faintly behind" {
+  tab = open_tab("/")
+  add(tab, "CAEF")
+
+  // The round quarter passes over the second crown here.
+  before = street_color(tab, 1154.0, -182.0)
+  roll(tab)
+  tab.click("Remove A")
+  after = street_color(tab, 1154.0, -182.0)
+  expect after != before and after != colors.bump
+}

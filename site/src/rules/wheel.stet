@@ -104,10 +104,12 @@ pub fn Wheel.place(edit self, id: Size, at: Size) {
 // The radius of each degree that has a wedge, from degree 0.
 pub fn Wheel.radii(self) -> List<Radius> {
   claim result.size == @degrees()
+  claim result == laid_end_to_end(@wedges, @slots)
 
   var radii = List<Radius>()
   for at, slot in @slots {
     invariant radii.size == total_span(@wedges, @slots[..at])
+    invariant radii == laid_end_to_end(@wedges, @slots[..at])
 
     radii.extend(@wedge_in(slot).radii)
   }
@@ -115,9 +117,19 @@ pub fn Wheel.radii(self) -> List<Radius> {
   radii
 }
 
+spec fn laid_end_to_end(wedges: [Wedge], slots: [Slot]) -> [Radius] {
+  slots.flat_map(slot => radii_in(wedges, slot))
+}
+
+spec fn radii_in(wedges: [Wedge], slot: Slot) -> [Radius] {
+  if slot.id >= wedges.size { return [] }
+  if slot.is_flipped { wedges[slot.id].radii.reversed() } else { wedges[slot.id].radii }
+}
+
 // A wheel can roll if its wedges total exactly one turn, and not otherwise.
 pub fn Wheel.rim(self) -> Rim? {
   claim (result is not none) == (total_span(@wedges, @slots) == 360)
+  claim if result is some(rim) { rim.radii == @radii() }
 
   if @degrees() != full_turn { return none }
   Rim(@radii())
