@@ -60,3 +60,13 @@ test "removing and clearing can be undone and redone" {
   tab.click("Redo")
   expect order(tab) == "AC"
 }
+
+test "a card's picture turns over with its wedge" {
+  tab = open_tab("/")
+  add(tab, "B")
+
+  // The outline begins on the left edge, which is 22.5° from straight down, and 438 or 620 mm long.
+  expect (tab.attribute(css(".axle polygon"), "points") else "").starts_with("-168,405 ")
+  tab.click("Flip B")
+  expect (tab.attribute(css(".axle polygon"), "points") else "").starts_with("-237,573 ")
+}
