@@ -1,5 +1,5 @@
 import ./cut { Curve, cut }
-import ./samples { circle, millimeters, rim_of }
+import ./samples { circle, millimeters, rim_of, square }
 
 // A round wheel, apart from degrees 100 to 159, on a flat road.
 fn ride_with(flaw: Curve) -> Ride {
@@ -31,4 +31,14 @@ test "a hollow is blamed for a drop, and not the corners that the wheel rests on
 
   // It's lowest 29° past the hollow's first radius, which is 496.9 mm, at 500 - 496.9 cos 29°.
   expect millimeters(ride.path[jolt.peak].height).is_near(-65.4, 0.1)
+}
+
+test "the step that reaches the flag counts, and a jolt beyond it doesn't" {
+  // This square is a little too big, so it gets more out of step at every arch.
+  rim = rim_of(List.filled(4, cut(90, 604, 604, :straight)))
+  road = Road { template: square() }
+  expect rim.distance(716) < 2 * road.period() <= rim.distance(717)
+  expect roll(rim, road, 40_000).jolts.map(jolt => jolt.steps.first) == [717]
+  expect settle(rim, road, 718).height > 40_300
+  expect roll(rim, road, 40_300).is_win()
 }

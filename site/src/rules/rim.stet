@@ -35,3 +35,7 @@ pub fn Rim.lap(self) -> Int { @marks[full_turn] }
 pub fn Rim.distance(self, step: Int) -> Int {
   step.floor_div(full_turn) * @lap() + @marks[step.floor_mod(full_turn)]
 }
+
+pub proof fn each_step_moves_on(rim: Rim, step: Size) {
+  claim rim.distance(step) < rim.distance(step + 1)
+}

@@ -1,6 +1,6 @@
 // How any wheel rolls on any road. At each step it turns a degree, moves on by the radius that's
 // under its axle, and settles until some part of its rim rests on the road.
-import ./rim { Rim }
+import ./rim { Rim, each_step_moves_on }
 import ./road { Road }
 import ./wedge { full_turn }
 
@@ -17,15 +17,27 @@ const sines: List<Int> = List.filled_by(full_turn, degree => {
 // the wheel rests on, counted on through the turns as steps are.
 pub data Pose { x: Int, height: Int, contact: Int }
 
-pub fn finish_line(road: Road) -> Int { repeats_to_finish * road.period() }
+pub fn finish_line(road: Road) -> Int {
+  // The flag is where the road's own wheel ends its second turn.
+  claim result == road.template.distance(720)
+
+  repeats_to_finish * road.period()
+}
 
 // The axle's pose at each step from the start line to the finish.
 pub fn trace_path(rim: Rim, road: Road) -> List<Pose> {
   claim every step, pose in result { pose == settle(rim, road, step) }
   claim result.size > 0 and result[result.size - 1].x >= finish_line(road)
 
+  // A ride ends at the first step that reaches the flag, so nothing beyond that can lose it.
+  claim every step in 0..result.size - 1 { result[step].x < finish_line(road) }
+  claim terminates
+
   var path = List<Pose>()
   loop {
+    decreases max(0, finish_line(road) - rim.distance(path.size))
+
+    proof each_step_moves_on(rim, path.size)
     pose = settle(rim, road, path.size)
     path.push(pose)
     if pose.x >= finish_line(road) { return path }
