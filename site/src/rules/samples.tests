@@ -4,6 +4,11 @@ import ./rim { Rim }
 import ./wedge { Wedge }
 import ./wheel { Slot, Wheel }
 
+// Reads a wheel such as "F E' D", where a ' marks a flipped wedge.
+pub fn slots_of(letters: Str) -> List<Slot> {
+  letters.split(' ').list().map(word => Slot { id: word[0] - 'A', is_flipped: word.ends_with("'") })
+}
+
 pub fn rim_of(wedges: [Wedge]) -> Rim {
   slots = List.filled_by(wedges.size, id => Slot { id })
   Wheel.assembled(wedges, slots).rim() else panic("the wedges should total a turn")
