@@ -2,10 +2,27 @@
 //
 // On the first road, A is a round quarter, and C, E and F are sides of the square. B and D are half
 // sides, which both run from a side's middle out to a corner until they're flipped.
-import test_tabs { BrowserTab, TestColor, css }
+import test_tabs { BrowserTab, TestColor, css, open_blank_tab }
+
+pub fn open_saved(progress: Str) -> BrowserTab {
+  tab = open_blank_tab()
+  tab.store(:local, "progress", progress)
+  tab.visit("/")
+  tab
+}
+
+pub fn open_on_road(number: Int) -> BrowserTab { open_saved("\{\"last_road\":{number}}") }
 
 pub fn add(tab: BrowserTab, letters: Str) {
   for letter in letters.chars { tab.click("Add {letter}") }
+}
+
+// Builds a wheel such as "F E' D", where a ' marks a flipped wedge.
+pub fn build(tab: BrowserTab, wheel: Str) {
+  for word in wheel.split(' ') {
+    tab.click("Add {Char(word[0])}")
+    if word.ends_with("'") { tab.click("Flip {Char(word[0])}") }
+  }
 }
 
 // This isn't the order that the road was derived from.
