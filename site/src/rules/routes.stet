@@ -6,20 +6,39 @@ import ./puzzle { Puzzle, deal }
 import ./wedge { millimeter }
 
 pub type RoadNumber = Int where it >= 1
-pub data Route { title: Text, tip: Text, puzzle: Puzzle }
+
+pub type Route {
+  pub readonly number: RoadNumber,
+  pub readonly title: Text,
+  pub readonly tip: Text,
+  pub readonly puzzle: Puzzle,
+}
+  // One road's puzzle can't be played under another's number.
+  claim @puzzle == puzzle_for(@number)
 
 pub const festival_roads = Street.all.size
 
-// A number always gives the same road and the same pile, so that a saved wheel still fits it.
 pub fn route(number: RoadNumber) -> Route {
-  var rng = random.new(number)
+  claim result.number == number
+
+  puzzle = puzzle_for(number)
   street = Street.all.get(number - 1) else return Route {
+    number,
     title: "Open Road, mile {number - festival_roads}",
     tip: "Beyond the festival, there's always another road.",
-    puzzle: invent_puzzle(edit rng),
+    puzzle,
   }
 
-  puzzle = deal(street.wheel(), street.spares(), street.band * millimeter, edit rng)
+  Route { number, title: street.title, tip: street.tip, puzzle }
+}
+
+// A number always gives the same road and the same pile, so that a saved wheel still fits it.
+pub fn puzzle_for(number: RoadNumber) -> Puzzle {
+  claim result.band
+    == if number <= festival_roads { Street.all[number - 1].band * 1000 } else { 15_000 }
+
+  var rng = random.new(number)
+  street = Street.all.get(number - 1) else return invent_puzzle(edit rng)
+  deal(street.wheel(), street.spares(), street.band * millimeter, edit rng)
     else panic("a festival road can't be won")
-  Route { title: street.title, tip: street.tip, puzzle }
 }

@@ -1,14 +1,10 @@
 // The latest roll, and how much of it has been shown.
 import ../rules/playback { Playback, steps_per_second }
-import ../rules/ride
-import ../rules/routes { RoadNumber }
-import ../rules/wheel { Slot }
+import ../rules/trials { Trial }
 import ./game
 import ./sound
 
 const longest_frame_ms = 250.0
-
-data Trial { number: RoadNumber, slots: List<Slot>, playback: Playback }
 
 var latest: Trial? = none
 
@@ -34,13 +30,11 @@ pub fn roll_or_skip() {
 }
 
 fn roll() {
-  rim = game.wheel.rim() else return
+  fresh = Trial.start(game.route, game.wheel.slots) else return
   sound.wake()
-  puzzle = game.route.puzzle
-  fresh = Playback { ride: Frozen.of(ride.roll(rim, puzzle.road, puzzle.band)) }
-  @latest = Trial { number: game.number, slots: game.wheel.slots, playback: fresh }
+  @latest = fresh
   if Window.matches_media("(prefers-reduced-motion: reduce)") {
-    set_clock(fresh.end())
+    set_clock(fresh.playback.end())
   } else {
     play()
   }
@@ -76,15 +70,14 @@ action play() {
 // arrived jumps to its end, and one that hadn't is dropped.
 fn cut_short() {
   trial = @latest.take() else return
-  if trial.playback.has_arrived {
-    @latest = Trial { ..trial, playback: trial.playback.moved_to(trial.playback.end()) }
-  }
+  if trial.playback.has_arrived { @latest = trial.moved_to(trial.playback.end()) }
 }
 
 fn set_clock(clock: F64) {
   before = @playback else return
-  after = before.moved_to(clock)
-  if edit @latest is some(trial) { trial.playback = after }
+  trial = @latest?.moved_to(clock) else return
+  after = trial.playback
+  @latest = copy trial
   if after.seen_jolts().size > before.seen_jolts().size { sound.thud() }
   if after.has_arrived and not before.has_arrived {
     game.count_ride(after.ride.is_win())
