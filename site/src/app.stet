@@ -3,11 +3,16 @@ import widgets/shortcuts
 import widgets/tabs
 import widgets/toasts
 import widgets/tooltips
+import ./state/game
 import ./state/sound
 import ./views/help { Help }
 import ./views/roads { RoadTabs }
 import ./views/stage { Stage }
 import ./views/workshop { Workshop }
+
+// Nothing else saves. The first three each call one of the proved methods of Progress, and the last
+// only saves whether the sound is on.
+claim never uses Storage.set except [game.go_to, game.keep, game.count_ride, sound.toggle]
 
 view Page() {
   var keys = shortcuts.Listener()

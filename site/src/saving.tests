@@ -1,5 +1,5 @@
 import test_tabs { css, open_blank_tab, open_tab, wait }
-import ./playing { add, build_square, order, roll, verdict }
+import ./playing { add, build, build_square, order, roll, verdict }
 
 with test_tabs
 
@@ -17,6 +17,32 @@ test "a win is counted once, leads to the next road and outlasts a reload" {
   tab.click("Road 1 won")
   expect tab.is_visible("Won in 2 rolls")
   expect order(tab) == "CBDEF"
+}
+
+test "a road isn't won until the cart reaches the flag" {
+  tab = open_tab("/")
+  tab.set_frame_rate(4)
+  build_square(tab)
+  tab.click("Roll")
+
+  // The ride takes 5.5 seconds.
+  wait(5s)
+  expect verdict(tab) == "Rolling…" and tab.count(css(".won, .score, .win")) == 0
+  tab.reload()
+  expect tab.count(css(".won, .score")) == 0
+  tab.click("Roll")
+  wait(10s)
+  expect tab.count(css(".won, .score, .win")) == 3 and tab.is_visible("Won in 1 roll")
+}
+
+test "a lost ride is counted once, however often it's replayed" {
+  tab = open_tab("/")
+  add(tab, "CBDEF")
+  roll(tab)
+  for step in ["0", "720", "300", "720"] { tab.type("Replay", step) }
+  tab.click("Flip B")
+  roll(tab)
+  expect tab.is_visible("Won in 2 rolls")
 }
 
 test "a ride and its undo steps don't follow the player to another road" {
@@ -49,6 +75,43 @@ test "two tabs share their wheels, and each keeps its own road" {
   add(second, "C")
   add(first, "D")
   expect (order(first), order(second)) == ("ABD", "C")
+}
+
+test "rides in three tabs at once each count for their own road" {
+  set_time_limit(2m)
+  tabs = [open_tab("/"), open_tab("/"), open_tab("/")]
+  for at, wheel in ["F' C E D' B", "D B A' C", "C' F' A E'"] {
+    tabs[at].set_frame_rate(4)
+    tabs[at].click("Road {at + 1}")
+    build(tabs[at], wheel)
+  }
+
+  for tab in tabs { tab.click("Roll") }
+  expect tabs.all(tab => verdict(tab) == "Rolling…")
+  wait(8s)
+  for tab in tabs {
+    expect tab.is_visible("Road 1 won") and tab.is_visible("Road 3 won")
+    expect tab.count(css(".won")) == 2
+  }
+}
+
+test "a ride is called off when another tab takes a wedge from its wheel" {
+  (first, second) = (open_tab("/"), open_tab("/"))
+  first.set_frame_rate(4)
+  build_square(first)
+  first.click("Roll")
+  second.click("Remove C")
+  wait(8s)
+  expect verdict(first) == "The wheel needs 90° more before it can roll."
+  expect first.count(css(".won")) == 0
+}
+
+test "a tab that missed another's win doesn't erase it" {
+  tab = open_tab("/")
+  tab.store(:local, "progress", `{"attempts":[[2,{"is_won":true}]]}`, is_heard: false)
+  add(tab, "A")
+  tab.reload()
+  expect tab.is_visible("Road 2 won") and order(tab) == "A"
 }
 
 test "the game can be won while storage is full" {

@@ -1,44 +1,84 @@
 // What's saved between visits.
 import json { Json }
-import ./routes { RoadNumber }
+import ./ride { roll }
+import ./routes { RoadNumber, puzzle_for }
+import ./trials { Trial }
 import ./wheel { Slot }
 
 // `rolls` counts the rides that reached the finish, up to and including the first win.
 pub data Attempt { slots: List<Slot> = [], rolls: Size = 0, is_won: Bool = false }
 pub Attempt is Json
 
-pub data Progress { last_road: RoadNumber = 1, attempts: Map<Int, Attempt> = Map() }
+pub type Progress { pub readonly last_road: RoadNumber = 1, attempts: Map<Int, Attempt> = Map() }
+  // Nothing but a ride changes which roads are won.
+  claim every method except [count_ride] {
+    every road: RoadNumber { @attempt(road).is_won == (old self).attempt(road).is_won }
+  }
+
 pub Progress is Json
+
+pub fn Progress.new() -> Progress {
+  claim every road: RoadNumber { not result.attempt(road).is_won }
+
+  Progress {}
+}
 
 pub fn Progress.attempt(self, number: RoadNumber) -> Attempt {
   @attempts.get(number) else Attempt {}
 }
 
 pub fn Progress.first_unwon(self, from: RoadNumber) -> RoadNumber {
+  claim result >= from and not @attempt(result).is_won
+  claim every road in from..result { @attempt(road).is_won }
+
   var number = from
   while @attempt(number).is_won { number += 1 }
 
   number
 }
 
+pub fn Progress.visit(edit self, number: RoadNumber) {
+  claim @last_road == number and @attempts == old @attempts
+
+  @last_road = number
+}
+
 pub fn Progress.keep_wheel(edit self, number: RoadNumber, slots: [Slot]) {
-  claim keeps_wins(old self, self)
+  claim @attempt(number).slots == slots and @attempt(number).rolls == old @attempt(number).rolls
+  claim keeps_other_roads(old self, self, number)
 
   @attempts.get_or_insert(number, Attempt {}).slots = slots
 }
 
-pub fn Progress.count_ride(edit self, number: RoadNumber, is_win: Bool) {
-  claim keeps_wins(old self, self)
-  claim @attempt(number).is_won == (is_win or old @attempt(number).is_won)
+pub fn Progress.count_ride(edit self, trial: Trial) {
+  spec before = old @attempt(trial.number)
 
-  edit attempt = @attempts.get_or_insert(number, Attempt {})
+  // A road becomes won just when a whole wheel from its pile has ridden it to the flag, without
+  // leaving its band.
+  claim if puzzle_for(trial.number) returns puzzle {
+    if puzzle.wheel(trial.slots).rim() is some(rim) {
+      path = roll(rim, puzzle.road, puzzle.band).path
+      is_level = every pose in path { pose.height.abs() <= puzzle.band }
+      @attempt(trial.number).is_won == (before.is_won or (trial.playback.has_arrived and is_level))
+    } else {
+      false
+    }
+  }
+
+  spec is_counted = trial.playback.has_arrived and not before.is_won
+  claim @attempt(trial.number).rolls == before.rolls + (if is_counted { 1 } else { 0 })
+  claim @attempt(trial.number).slots == before.slots
+  claim keeps_other_roads(old self, self, trial.number)
+
+  if not trial.playback.has_arrived { return }
+  edit attempt = @attempts.get_or_insert(trial.number, Attempt {})
   if attempt.is_won { return }
   attempt.rolls += 1
-  attempt.is_won = is_win
+  attempt.is_won = trial.playback.ride.is_win()
 }
 
-spec fn keeps_wins(before: Progress, after: Progress) -> Bool {
-  every number, attempt in before.attempts {
-    not attempt.is_won or after.attempts.get(number)?.is_won == true
+spec fn keeps_other_roads(before: Progress, after: Progress, number: RoadNumber) -> Bool {
+  every road: Int {
+    road == number or after.attempts.get(road) == before.attempts.get(road)
   }
 }

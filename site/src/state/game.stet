@@ -3,10 +3,11 @@ import storage
 import extra/undo
 import ../rules/progress { Progress }
 import ../rules/routes { RoadNumber }
+import ../rules/trials { Trial }
 import ../rules/wheel { Slot, Wheel }
 
 pub var history = undo.History<List<Slot>>.new()
-live saved = storage.slot("progress", Progress {}, on.outside_change: @history.clear())
+live saved = storage.slot("progress", Progress(), on.outside_change: @history.clear())
 
 // Each tab has its own road, so this only starts from the saved one.
 pub var number: RoadNumber = @saved.value.last_road
@@ -20,13 +21,10 @@ pub fn go_to(road: RoadNumber) {
   if road == @number { return }
   @number = road
   @history.clear()
-  @saved.change(it => it.last_road = road)
+  @saved.change(it => it.visit(road))
 }
 
-pub fn count_ride(is_win: Bool) {
-  road = @number
-  @saved.change(it => it.count_ride(road, is_win))
-}
+pub fn count_ride(trial: Trial) { @saved.change(it => it.count_ride(trial)) }
 
 pub fn place(id: Size, at: Size) { rebuild((edit it) => it.place(id, at)) }
 

@@ -80,7 +80,7 @@ fn set_clock(clock: F64) {
   @latest = copy trial
   if after.seen_jolts().size > before.seen_jolts().size { sound.thud() }
   if after.has_arrived and not before.has_arrived {
-    game.count_ride(after.ride.is_win())
+    game.count_ride(trial)
     if after.ride.is_win() { sound.chime() }
   }
 }
