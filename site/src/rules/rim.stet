@@ -8,6 +8,14 @@ pub type Rim { pub readonly radii: List<Radius>, pub readonly marks: List<Int> }
   claim @radii.size == full_turn and @marks.size == full_turn + 1
   claim @marks[0] == 0 and @marks[full_turn] > 0
   claim every step in 0..full_turn { @marks[step] < @marks[step + 1] }
+  claim every step in 0..full_turn {
+    is_one_degree(@marks[step + 1] - @marks[step], @radii[step], @radii[(step + 1) % full_turn])
+  }
+
+// A degree's arc is 0.0174533 times its mean radius. This allows 3 micrometers for rounding.
+spec fn is_one_degree(length: Int, from: Int, to: Int) -> Bool {
+  (20_000_000 * length - 174_533 * (from + to)).abs() <= 3 * 20_000_000
+}
 
 pub fn Rim.new(take radii: List<Radius>) -> Rim {
   proved require radii.size == full_turn
@@ -38,4 +46,15 @@ pub fn Rim.distance(self, step: Int) -> Int {
 
 pub proof fn each_step_moves_on(rim: Rim, step: Size) {
   claim rim.distance(step) < rim.distance(step + 1)
+}
+
+// A ride begins on the start line, and each step covers a degree of the rim under the axle.
+pub proof fn each_step_covers_a_degree(rim: Rim, step: Size) {
+  claim rim.distance(0) == 0
+  claim rim.radius(step) == rim.radii[step % 360]
+  claim is_one_degree(
+    rim.distance(step + 1) - rim.distance(step),
+    rim.radius(step),
+    rim.radius(step + 1),
+  )
 }

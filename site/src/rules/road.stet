@@ -28,3 +28,12 @@ pub proof fn the_road_repeats(road: Road, x: Int, later: Int) {
 pub proof fn the_road_meets_its_wheel(road: Road, step: Int) {
   claim road.depth_at(road.template.distance(step)) == road.template.radius(step)
 }
+
+// Between two steps, the road has no spike or pit that its own wheel would have passed over.
+pub proof fn the_road_is_smooth(road: Road, step: Int, x: Int) {
+  require 0 <= step < 360 and road.template.marks[step] <= x < road.template.marks[step + 1]
+
+  spec near = road.template.radius(step)
+  spec far = road.template.radius(step + 1)
+  claim min(near, far) <= road.depth_at(x) <= max(near, far)
+}

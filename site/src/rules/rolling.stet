@@ -64,6 +64,11 @@ pub fn settle(rim: Rim, road: Road, step: Int) -> Pose {
 
 // How high the axle is if this degree of the rim just touches the road.
 pub fn touching_height(rim: Rim, road: Road, step: Int, degree: Int) -> Int {
+  // The degree that's under the axle points straight down.
+  claim if degree == step {
+    result == rim.radius(step) - road.depth_at(rim.distance(step))
+  }
+
   radius = rim.radius(degree)
   ahead = times_sine(radius, degree - step)
   below = times_sine(radius, degree - step + quarter_turn)

@@ -30,11 +30,24 @@ pub fn Wheel.new(take wedges: List<Wedge>) -> Wheel {
 // Puts on as many of the slots as it can, in order. They may be anything, as saved ones are.
 pub fn Wheel.assembled(take wedges: List<Wedge>, slots: [Slot]) -> Wheel {
   claim result.wedges == wedges
+  claim if all_fit(wedges, slots) { result.slots == slots }
 
   var wheel = Wheel(wedges)
   for slot in slots { _ = wheel.add(slot, wheel.slots.size) }
 
   wheel
+}
+
+spec fn all_fit(wedges: [Wedge], slots: [Slot]) -> Bool {
+  total_span(wedges, slots) <= full_turn and every later in 0..slots.size {
+    slots[later].id < wedges.size
+      and every earlier in 0..later { slots[earlier].id != slots[later].id }
+  }
+}
+
+// The page keeps only a wheel's slots, and assembles it again from those after every change.
+pub proof fn a_wheel_is_rebuilt_from_its_slots(wheel: Wheel) {
+  claim Wheel.assembled(wheel.wedges, wheel.slots).slots == wheel.slots
 }
 
 pub fn Wheel.degrees(self) -> Int {
@@ -53,6 +66,12 @@ pub fn Wheel.wedge_in(self, slot: Slot) -> Wedge {
 }
 
 pub fn Wheel.can_add(self, id: Size) -> Bool {
+  // A wedge that's in the pile is refused only if it would take the wheel past 360°.
+  claim result
+    == (id < @wedges.size
+      and (every slot in @slots { slot.id != id })
+      and total_span(@wedges, @slots) + @wedges[id].radii.size <= 360)
+
   id < @wedges.size and not @has(id) and @wedges[id].span() <= @gap()
 }
 
@@ -93,13 +112,20 @@ pub fn Wheel.place(edit self, id: Size, at: Size) {
   // Reordering a wheel never loses or flips a wedge.
   claim if old @has(id) { is_permutation(@slots, old @slots) }
 
+  // The wedge goes where it was put, and the others keep their order.
+  claim if @has(id) { @slots[min(at, @slots.size - 1)].id == id }
+  claim all_but(id, @slots) == all_but(id, old @slots)
+
   if @position(id) is some(from) {
     slot = @slots.remove(from)
+    prove all_but(id, @slots) == all_but(id, old @slots)
     @slots.insert(min(at, @slots.size), slot)
   } else {
     _ = @add(Slot { id }, min(at, @slots.size))
   }
 }
+
+spec fn all_but(id: Size, slots: [Slot]) -> [Slot] { slots.filter(slot => slot.id != id) }
 
 // The radius of each degree that has a wedge, from degree 0.
 pub fn Wheel.radii(self) -> List<Radius> {
