@@ -35,7 +35,8 @@ pub fn culprit(lurch: Lurch, step: Int, pose: Pose) -> Int {
 pub fn find_jolts(path: [Pose], band: Size) -> List<Jolt> {
   // No step outside the band is missed, and no jolt is made up or split in two.
   claim every step in 0..path.size {
-    lurch_at(path[step], band) is none or any jolt in result { jolt.steps.has(step) }
+    lurch_at(path[step], band) is none
+      or any jolt in result { jolt.steps.first <= step <= jolt.steps.last }
   }
 
   claim every jolt in result { describes(jolt, path, band) }
@@ -86,7 +87,7 @@ spec fn describes_so_far(jolt: Jolt, path: [Pose], band: Size) -> Bool {
     and every step in first..=last {
       lurch_at(path[step], band) == jolt.lurch
         and path[step].height.abs() <= path[jolt.peak].height.abs()
-        and jolt.rim.has(culprit(jolt.lurch, step, path[step]))
+        and jolt.rim.first <= culprit(jolt.lurch, step, path[step]) <= jolt.rim.last
     }
     and any step in first..=last { culprit(jolt.lurch, step, path[step]) == jolt.rim.first }
     and any step in first..=last { culprit(jolt.lurch, step, path[step]) == jolt.rim.last }

@@ -33,5 +33,19 @@ pub fn Playback.current_jolt(self) -> Size? {
 
 // While the cart is in a jolt, only that one is lit, since their stretches of rim may overlap.
 pub fn Playback.lit_jolts(self) -> List<Jolt> {
+  // Only the ride's own jolts are lit, none before the cart gets there, and all past the finish.
+  claim every jolt in result {
+    @ride.jolts.has(jolt) and (@has_arrived or jolt.steps.first <= @step())
+  }
+
+  claim if @has_arrived and @clock > F64(@ride.path.size - 1) {
+    every jolt in @ride.jolts { jolt.steps.first >= @ride.path.size or result.has(jolt) }
+  }
+
+  // If the cart is in a jolt, that one is lit alone.
+  claim if @clock <= F64(@ride.path.size - 1) and @ride.jolts.any(jolt => jolt.steps.has(@step())) {
+    result.size == 1 and result[0].steps.has(@step())
+  }
+
   if @current_jolt() is some(current) { [@ride.jolts[current]] } else { @seen_jolts() }
 }

@@ -167,6 +167,13 @@ pub data Mounted { id: Size, start: Int, wedge: Wedge }
 pub fn Mounted.end(self) -> Int { @start + @wedge.span() }
 
 pub fn Wheel.mounted(self) -> List<Mounted> {
+  claim result.size == @slots.size
+  claim every at, mounted in result {
+    mounted.id == @slots[at].id
+      and mounted.start == total_span(@wedges, @slots[..at])
+      and mounted.wedge.radii == radii_in(@wedges, @slots[at])
+  }
+
   var all = List<Mounted>(), start = 0
   for slot in @slots {
     all.push(Mounted { id: slot.id, start, wedge: @wedge_in(slot) })
