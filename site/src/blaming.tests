@@ -1,6 +1,6 @@
 import test_tabs { BrowserTab, css, open_tab }
 import ./paint/colors
-import ./playing { add, bench_color, roll, street_color, verdict }
+import ./playing { add, bench_color, build, open_on_road, ramps_color, roll, street_color, verdict }
 
 with test_tabs
 
@@ -68,4 +68,38 @@ test "a wedge that's too short is blamed in blue for a drop" {
   expect verdict(tab).ends_with("on wedge B, falls short of the road.")
   expect tab.texts(css(".axle .name.blamed b")) == ["B"]
   expect bench_color(tab, 140.0, 510.0) == colors.drop
+}
+
+fn ride_with_a_short_wedge() -> BrowserTab {
+  tab = open_on_road(2)
+  build(tab, "D B A' C")
+  roll(tab)
+  tab
+}
+
+test "the lit rim is the stretch that's named, and no more of its wedge" {
+  tab = ride_with_a_short_wedge()
+  tab.click("Jolt 1, a drop of 112 mm")
+  expect verdict(tab) == "Jolt 1: the rim from 130° to 164°, on wedge B, falls short of the road."
+  for degrees in 130..=164 by 2 { expect bench_color(tab, F64(degrees), 510.0) == colors.drop }
+
+  // B runs from 110° to 180°, and the line's round ends add about 3° each.
+  for degrees in [112.0, 126.0, 168.0, 178.0] {
+    expect bench_color(tab, degrees, 510.0) != colors.drop
+  }
+}
+
+test "drops are traced and numbered in blue below the band, and bumps in red above it" {
+  tab = ride_with_a_short_wedge()
+  expect tab.texts(css(".jolts button b")) == ["1 ▼", "2 ▼", "3 ▲", "4 ▼", "5 ▼", "6 ▲"]
+
+  // The second jolt is worst 1,893 mm along, and the third 3,875 mm along.
+  expect tab.is_visible("Jolt 2, a drop of 80 mm") and tab.is_visible("Jolt 3, a bump of 44 mm")
+  expect ramps_color(tab, 1900.0, 79.0) == colors.drop
+  expect ramps_color(tab, 2500.0, 0.0) == colors.level
+  expect ramps_color(tab, 3850.0, -44.0) == colors.bump
+
+  // These points are on their badges, beside the numbers.
+  expect ramps_color(tab, 1893.0 + 48.0, 79.0 + 135.0) == colors.drop
+  expect ramps_color(tab, 3875.0 + 48.0, -44.0 - 135.0) == colors.bump
 }

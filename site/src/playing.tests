@@ -55,13 +55,18 @@ pub fn bench_color(tab: BrowserTab, degrees: F64, radius: F64) -> Text {
 
 // The color at a place on the first road, in millimeters from the start line and below the level
 // line. Its eight arches are each 773 mm wide, and a wide window has them in its middle.
-pub fn street_color(tab: BrowserTab, x: F64, y: F64) -> Text {
+pub fn street_color(tab: BrowserTab, x: F64, y: F64) -> Text { color_by_middle(tab, x - 3091.0, y) }
+
+// The same for the second road, which repeats every 3,057 mm.
+pub fn ramps_color(tab: BrowserTab, x: F64, y: F64) -> Text { color_by_middle(tab, x - 3057.0, y) }
+
+fn color_by_middle(tab: BrowserTab, x: F64, y: F64) -> Text {
   box = tab.bounding_box(css("#street"))
   scale = box.height / 2520.0
-  (left, top) = (box.width / 2.0 + (x - 3091.0) * scale, box.height + (y - 880.0) * scale)
+  (left, top) = (box.width / 2.0 + x * scale, box.height + (y - 880.0) * scale)
   hex(tab.color_at(css("#street"), left, top))
 }
 
-fn hex(color: TestColor) -> Text {
+pub fn hex(color: TestColor) -> Text {
   if color.a < 128 { "clear" } else { "#{color.r.hex(2)}{color.g.hex(2)}{color.b.hex(2)}" }
 }

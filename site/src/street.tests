@@ -1,6 +1,6 @@
 import test_tabs { css, open_tab }
 import ./paint/colors
-import ./playing { add, roll, street_color }
+import ./playing { add, build_square, hex, open_on_road, ramps_color, roll, street_color }
 
 with test_tabs
 
@@ -13,6 +13,19 @@ test "the road is drawn with its arches 438 mm below the level line, and its not
   expect street_color(tab, 1927.0, 415.0) != colors.road
   expect street_color(tab, 2313.0, 660.0) == colors.road
   expect street_color(tab, 2313.0, 570.0) != colors.road
+}
+
+test "a lopsided road is drawn the way round that it's ridden, in both repeats" {
+  tab = open_on_road(2)
+  backdrop = ramps_color(tab, 1600.0, 150.0)
+
+  // It sinks from 380 to 640 mm in the first 954, and rises again between 1,736 and 2,258.
+  for start in [0.0, 3057.0] {
+    for (x, depth) in [(700.0, 571.0), (1600.0, 640.0), (2000.0, 509.0), (2450.0, 380.0)] {
+      expect ramps_color(tab, start + x, depth - 25.0) == backdrop
+      expect ramps_color(tab, start + x, depth + 10.0) != backdrop
+    }
+  }
 }
 
 test "each wedge's track lies under the road that it will roll over" {
@@ -41,4 +54,19 @@ test "the busiest road fits a phone, with its whole pile on the first screen" {
   add(tab, "GDAFHELB")
   roll(tab)
   expect not tab.overflows_horizontally(css("html"))
+}
+
+test "on a phone, the view follows the cart" {
+  tab = open_tab("/")
+  tab.resize(390, 800)
+  build_square(tab)
+  roll(tab)
+  for step in ["270", "450"] {
+    tab.type("Replay", step)
+
+    // The canvas is 4,041 mm across, and the hub's brass ring is 36 mm from the axle.
+    box = tab.bounding_box(css("#street"))
+    above_axle = box.height - (880.0 + 36.0) * box.width / 4041.0
+    expect hex(tab.color_at(css("#street"), box.width / 2.0, above_axle)) == colors.brass
+  }
 }
