@@ -67,3 +67,16 @@ test "a drag that's interrupted changes nothing" {
   tab.pointer_up()
   expect order(tab) == "BAC" and bench_color(tab, 41.0, 520.0) == colors.of_wedge(1)
 }
+
+test "a wedge that's in hand doesn't go with the player to another road" {
+  tab = open_tab("/")
+  add(tab, "BAC")
+  point_at_bench(tab, 20.0)
+  tab.pointer_down()
+  point_at_bench(tab, 200.0)
+  tab.press_in("Road 1", "right")
+  tab.pointer_up()
+  expect tab.is_visible("The Ramps") and order(tab) == ""
+  tab.click("Road 1")
+  expect order(tab) == "BAC"
+}

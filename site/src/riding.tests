@@ -1,6 +1,6 @@
-import test_tabs { BrowserTab, open_tab, wait }
+import test_tabs { BrowserTab, css, open_tab, wait }
 import ./paint/colors
-import ./playing { add, build_square, roll, street_color, verdict }
+import ./playing { add, build, build_square, roll, street_color, verdict }
 
 with test_tabs
 
@@ -96,6 +96,16 @@ test "fireworks that are cut short don't hang in the sky when Undo brings the wi
   expect verdict(tab).starts_with("Perfectly level!") and sky(tab) == quiet
 }
 
+test "a lost ride isn't celebrated" {
+  tab = open_tab("/")
+  tab.set_frame_rate(5)
+  add(tab, "CBDEF")
+  quiet = sky(tab)
+  roll(tab)
+  wait(600ms)
+  expect sky(tab) == quiet and tab.count(css(".win")) == 0
+}
+
 test "a changed wheel's trace stays faintly behind" {
   tab = open_tab("/")
   add(tab, "CAEF")
@@ -106,4 +116,19 @@ test "a changed wheel's trace stays faintly behind" {
   tab.click("Remove A")
   after = street_color(tab, 1154.0, -182.0)
   expect after != before and after != colors.bump
+}
+
+test "a ride isn't shown on another road, even if the wheel there has the same letters" {
+  tab = open_tab("/")
+  untraced = street_color(tab, 3000.0, 0.0)
+  tab.click("Road 3")
+  build(tab, "C' F' A E'")
+  roll(tab)
+  expect tab.count(css(".win")) == 1 and street_color(tab, 3000.0, 0.0) != untraced
+  tab.click("Road 1")
+  expect street_color(tab, 3000.0, 0.0) == untraced
+  build(tab, "C' F' A E'")
+  expect verdict(tab) == "The wheel is whole. Roll it!"
+  roll(tab)
+  expect tab.count(css(".win")) == 0 and tab.count(css(".won")) == 1
 }

@@ -1,5 +1,6 @@
 import test_tabs { css, open_blank_tab, open_tab, wait }
-import ./playing { add, build, build_square, order, roll, verdict }
+import ./playing { add, build, build_square, open_saved, order, roll, verdict }
+import ./rules/samples { slots_of }
 
 with test_tabs
 
@@ -56,6 +57,30 @@ test "a ride and its undo steps don't follow the player to another road" {
   expect tab.count(css(".won")) == 0
   tab.click("Road 1")
   expect verdict(tab) == "The wheel is whole. Roll it!"
+}
+
+// This spells out the text that players already have in their browsers.
+fn saved_attempt(road: Int, wheel: Str) -> Text {
+  slots = slots_of(wheel).map(slot => "\{\"id\":{slot.id},\"is_flipped\":{slot.is_flipped}}")
+  "[{road},\{\"slots\":[{slots.join(",")}],\"rolls\":2,\"is_won\":false}]"
+}
+
+test "a winning wheel that was saved for each road still wins it" {
+  set_time_limit(2m)
+  wheels = [
+    "F' C E D' B", "D E A' C'", "C' F' A E'", "E' D C' G' B", "A' D G E B F", "A E' C D' F' B",
+    "E A D B' J' C I'", "G' D A F' H B E' L", "C A' F B D E'", "H' E' D B' I' K J A",
+  ]
+
+  attempts = List.filled_by(wheels.size, at => saved_attempt(at + 1, wheels[at]))
+  tab = open_saved(`{"last_road":1,"attempts":[` + attempts.join(",") + "]}")
+  for _ in wheels {
+    roll(tab)
+    expect tab.is_visible("Won in 3 rolls")
+    tab.click("Next road")
+  }
+
+  expect tab.is_visible("Open Road, mile 3") and tab.count(css(".won")) == 8
 }
 
 test "a saved wheel that breaks the rules keeps only what fits" {
