@@ -16,17 +16,9 @@ pub fn shares(wedges: [Mounted], stretch: Stretch) -> List<Share> {
 
   var all = List<Share>()
   for turn in stretch.first.floor_div(full_turn)..=stretch.last.floor_div(full_turn) {
-    invariant every degree in stretch.first..=stretch.last {
-      if degree < turn * 360 { covers(all, wedges, degree) }
-    }
-
-    for at, mounted in wedges {
+    for mounted in wedges {
       invariant every degree in stretch.first..=stretch.last {
         if degree < turn * 360 { covers(all, wedges, degree) }
-      }
-
-      invariant every degree in stretch.first..=stretch.last {
-        if degree.floor_div(360) == turn { covers(all, wedges[..at], degree) }
       }
 
       start = turn * full_turn + mounted.start

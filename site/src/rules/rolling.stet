@@ -37,6 +37,7 @@ pub fn trace_path(rim: Rim, road: Road) -> List<Pose> {
   loop {
     decreases max(0, finish_line(road) - rim.distance(path.size))
 
+    // The flag gets nearer at every step.
     proof each_step_moves_on(rim, path.size)
     pose = settle(rim, road, path.size)
     path.push(pose)

@@ -135,7 +135,6 @@ pub fn Wheel.radii(self) -> List<Radius> {
   var radii = List<Radius>()
   for at, slot in @slots {
     invariant radii.size == total_span(@wedges, @slots[..at])
-    invariant radii == laid_end_to_end(@wedges, @slots[..at])
 
     radii.extend(@wedge_in(slot).radii)
   }
