@@ -103,3 +103,17 @@ test "drops are traced and numbered in blue below the band, and bumps in red abo
   expect ramps_color(tab, 1893.0 + 48.0, 79.0 + 135.0) == colors.drop
   expect ramps_color(tab, 3875.0 + 48.0, -44.0 - 135.0) == colors.bump
 }
+
+test "a wedge that hangs clear of the road between two corners isn't blamed for their bump" {
+  tab = open_on_road(2)
+
+  // B is round, 510 mm out, from 0° to 70°. The corners of D and A beside it are 640 mm out.
+  build(tab, "B A' C D")
+  roll(tab)
+  tab.click(css(".jolts button:first-child"))
+  expect tab.texts(css(".axle .name.blamed b")) == ["A", "D"]
+  expect verdict(tab).contains("on wedges D and A,")
+  expect bench_color(tab, 35.0, 490.0) == colors.of_wedge(1)
+  expect bench_color(tab, 359.5, 638.0) == colors.bump
+  expect bench_color(tab, 70.5, 638.0) == colors.bump
+}
