@@ -42,6 +42,15 @@ pub fn find_jolts(path: [Pose], band: Size) -> List<Jolt> {
   claim every jolt in result { describes(jolt, path, band) }
   claim every at in 1..result.size { result[at - 1].steps.last < result[at].steps.first }
 
+  // No rim is blamed unless the cart stood on it in that bump, or it hung short in that drop.
+  claim every jolt in result {
+    every degree in jolt.rim.first..=jolt.rim.last {
+      any step in jolt.steps.first..=jolt.steps.last {
+        degree == if path[step].height > 0 { path[step].contact } else { step }
+      }
+    }
+  }
+
   var jolts = List<Jolt>(), step = 0
   while step < path.size {
     if lurch_at(path[step], band) is some(lurch) {
