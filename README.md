@@ -20,7 +20,7 @@ The spec leaves these open, so they were decided here.
 - A ride starts with the first wedge's first degree under the axle, so the right wheel can lose if it starts on the wrong wedge. It ends at the first step that reaches a flag two repeats along, and that step counts.
 - The wheel turns a degree at a time, moves on by the radius that's under its axle, and rests on whichever degree of its rim touches first. There's no momentum, and a corner of a wrong wheel may slide.
 - A jolt is an unbroken run of steps above the band, or below it. The band's edges count as inside.
-- A bump is blamed on the rim that's touching the road, and a drop on the rim under the axle. The highlighted stretch runs from the first of those degrees to the last, so it includes any in between.
+- A bump is blamed on the rim that's touching the road, and a drop on the rim under the axle. Only those degrees are highlighted, so a bump's stretch is in parts if the wheel steps over some rim without touching it.
 - A wedge that would take the wheel past 360° is refused.
 
 ## The rules that it keeps
@@ -33,7 +33,7 @@ They're in site/src/rules, which has no vars or views. Each proof is about calls
 | Any wheel that keeps the axle in the band wins | A ride ends at the first step that reaches the flag, two repeats along. It wins if and only if the axle is in the band at every step. Each step covers a degree's arc of rim, to within 0.003 mm, and leaves the axle at the least height that keeps every degree out of the road. | The trigonometry that places the degrees that aren't under the axle is only tested, against shapes worked out by hand, and against a plain model on generated wheels. |
 | A road is won only by riding it | Counting a ride marks its road as won if and only if a whole wheel from that road's pile has reached that road's flag inside that road's band. It changes no other road, and never takes a win back. Changing a wheel or choosing a road changes no win. Only the functions for those three, and for muting, can save anything. | It's only tested that those functions do no more than that, and that the page rolls the wheel that it shows, plays the ride out and counts it once. Saved text is trusted, so a win can be written there by hand. |
 | The band that's shown is the one that decides | Every ride is judged by its road's band, which is the one in the festival's table, or ±15 mm on the open road. | The band's label and its painted edges are only tested, to within 3 mm, on the festival's roads and the first mile. |
-| Each jolt's stretch of rim is highlighted | Every step outside the band is in just one jolt, and no other step is in any. A jolt's stretch is the shortest that has the degree blamed at each of its steps, and such a degree can't touch the road with the axle in the band. The parts of wedges that are chosen for a stretch cover it, and nothing else. The jolt that the cart is in is chosen alone, and past the flag they all are. | Painting those parts, and the words about them, are only tested. |
+| Each jolt's stretch of rim is highlighted | Every step outside the band is in just one jolt, and no other step is in any. A jolt's stretch has the degree that the wheel rests on at each step of a bump, or that's under the axle at each step of a drop, and no other degree. Such a degree can't touch the road with the axle in the band. The parts of wedges that are chosen for a stretch cover it, and nothing else. The jolt that the cart is in is chosen alone, and past the flag they all are. | Painting those parts, and the words about them, are only tested. |
 | A saved wheel keeps its meaning | A road's number decides its pile. A wheel that's assembled again from its list of wedges is the same wheel, and any other list still gives a legal one. | That the piles and roads stay the same from one version to the next is only tested, to the millimeter, for the festival and 150 miles. Writing and reading the saved text is only tested. |
 
 The rest of the page isn't proved. Page tests cover building, dragging, undo, rolling, interruptions, saving, several tabs at once and a phone's screen, and read back words and pixels. They win each of the first ten roads from a saved wheel. The sounds aren't tested.

@@ -1,6 +1,6 @@
 // What the page says.
 import ./rules/blame { blamed_wedges }
-import ./rules/jolts { Jolt }
+import ./rules/jolts { Jolt, Lurch }
 import ./rules/playback { Playback }
 import ./rules/ride { Ride }
 import ./rules/wedge { full_turn, millimeter }
@@ -36,15 +36,20 @@ pub fn verdict(wheel: Wheel, playback: Playback?) -> Text {
 }
 
 fn cause(wheel: Wheel, jolt: Jolt) -> Text {
-  fault = match jolt.lurch {
-    :bump => "props the cart up"
-    :drop => "falls short of the road"
-  }
-
-  if jolt.rim.last - jolt.rim.first + 1 >= full_turn { return "the whole rim {fault}." }
-  (from, to) = (jolt.rim.first.floor_mod(full_turn), jolt.rim.last.floor_mod(full_turn) + 1)
+  (first, last) = (jolt.rim[0].first, jolt.rim[jolt.rim.size - 1].last)
+  is_broken = jolt.rim.size > 1
+  (parts, fault) = (if is_broken { "parts of " } else { "" }, fault_of(jolt.lurch, is_broken))
+  if last - first + 1 >= full_turn { return "{parts}the whole rim {fault}." }
+  (from, to) = (first.floor_mod(full_turn), last.floor_mod(full_turn) + 1)
   wedges = wedge_list(blamed_wedges(wheel.mounted(), jolt.rim))
-  "the rim from {from}° to {to}°, on {wedges}, {fault}."
+  "{parts}the rim from {from}° to {to}°, on {wedges}, {fault}."
+}
+
+table fault_of(lurch: Lurch, is_plural: Bool) -> Str {
+  :bump | false => "props the cart up"
+  :bump | true  => "prop the cart up"
+  :drop | false => "falls short of the road"
+  :drop | true  => "fall short of the road"
 }
 
 fn wedge_list(ids: [Size]) -> Text {

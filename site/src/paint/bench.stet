@@ -1,5 +1,6 @@
 // The large picture of the wheel that's being assembled.
 import ../rules/aiming { Polar }
+import ../rules/jolts { culprit }
 import ../rules/wedge { full_turn, millimeter }
 import ../rules/playback { Playback }
 import ../rules/wheel { Wheel }
@@ -53,14 +54,16 @@ fn label_gap(pen: Pen, wheel: Wheel) {
   if wheel.gap() >= 30 { pen.write("{wheel.gap()}°", middle, 72.0, colors.cream) }
 }
 
-// A stretch usually causes a jolt in each turn, so a number moves along until it has room.
+// A jolt's number goes by the degree that's to blame at its worst. That usually causes a jolt in
+// each turn, so a number moves along until it has room.
 fn number_stretches(pen: Pen, wheel: Wheel, playback: Playback) {
   rim = wheel.rim() else return
   var taken = List<Point>()
   for at, jolt in playback.ride.jolts {
     if not playback.lit_jolts().has(jolt) { continue }
+    worst = culprit(jolt.lurch, jolt.peak, playback.ride.path[jolt.peak])
     spots = List.filled_by(45, shift => {
-      degree = (jolt.rim.first + jolt.rim.last) / 2 + shift
+      degree = worst + shift
       around(F64(degree), min(to_mm(rim.radius(degree)) + 95.0, reach - badge_radius))
     })
 

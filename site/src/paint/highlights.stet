@@ -10,7 +10,8 @@ import ./shapes { Point, rim_points }
 // Each layer is painted for all the jolts before the next, so that overlapping stretches merge.
 pub fn paint_blame(pen: Pen, wedges: [Mounted], playback: Playback, turned: F64) {
   pieces = playback.lit_jolts().flat_map(jolt => {
-    shares(wedges, jolt.rim).map(share => (points_of(share, turned), colors.of_lurch(jolt.lurch)))
+    lit = jolt.rim.flat_map(part => shares(wedges, part))
+    lit.map(share => (points_of(share, turned), colors.of_lurch(jolt.lurch)))
   })
 
   for (points, color) in pieces { pen.faded(0.2, () => pen.line(points, color, 110.0)) }

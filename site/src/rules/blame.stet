@@ -1,4 +1,4 @@
-// Finds a jolt's stretch of rim on the wedges.
+// Finds a jolt's stretches of rim on the wedges.
 import ./jolts { Stretch }
 import ./wedge { full_turn }
 import ./wheel { Mounted }
@@ -53,15 +53,22 @@ spec fn is_within(share: Share, stretch: Stretch) -> Bool {
     }
 }
 
-pub fn blamed_wedges(wedges: [Mounted], stretch: Stretch) -> List<Size> {
-  claim every share in shares(wedges, stretch) { result.has(share.mounted.id) }
+pub fn blamed_wedges(wedges: [Mounted], rim: [Stretch]) -> List<Size> {
+  claim every part in rim {
+    every share in shares(wedges, part) { result.has(share.mounted.id) }
+  }
+
   claim every id in result {
-    any share in shares(wedges, stretch) { share.mounted.id == id }
+    any part in rim {
+      any share in shares(wedges, part) { share.mounted.id == id }
+    }
   }
 
   var ids = List<Size>()
-  for share in shares(wedges, stretch) {
-    if not ids.has(share.mounted.id) { ids.push(share.mounted.id) }
+  for part in rim {
+    for share in shares(wedges, part) {
+      if not ids.has(share.mounted.id) { ids.push(share.mounted.id) }
+    }
   }
 
   ids

@@ -18,7 +18,7 @@ test "the shares are the stretch's degrees, in order" (first: i16, length: u8) {
 }
 
 test "a wedge is named once, even if a stretch comes back round to it" {
-  expect blamed_wedges(three_wedges(), Stretch { first: -5, last: 3 }) == [0, 2]
-  expect blamed_wedges(three_wedges(), Stretch { first: 259, last: 259 }) == [1]
-  expect blamed_wedges(three_wedges(), Stretch { first: 0, last: 700 }) == [2, 1, 0]
+  expect blamed_wedges(three_wedges(), [Stretch { first: -5, last: 3 }]) == [0, 2]
+  expect blamed_wedges(three_wedges(), [Stretch { first: 259, last: 259 }]) == [1]
+  expect blamed_wedges(three_wedges(), [Stretch { first: 0, last: 700 }]) == [2, 1, 0]
 }

@@ -7,14 +7,11 @@ pub type Lurch = bump | drop
 pub data Stretch { first: Int, last: Int }
 
 // A run of steps that are all on one side of the band. `peak` is the step that's farthest out, and
-// `rim` covers the degrees that are to blame.
-pub data Jolt { lurch: Lurch, steps: Stretch, peak: Int, rim: Stretch }
+// `rim` has the degrees that are to blame, in order. It's in several parts if the wheel stepped
+// from one point to another, over rim that never touched the road.
+pub data Jolt { lurch: Lurch, steps: Stretch, peak: Int, rim: List<Stretch> }
 
 pub fn Stretch.has(self, number: Int) -> Bool { @first <= number <= @last }
-
-fn Stretch.reaching(self, number: Int) -> Stretch {
-  Stretch { first: min(@first, number), last: max(@last, number) }
-}
 
 fn just(number: Int) -> Stretch { Stretch { first: number, last: number } }
 
@@ -44,9 +41,11 @@ pub fn find_jolts(path: [Pose], band: Size) -> List<Jolt> {
 
   // No rim is blamed unless the cart stood on it in that bump, or it hung short in that drop.
   claim every jolt in result {
-    every degree in jolt.rim.first..=jolt.rim.last {
-      any step in jolt.steps.first..=jolt.steps.last {
-        degree == if path[step].height > 0 { path[step].contact } else { step }
+    every part in jolt.rim {
+      every degree in part.first..=part.last {
+        any step in jolt.steps.first..=jolt.steps.last {
+          degree == if path[step].height > 0 { path[step].contact } else { step }
+        }
       }
     }
   }
@@ -55,8 +54,8 @@ pub fn find_jolts(path: [Pose], band: Size) -> List<Jolt> {
   while step < path.size {
     if lurch_at(path[step], band) is some(lurch) {
       jolt = follow_jolt(path, band, step, lurch)
-      jolts.push(jolt)
       step = jolt.steps.last
+      jolts.push(jolt)
     }
 
     step += 1
@@ -69,35 +68,70 @@ fn follow_jolt(path: [Pose], band: Size, start: Int, lurch: Lurch) -> Jolt {
   require 0 <= start < path.size and lurch_at(path[start], band) == lurch
   claim result.steps.first == start and describes(result, path, band)
 
-  rim = just(culprit(lurch, start, path[start]))
-  var jolt = Jolt { lurch, steps: just(start), peak: start, rim }
+  var steps = just(start), peak = start
   for step in start + 1..path.size {
-    pose = path[step]
-    if lurch_at(pose, band) != lurch { break }
-    jolt.steps.last = step
-    jolt.rim = jolt.rim.reaching(culprit(lurch, step, pose))
-    if pose.height.abs() > path[jolt.peak].height.abs() { jolt.peak = step }
+    if lurch_at(path[step], band) != lurch { break }
+    steps.last = step
+    if path[step].height.abs() > path[peak].height.abs() { peak = step }
   }
 
-  jolt
+  var culprits = List<Int>()
+  for step in start..=steps.last { culprits.push(culprit(lurch, step, path[step])) }
+
+  Jolt { lurch, steps, peak, rim: stretches_of(culprits) }
 }
 
+// Joins neighbors, so that there's a gap between each stretch and the next.
+fn stretches_of(degrees: [Int]) -> List<Stretch> {
+  claim every degree in degrees { is_in_one(result, degree) }
+  claim every part in result {
+    part.first <= part.last and every degree in part.first..=part.last { degrees.has(degree) }
+  }
+
+  claim every at in 1..result.size { result[at - 1].last + 1 < result[at].first }
+
+  var parts = List<Stretch>()
+  in_order = degrees.sorted()
+  for at, degree in in_order {
+    invariant (parts.size == 0) == (at == 0)
+    invariant if at > 0 { parts[parts.size - 1].last == in_order[at - 1] }
+    invariant every done in 0..at { is_in_one(parts, in_order[done]) }
+
+    spec before = parts
+    if parts.size > 0 and degree <= parts[parts.size - 1].last + 1 {
+      parts[parts.size - 1].last = degree
+    } else {
+      parts.push(just(degree))
+    }
+
+    prove every i in 0..before.size {
+      parts[i].first == before[i].first and parts[i].last >= before[i].last
+    }
+
+    prove parts[parts.size - 1].first <= degree <= parts[parts.size - 1].last
+  }
+
+  parts
+}
+
+pub spec fn is_in_one(parts: [Stretch], degree: Int) -> Bool {
+  any part in parts { part.first <= degree <= part.last }
+}
+
+// Every step is outside the band, and the next isn't on that side. None is farther out than the
+// peak. The rim has every step's culprit, and no other degree.
 pub spec fn describes(jolt: Jolt, path: [Pose], band: Size) -> Bool {
-  next = jolt.steps.last + 1
-  describes_so_far(jolt, path, band)
-    and (next == path.size or lurch_at(path[next], band) != jolt.lurch)
-}
-
-// Every step is outside the band, none is farther out than the peak, and the stretch of rim is the
-// shortest one that has every step's culprit.
-spec fn describes_so_far(jolt: Jolt, path: [Pose], band: Size) -> Bool {
   (first, last) = (jolt.steps.first, jolt.steps.last)
   0 <= first <= jolt.peak <= last < path.size
+    and (last + 1 == path.size or lurch_at(path[last + 1], band) != jolt.lurch)
     and every step in first..=last {
       lurch_at(path[step], band) == jolt.lurch
         and path[step].height.abs() <= path[jolt.peak].height.abs()
-        and jolt.rim.first <= culprit(jolt.lurch, step, path[step]) <= jolt.rim.last
+        and is_in_one(jolt.rim, culprit(jolt.lurch, step, path[step]))
     }
-    and any step in first..=last { culprit(jolt.lurch, step, path[step]) == jolt.rim.first }
-    and any step in first..=last { culprit(jolt.lurch, step, path[step]) == jolt.rim.last }
+    and every part in jolt.rim {
+      part.first <= part.last and every degree in part.first..=part.last {
+        any step in first..=last { culprit(jolt.lurch, step, path[step]) == degree }
+      }
+    }
 }

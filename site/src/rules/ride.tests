@@ -17,7 +17,8 @@ test "a bulge is blamed for one bump in each turn" {
   expect ride.jolts.map(jolt => jolt.lurch) == [:bump, :bump]
   expect millimeters(ride.worst_height()).is_near(80.0, 0.1)
   for turn, jolt in ride.jolts {
-    expect 100 <= jolt.rim.first - 360 * turn <= 129 < jolt.rim.last - 360 * turn <= 159
+    expect jolt.rim.size == 1
+    expect 100 <= jolt.rim[0].first - 360 * turn <= 129 < jolt.rim[0].last - 360 * turn <= 159
   }
 }
 
@@ -27,7 +28,7 @@ test "a hollow is blamed for a drop, and not the corners that the wheel rests on
   expect jolt.lurch == :drop
 
   // The wheel tips over a corner, and is 20 mm down after acos(480 / 500), which is 16.3°.
-  expect (jolt.rim.first, jolt.rim.last) == (99 + 17, 160 - 17)
+  expect jolt.rim.map(part => (part.first, part.last)) == [(99 + 17, 160 - 17)]
 
   // It's lowest 29° past the hollow's first radius, which is 496.9 mm, at 500 - 496.9 cos 29°.
   expect millimeters(ride.path[jolt.peak].height).is_near(-65.4, 0.1)
