@@ -1,6 +1,6 @@
 import test_tabs { BrowserTab, css, open_tab }
 import ./paint/colors
-import ./playing { add, bench_color, on_bench, order }
+import ./playing { add, bench_color, on_bench, open_on_road, order }
 
 with test_tabs
 
@@ -79,4 +79,14 @@ test "a wedge that's in hand doesn't go with the player to another road" {
   expect tab.is_visible("The Ramps") and order(tab) == ""
   tab.click("Road 1")
   expect order(tab) == "BAC"
+}
+
+test "a wedge that's pressed but not yet lifted doesn't go to a road that has no such wedge" {
+  tab = open_on_road(8)
+  tab.hover("Add L")
+  tab.pointer_down()
+  tab.press_in("Road 8", "home")
+  point_at_bench(tab, 100.0)
+  tab.pointer_up()
+  expect tab.is_visible("Four Arches") and order(tab) == ""
 }
