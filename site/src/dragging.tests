@@ -90,3 +90,44 @@ test "a wedge that's pressed but not yet lifted doesn't go to a road that has no
   tab.pointer_up()
   expect tab.is_visible("Four Arches") and order(tab) == ""
 }
+
+type Start = pile | bench | card
+type Motion = stays_put | moves_first | moves_later
+
+fn press(tab: BrowserTab, start: Start) {
+  match start {
+    :pile => tab.hover("Add D")
+    :bench => point_at_bench(tab, 20.0)
+    :card => tab.hover("Move wedge B")
+  }
+
+  tab.pointer_down()
+}
+
+// This goes to the end of the row of cards, or round the bench.
+fn move_on(tab: BrowserTab, start: Start) {
+  for x in [200.0, 400.0] {
+    if start == :card {
+      tab.point_at(css(".axle ul"), x, 50.0)
+    } else {
+      point_at_bench(tab, x / 2.0)
+    }
+  }
+}
+
+test "no press outlives its road, wherever it began and however far it had got" {
+  set_time_limit(2m)
+  (start, motion) = (each(Start.all), each(Motion.all))
+  tab = open_on_road(2)
+  add(tab, "BAC")
+  tab.click("Road 1")
+  add(tab, "BAC")
+  press(tab, start)
+  if motion == :moves_first { move_on(tab, start) }
+  tab.press_in("Road 1", "right")
+  expect tab.is_visible("The Ramps")
+  saved = tab.stored(:local, "progress")
+  if motion == :moves_later { move_on(tab, start) }
+  tab.pointer_up()
+  expect tab.stored(:local, "progress") == saved and tab.count(css(".held")) == 0
+}
