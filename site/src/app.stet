@@ -30,7 +30,8 @@ view Page() {
     <main>
       <tabs.Panel id="roads">
         <Stage/>
-        <Workshop/>
+        // Each road gets a new one, so that no click or card's drag ends on another's wheel.
+        <Workshop key={game.number}/>
       </tabs.Panel>
     </main>
     <toasts.ToastList/>

@@ -13,15 +13,16 @@ import ./game
 // `position` is where the wedge would go on the axle, or none if it would go to the pile.
 pub data Held { id: Size, position: Size? }
 
-// The keyboard can change the road in mid-drag, and the wedge doesn't belong to the new one.
+// The keyboard can change the road at any time after a press, and the wedge doesn't belong to the
+// new one.
 var grip: (RoadNumber, Held)? = none
 pub live held: Held? = if @grip is some((road, it)) and road == game.number { it } else { none }
 
 // The browser sends a click after a drag too, and that one mustn't flip anything.
 var has_dragged = false
 
-live drag = dragging.drag<Size>(
-  on.lift: carry(value),
+live drag = dragging.drag<(RoadNumber, Size)>(
+  on.lift: if value.0 == game.number { carry(value.1) },
   on.follow: follow(),
   on.drop: put_down(),
   on.cancel: @grip = none,
@@ -51,12 +52,12 @@ fn after_drop(take wheel: Wheel, in_hand: Held?) -> Wheel {
   wheel
 }
 
-pub fn press_pile(id: Size, event: PointerEvent) { @drag.begin(id, event.handle) }
+pub fn press_pile(id: Size, event: PointerEvent) { @drag.begin((game.number, id), event.handle) }
 pub fn click_pile(id: Size) { place(id, game.wheel.slots.size) }
 
 pub fn press_bench(event: PointerEvent) {
   if @held is none { @has_dragged = false }
-  if wedge_under(event) is some(id) { @drag.begin(id, event.handle, on_handle: true) }
+  if wedge_under(event) is some(id) { @drag.begin((game.number, id), event.handle, on_handle: true) }
 }
 
 pub fn click_bench(event: PointerEvent) {
