@@ -131,3 +131,26 @@ test "no press outlives its road, wherever it began and however far it had got" 
   tab.pointer_up()
   expect tab.stored(:local, "progress") == saved and tab.count(css(".held")) == 0
 }
+
+test "a wedge that's tried on the wheel and put back in its place stays in the pile" {
+  tab = open_tab("/")
+  tab.hover("Add B")
+  tab.pointer_down()
+  point_at_bench(tab, 110.0)
+  tab.point_at("Add B", 20.0, 20.0)
+  tab.pointer_up()
+  expect order(tab) == ""
+
+  // The keyboard sends a click with no press, and that drag mustn't swallow it.
+  tab.press_in("Add B", "enter")
+  expect order(tab) == "B"
+}
+
+test "a click on the pile that wobbles still adds its wedge" {
+  tab = open_tab("/")
+  tab.point_at("Add B", 20.0, 20.0)
+  tab.pointer_down()
+  tab.point_at("Add B", 30.0, 30.0)
+  tab.pointer_up()
+  expect order(tab) == "B"
+}
