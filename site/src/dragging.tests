@@ -94,14 +94,13 @@ test "a wedge that's pressed but not yet lifted doesn't go to a road that has no
 type Start = pile | bench | card
 type Motion = stays_put | moves_first | moves_later
 
-fn press(tab: BrowserTab, start: Start) {
+// The wheel is B, A and C.
+fn point_at_start(tab: BrowserTab, start: Start) {
   match start {
-    :pile => tab.hover("Add D")
+    :pile => tab.point_at("Add D", 20.0, 20.0)
     :bench => point_at_bench(tab, 20.0)
-    :card => tab.hover("Move wedge B")
+    :card => tab.point_at(css(".axle ul"), 25.0, 15.0)
   }
-
-  tab.pointer_down()
 }
 
 // This goes to the end of the row of cards, or round the bench.
@@ -122,7 +121,8 @@ test "no press outlives its road, wherever it began and however far it had got" 
   add(tab, "BAC")
   tab.click("Road 1")
   add(tab, "BAC")
-  press(tab, start)
+  point_at_start(tab, start)
+  tab.pointer_down()
   if motion == :moves_first { move_on(tab, start) }
   tab.press_in("Road 1", "right")
   expect tab.is_visible("The Ramps")
@@ -130,6 +130,25 @@ test "no press outlives its road, wherever it began and however far it had got" 
   if motion == :moves_later { move_on(tab, start) }
   tab.pointer_up()
   expect tab.stored(:local, "progress") == saved and tab.count(css(".held")) == 0
+}
+
+test "no drag that's called off changes the wheel, wherever it began and ends" {
+  set_time_limit(2m)
+  (start, ends_at_start) = (each(Start.all), each(true, false))
+  tab = open_tab("/")
+  add(tab, "BAC")
+  saved = tab.stored(:local, "progress")
+  point_at_start(tab, start)
+  tab.pointer_down()
+  move_on(tab, start)
+  tab.press("escape")
+  if ends_at_start { point_at_start(tab, start) }
+  tab.pointer_up()
+  expect tab.stored(:local, "progress") == saved
+
+  // The next click counts again.
+  tab.click("Add E")
+  expect order(tab) == "BACE"
 }
 
 test "a wedge that's tried on the wheel and put back in its place stays in the pile" {
