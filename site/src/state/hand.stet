@@ -18,7 +18,7 @@ pub data Held { id: Size, position: Size? }
 var grip: (RoadNumber, Held)? = none
 pub live held: Held? = if @grip is some((road, it)) and road == game.number { it } else { none }
 
-// The browser sends a click after a drag too, and that one mustn't flip anything.
+// The browser sends a click after a drag too, and that one mustn't flip or add anything.
 var has_dragged = false
 
 live drag = dragging.drag<(RoadNumber, Size)>(
@@ -39,6 +39,7 @@ task let_go_on_escape {
   await Window.wait_for_key("Escape")
   @drag.stop()
   @grip = none
+  @has_dragged = true
 }
 
 fn after_drop(take wheel: Wheel, in_hand: Held?) -> Wheel {
@@ -52,8 +53,15 @@ fn after_drop(take wheel: Wheel, in_hand: Held?) -> Wheel {
   wheel
 }
 
-pub fn press_pile(id: Size, event: PointerEvent) { @drag.begin((game.number, id), event.handle) }
-pub fn click_pile(id: Size) { place(id, game.wheel.slots.size) }
+pub fn press_pile(id: Size, event: PointerEvent) {
+  if @held is none { @has_dragged = false }
+  @drag.begin((game.number, id), event.handle)
+}
+
+pub fn click_pile(id: Size, event: PointerEvent) {
+  is_from_keyboard = event.click_count == 0
+  if is_from_keyboard or not @has_dragged { place(id, game.wheel.slots.size) }
+}
 
 pub fn press_bench(event: PointerEvent) {
   if @held is none { @has_dragged = false }
@@ -69,8 +77,11 @@ fn wedge_under(event: PointerEvent) -> Size? {
 }
 
 fn carry(id: Size) {
-  @has_dragged = true
-  @grip = (game.number, Held { id, position: aim(id) })
+  position = aim(id)
+  @grip = (game.number, Held { id, position })
+
+  // Until a wedge from the pile has been to the axle, this may be only a click that wobbled.
+  if position is not none or game.wheel.has(id) { @has_dragged = true }
 }
 
 fn follow() {

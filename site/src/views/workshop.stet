@@ -55,7 +55,7 @@ view Pile() {
           class.too-wide={not game.wheel.can_add(id)}
           disabled={game.wheel.has(id)}
           aria-label="Add {letter(id)}"
-          on.click={hand.click_pile(id)}
+          on.click={hand.click_pile(id, event)}
           on.pointerdown={hand.press_pile(id, event)}
         >
           <WedgePicture id={id} wedge={wedge}/>
