@@ -158,3 +158,13 @@ test "the open road follows the festival, and its tab goes to the first mile tha
   tab.click("Open road")
   expect tab.is_visible("Open Road, mile 2")
 }
+
+test "a cleared wheel can still be brought back after another tab has looked at a road" {
+  (first, second) = (open_tab("/"), open_tab("/"))
+  add(first, "ABC")
+  first.click("Clear")
+  second.click("Road 2")
+  expect first.is_enabled("Undo")
+  first.click("Undo")
+  expect order(first) == "ABC"
+}
