@@ -168,3 +168,29 @@ test "a cleared wheel can still be brought back after another tab has looked at 
   first.click("Undo")
   expect order(first) == "ABC"
 }
+
+type Detour = looks_away | builds_elsewhere | rolls_here
+
+test "undo and redo outlast whatever leaves their wheel alone, in this tab or another" {
+  set_time_limit(2m)
+  tabs = [open_tab("/"), open_tab("/")]
+  (tab, wanderer) = (tabs[0], tabs[each(0, 1)])
+  add(tab, "ACEF")
+  tab.click("Clear")
+  tab.click("Undo")
+  match each(Detour.all) {
+    :looks_away => wanderer.click("Road 2")
+    :builds_elsewhere => {
+      wanderer.click("Road 2")
+      add(wanderer, "B")
+    }
+    :rolls_here => roll(wanderer)
+  }
+
+  wanderer.click("Road 1")
+  expect tab.is_enabled("Undo") and tab.is_enabled("Redo")
+  tab.click("Redo")
+  expect order(tab) == ""
+  for _ in 0..2 { tab.click("Undo") }
+  expect order(tab) == "ACE"
+}
