@@ -13,7 +13,7 @@ It's written in Stet, whose pages are experimental. It has only been tried in Ch
 2. **Order and flip them.** On the big wheel, click a wedge to flip it, and drag it round to move it or away to remove it. The row of cards does the same, and works from the keyboard. The colored strips under the road show where each wedge will land, and *Chalk hint* draws the road that each would need.
 3. **Roll.** The page traces the axle's path. Rim that props the cart up turns red, and rim that falls short turns blue. Pick a jolt, or drag *Replay*, to see it happen.
 
-Your wheels and wins are saved in the browser.
+Your wheels and wins are saved in the browser. Each road has its own undo steps, which last until you reload or another tab changes that wheel.
 
 ## How a wheel rolls
 The spec leaves these open, so they were decided here.

@@ -6,8 +6,7 @@ import ../rules/routes { RoadNumber }
 import ../rules/trials { Trial }
 import ../rules/wheel { Slot, Wheel }
 
-pub var history = undo.History<List<Slot>>.new()
-live saved = storage.slot("progress", Progress(), on.outside_change: @history.clear())
+live saved = storage.slot("progress", Progress())
 
 // Each tab has its own road, so this only starts from the saved one.
 pub var number: RoadNumber = @saved.value.last_road
@@ -17,10 +16,20 @@ pub live attempt = @progress.attempt(@number)
 pub live route = routes.route(@number)
 pub live wheel = @route.puzzle.wheel(@attempt.slots)
 
+type History = undo.History<List<Slot>>
+
+// Each road's undo steps, and the wheel that they led to.
+var histories = Map<Int, (History, List<Slot>)>()
+
+// The steps don't apply once another tab has changed that wheel, since they'd erase its work.
+pub live history = match @histories.get(@number) {
+  some((steps, slots)) if slots == @attempt.slots => steps
+  else => History.new()
+}
+
 pub fn go_to(road: RoadNumber) {
   if road == @number { return }
   @number = road
-  @history.clear()
   @saved.change(it => it.visit(road))
 }
 
@@ -39,24 +48,25 @@ pub fn remove(id: Size) {
 pub fn clear() { rebuild((edit it) => it = Wheel(it.wedges)) }
 
 pub fn undo_step() {
-  var slots = copy @wheel.slots
-  if @history.undo(edit slots) { keep(slots) }
+  var slots = copy @wheel.slots, steps = copy @history
+  if steps.undo(edit slots) { keep(slots, steps) }
 }
 
 pub fn redo_step() {
-  var slots = copy @wheel.slots
-  if @history.redo(edit slots) { keep(slots) }
+  var slots = copy @wheel.slots, steps = copy @history
+  if steps.redo(edit slots) { keep(slots, steps) }
 }
 
 fn rebuild(change: fn(edit Wheel)) {
-  var changed = copy @wheel
+  var changed = copy @wheel, steps = copy @history
   change(edit changed)
   if changed.slots == @wheel.slots { return }
-  @history.record(@wheel.slots)
-  keep(changed.slots)
+  steps.record(@wheel.slots)
+  keep(changed.slots, steps)
 }
 
-fn keep(slots: [Slot]) {
+fn keep(slots: [Slot], take steps: History) {
   road = @number
+  @histories[road] = (steps, slots)
   @saved.change(it => it.keep_wheel(road, slots))
 }
