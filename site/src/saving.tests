@@ -139,6 +139,17 @@ test "a tab that missed another's win doesn't erase it" {
   expect tab.is_visible("Road 2 won") and order(tab) == "A"
 }
 
+test "a tab that missed another's wheel shows it, and doesn't save over it" {
+  tab = open_tab("/")
+  add(tab, "A")
+  tab.store(:local, "progress", `{"attempts":[` + saved_attempt(1, "C D E") + "]}", is_heard: false)
+  add(tab, "B")
+  expect order(tab) == "CDE" and tab.is_disabled("Undo")
+  add(tab, "B")
+  tab.reload()
+  expect order(tab) == "CDEB"
+}
+
 test "the game can be won while storage is full" {
   tab = open_tab("/")
   tab.set_storage_full(true)
