@@ -43,8 +43,13 @@ pub fn Progress.visit(edit self, number: RoadNumber) {
   @last_road = number
 }
 
-pub fn Progress.keep_wheel(edit self, number: RoadNumber, slots: [Slot]) {
-  claim @attempt(number).slots == slots and @attempt(number).rolls == old @attempt(number).rolls
+// `seen` is the wheel that the player changed. A tab that has missed another's save has an old one.
+pub fn Progress.keep_wheel(edit self, number: RoadNumber, seen: [Slot], slots: [Slot]) {
+  // A wheel is replaced only by someone who has seen it, and then always.
+  spec before = old @attempt(number)
+  claim if before.slots == seen { @attempt(number).slots == slots }
+  claim if before.slots != seen { @attempt(number).slots == before.slots }
+  claim @attempt(number).rolls == before.rolls
   claim keeps_other_roads(old self, self, number)
 
   @attempts.get_or_insert(number, Attempt {}).slots = slots

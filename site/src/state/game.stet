@@ -66,7 +66,7 @@ fn rebuild(change: fn(edit Wheel)) {
 }
 
 fn keep(slots: [Slot], take steps: History) {
-  road = @number
+  (road, seen) = (@number, copy @attempt.slots)
   @histories[road] = (steps, slots)
-  @saved.change(it => it.keep_wheel(road, slots))
+  @saved.change(it => it.keep_wheel(road, seen, slots))
 }

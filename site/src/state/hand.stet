@@ -65,7 +65,9 @@ pub fn click_pile(id: Size, event: PointerEvent) {
 
 pub fn press_bench(event: PointerEvent) {
   if @held is none { @has_dragged = false }
-  if wedge_under(event) is some(id) { @drag.begin((game.number, id), event.handle, on_handle: true) }
+  if wedge_under(event) is some(id) {
+    @drag.begin((game.number, id), event.handle, on_handle: true)
+  }
 }
 
 pub fn click_bench(event: PointerEvent) {
