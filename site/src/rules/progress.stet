@@ -52,6 +52,7 @@ pub fn Progress.keep_wheel(edit self, number: RoadNumber, seen: [Slot], slots: [
   claim @attempt(number).rolls == before.rolls
   claim keeps_other_roads(old self, self, number)
 
+  if @attempt(number).slots != seen { return }
   @attempts.get_or_insert(number, Attempt {}).slots = slots
 }
 
