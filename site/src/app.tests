@@ -1,5 +1,5 @@
-import test_tabs { open_tab, role }
-import ./playing { add, order, verdict }
+import test_tabs { css, open_tab, role }
+import ./playing { add, order, roll, verdict }
 
 with test_tabs
 
@@ -17,6 +17,21 @@ test "the keys that the help lists roll, undo and redo" {
   tab.press("ctrl+shift+z")
   tab.press("r")
   expect verdict(tab) == "Rolling…"
+}
+
+test "holding a key down rolls once, and doesn't add to the score" {
+  tab = open_tab("/")
+  tab.set_frame_rate(4)
+  add(tab, "CBDEF")
+  key = "r"
+  tab.key_down(key)
+  for _ in 0..5 { tab.key_repeat(key) }
+  tab.key_up(key)
+  expect verdict(tab) == "Rolling…"
+  tab.click("Skip")
+  tab.click("Flip B")
+  roll(tab)
+  expect tab.texts(css(".score")) == ["Won in 2 rolls"]
 }
 
 test "muting is remembered" {
