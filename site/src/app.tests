@@ -19,11 +19,12 @@ test "the keys that the help lists roll, undo and redo" {
   expect verdict(tab) == "Rolling…"
 }
 
-test "holding a key down rolls once, and doesn't add to the score" {
+test "holding any key that rolls does so once, and doesn't add to the score" {
   tab = open_tab("/")
   tab.set_frame_rate(4)
   add(tab, "CBDEF")
-  key = "r"
+  tab.focus("Roll")
+  key = each("r", "enter", "space")
   tab.key_down(key)
   for _ in 0..5 { tab.key_repeat(key) }
   tab.key_up(key)
