@@ -19,7 +19,7 @@ view Page() {
 
   <div
     class="page dark"
-    on.keydown={if @keys.press(event, help.commands) is some(id) { help.run(id) }}
+    on.keydown={if @keys.press(event, help.commands) is some(id) { help.run(id, event) }}
   >
     <header>
       <h1>"Wheels for a Bumpy Road"</h1>

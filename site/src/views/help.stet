@@ -12,9 +12,10 @@ pub live commands = [
   Command { id: Shortcut.redo, label: "Redo", keys: "mod+shift+z" },
 ]
 
-pub fn run(shortcut: Shortcut) {
+pub fn run(shortcut: Shortcut, event: KeyEvent) {
   match shortcut {
-    :roll => trial.roll_or_skip()
+    // A key that's held would roll and skip by turns, and each of those rides would count.
+    :roll => if not event.repeat { trial.roll_or_skip() }
     :undo => game.undo_step()
     :redo => game.redo_step()
   }
