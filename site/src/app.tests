@@ -1,4 +1,4 @@
-import test_tabs { css, open_tab, role }
+import test_tabs { css, open_tab, role, wait }
 import ./playing { add, order, roll, verdict }
 
 with test_tabs
@@ -33,6 +33,15 @@ test "holding any key that rolls does so once, and doesn't add to the score" {
   tab.click("Flip B")
   roll(tab)
   expect tab.texts(css(".score")) == ["Won in 2 rolls"]
+}
+
+test "the keyboard can find out what the chalk hint is" {
+  tab = open_tab("/")
+  tab.focus("How to play")
+  for _ in 0..2 { tab.press("tab") }
+  wait(1s)
+  expect tab.is_focused("Chalk hint")
+  expect tab.texts(role(:tooltip)) == ["Draw the road that each of your wedges would need"]
 }
 
 test "muting is remembered" {
