@@ -44,6 +44,14 @@ test "the keyboard can find out what the chalk hint is" {
   expect tab.texts(role(:tooltip)) == ["Draw the road that each of your wedges would need"]
 }
 
+test "every tooltip is on a control that can have the focus, or round one that has its own" {
+  tab = open_tab("/")
+  add(tab, "ACEF")
+  roll(tab)
+  expect tab.count(css("[data-tip]")) > 0
+  expect tab.count(css("[data-tip]:not(button, input, :has([data-tip]))")) == 0
+}
+
 test "muting is remembered" {
   tab = open_tab("/")
   tab.click("Mute")
