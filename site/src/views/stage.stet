@@ -7,6 +7,9 @@ import ../words
 import ./easel
 import ./report { Report }
 
+// This is on the label for a mouse, and on the switch for the keyboard.
+const chalk_tip = "Draw the road that each of your wedges would need"
+
 pub view Stage() {
   var shows_chalk = false
   live canvas = easel.easel()
@@ -32,8 +35,8 @@ pub view Stage() {
         <span class="score">"Won in {game.attempt.rolls.with_noun("roll", "rolls")}"</span>
       }
       <span class="band">"Level band ±{words.length(game.route.puzzle.band)}"</span>
-      <label class="chalk" data-tip="Draw the road that each of your wedges would need">
-        <input type="checkbox" role="switch" checked={edit @shows_chalk}/>
+      <label class="chalk" data-tip={chalk_tip}>
+        <input type="checkbox" role="switch" data-tip={chalk_tip} checked={edit @shows_chalk}/>
         "Chalk hint"
       </label>
     </header>
