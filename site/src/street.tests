@@ -1,4 +1,4 @@
-import test_tabs { css, open_tab }
+import test_tabs { css, open_tab, wait }
 import ./paint/colors
 import ./playing { add, build_square, hex, open_on_road, ramps_color, roll, street_color }
 
@@ -68,5 +68,15 @@ test "on a phone, the view follows the cart" {
     box = tab.bounding_box(css("#street"))
     above_axle = box.height - (880.0 + 36.0) * box.width / 4041.0
     expect hex(tab.color_at(css("#street"), box.width / 2.0, above_axle)) == colors.brass
+  }
+}
+
+test "both canvases follow the screen's density, each time that the window moves to another" {
+  tab = open_tab("/")
+  for ratio in [2, 3, 1] {
+    tab.resize(1280, 800, pixel_ratio: F64(ratio))
+    wait(1s)
+    expect tab.attribute(css("#bench"), "width") == "{296 * ratio}"
+    expect tab.attribute(css("#street"), "width") == "{1248 * ratio}"
   }
 }
