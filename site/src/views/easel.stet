@@ -1,4 +1,4 @@
-// A canvas that's painted when it changes size, or when what it shows changes.
+// A canvas that's painted when its size, the screen's density or what it shows changes.
 import browser
 import ../paint/pen { Pen }
 
@@ -6,6 +6,13 @@ import ../paint/pen { Pen }
 pub helper easel() {
   var canvas: HTMLCanvasElement? = none
   pub var resizes = 0
+
+  task watch_density {
+    loop {
+      _ = await window.match_media("(resolution: {window.device_pixel_ratio}dppx)").next_change()
+      @resizes += 1
+    }
+  }
 
   pub fn watch(element: HTMLCanvasElement) {
     @canvas = element
