@@ -19,10 +19,12 @@ pub fn Puzzle.solved_by(take answer: Wheel, band: Size) -> Puzzle? {
 }
 
 // Hides a wheel's wedges among spare ones, shuffled and with about half of them turned over.
+// Saved wheels rely on the outcome, so it only uses draws that Stet keeps the same between
+// releases.
 pub fn deal(wheel: [Wedge], spares: [Wedge], band: Size, edit rng: random.Rng) -> Puzzle? {
   var pile: List<Wedge> = wheel
   pile.extend(spares)
-  var slots = List.filled_by(pile.size, id => Slot { id, is_flipped: rng.chance(0.5) })
+  var slots = List.filled_by(pile.size, id => Slot { id, is_flipped: rng.float() < 0.5 })
   rng.shuffle(edit slots)
   for at, wedge in copy pile {
     pile[slots[at].id] = if slots[at].is_flipped { wedge.flipped() } else { wedge }
