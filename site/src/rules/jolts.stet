@@ -114,7 +114,7 @@ fn stretches_of(degrees: [Int]) -> List<Stretch> {
   parts
 }
 
-pub spec fn is_in_one(parts: [Stretch], degree: Int) -> Bool {
+spec fn is_in_one(parts: [Stretch], degree: Int) -> Bool {
   any part in parts { part.first <= degree <= part.last }
 }
 

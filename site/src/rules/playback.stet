@@ -43,8 +43,9 @@ pub fn Playback.lit_jolts(self) -> List<Jolt> {
   }
 
   // If the cart is in a jolt, that one is lit alone.
-  claim if @clock <= F64(@ride.path.size - 1) and @ride.jolts.any(jolt => jolt.steps.has(@step())) {
-    result.size == 1 and result[0].steps.has(@step())
+  spec is_in_one = any jolt in @ride.jolts { jolt.steps.first <= @step() <= jolt.steps.last }
+  claim if @clock <= F64(@ride.path.size - 1) and is_in_one {
+    result.size == 1 and result[0].steps.first <= @step() <= result[0].steps.last
   }
 
   if @current_jolt() is some(current) { [@ride.jolts[current]] } else { @seen_jolts() }

@@ -42,3 +42,9 @@ pub fn Puzzle.wheel(self, slots: [Slot]) -> Wheel {
 
   Wheel.assembled(@answer.wedges, slots)
 }
+
+// Whatever wheel a player builds from the pile, that's the one that its slots give back to roll.
+pub proof fn the_wheel_is_the_players_own(puzzle: Puzzle, built: Wheel) {
+  require built.wedges == puzzle.answer.wedges
+  claim puzzle.wheel(built.slots) == built
+}

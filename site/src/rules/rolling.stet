@@ -48,6 +48,9 @@ pub fn trace_path(rim: Rim, road: Road) -> List<Pose> {
 pub fn settle(rim: Rim, road: Road, step: Int) -> Pose {
   claim result.x == rim.distance(step)
 
+  // The degree that it rests on is counted in this turn, so a jolt's degrees stay together.
+  claim step - 180 <= result.contact < step + 180
+
   // The wheel doesn't float, and no degree of its rim sinks into the road.
   claim result.height == touching_height(rim, road, step, result.contact)
   claim every degree in step - half_turn..step + half_turn {
