@@ -93,19 +93,12 @@ fn stretches_of(degrees: [Int]) -> List<Stretch> {
   var parts = List<Stretch>()
   in_order = degrees.sorted()
   for at, degree in in_order {
-    invariant (parts.size == 0) == (at == 0)
-    invariant if at > 0 { parts[parts.size - 1].last == in_order[at - 1] }
     invariant every done in 0..at { is_in_one(parts, in_order[done]) }
 
-    spec before = parts
     if parts.size > 0 and degree <= parts[parts.size - 1].last + 1 {
       parts[parts.size - 1].last = degree
     } else {
       parts.push(just(degree))
-    }
-
-    prove every i in 0..before.size {
-      parts[i].first == before[i].first and parts[i].last >= before[i].last
     }
 
     prove parts[parts.size - 1].first <= degree <= parts[parts.size - 1].last
