@@ -8,6 +8,14 @@ It's written in Stet, whose pages are experimental. It has only been tried in Ch
     stet test           # runs the tests, which need Chromium
     stet prove          # proves the claims
 
+## Questions for the owner
+The spec leaves these open. Each says what the page does today.
+- **Should the right wheel lose if it starts on the wrong wedge?** It does. The page could try each wedge as the start, which would make every road easier.
+- **Should saves outlast a crash?** A browser that's killed can lose up to a minute of wheels and wins, and if two tabs save within a few milliseconds, one change may be lost. `storage.records` would stop both, but players' saves would have to be moved, and an older version couldn't read them.
+- **Should a player be told when a save can't be read?** The game starts afresh without a word, and the old text is kept under "progress.unread". The page itself never writes such text.
+- **Should there be a way back along the open road?** Its tab goes to the first mile that isn't won. An earlier mile's wheel is kept, but it's reached only by *Next road* from road 8, once that's won.
+- **Should a dragged wedge follow the point that was grabbed?** Its middle follows the pointer, so a small nudge near a wide wedge's edge can swap it with its neighbor. The bench shows that before the drop.
+
 ## How to play
 1. **Fill the wheel.** Click wedges in the pile, or drag them onto the wheel, until they total 360°. Some are spares.
 2. **Order and flip them.** On the big wheel, click a wedge to flip it, and drag it round to move it or away to remove it. The row of cards does the same, and works from the keyboard. The colored strips under the road show where each wedge will land, and *Chalk hint* draws the road that each would need.
@@ -28,15 +36,15 @@ They're in site/src/rules, which has no vars or views. Each proof is about calls
 
 | Rule | What's proved | What isn't |
 |-|-|-|
-| Wedges span whole degrees, and must total one turn | A wheel holds only supplied wedges, each at most once. A wedge from the pile is refused only if it would pass 360°. It goes where it's put, and the others keep their order. A wheel has a rim to roll on if and only if its wedges total 360°, and that rim is their radii in order, reversed where a wedge is flipped. | The wedges' curves, and which place a drag points at, are only tested. |
+| Wedges span whole degrees, and must total one turn | A wheel holds only supplied wedges, each at most once. A wedge from the pile is refused only if it would pass 360°. It goes where it's put, and the others keep their order. The wheel that's rolled from a list of wedges is the one that the list was taken from. A wheel has a rim to roll on if and only if its wedges total 360°, and that rim is their radii in order, reversed where a wedge is flipped. | The wedges' curves, and which place a drag points at, are only tested. |
 | Every road comes from a wheel that the wedges can make | A puzzle's road is derived from a wheel of its own pile, which adding wedges one at a time builds. The road repeats. At each step its depth is that wheel's radius, and between two steps it's between their radii. | That this wheel wins is checked every time a puzzle is made. That a puzzle passing the check is found is tested for the festival and 150 miles of open road. |
 | Any wheel that keeps the axle in the band wins | A ride ends at the first step that reaches the flag, two repeats along. It wins if and only if the axle is in the band at every step. Each step covers a degree's arc of rim, to within 0.003 mm, and leaves the axle at the least height that keeps every degree out of the road. | The trigonometry that places the degrees that aren't under the axle is only tested, against shapes worked out by hand, and against a plain model on generated wheels. |
 | A road is won only by riding it | Counting a ride marks its road as won if and only if a whole wheel from that road's pile has reached that road's flag inside that road's band. It changes no other road, and never takes a win back. Changing a wheel or choosing a road changes no win. Only the functions for those three, and for muting, can save anything. | It's only tested that those functions do no more than that, and that the page rolls the wheel that it shows, plays the ride out and counts it once. Saved text is trusted, so a win can be written there by hand. |
 | The band that's shown is the one that decides | Every ride is judged by its road's band, which is the one in the festival's table, or ±15 mm on the open road. | The band's label and its painted edges are only tested, to within 3 mm, on the festival's roads and the first mile. |
-| Each jolt's stretch of rim is highlighted | Every step outside the band is in just one jolt, and no other step is in any. A jolt's stretch has the degree that the wheel rests on at each step of a bump, or that's under the axle at each step of a drop, and no other degree. Such a degree can't touch the road with the axle in the band. The parts of wedges that are chosen for a stretch cover it, and nothing else. The jolt that the cart is in is chosen alone, and past the flag they all are. | Painting those parts, and the words about them, are only tested. |
-| A saved wheel keeps its meaning | A road's number decides its pile. A wheel that's assembled again from its list of wedges is the same wheel, and any other list still gives a legal one. | That the piles and roads stay the same from one version to the next is only tested, to the millimeter, for the festival and 150 miles. Writing and reading the saved text is only tested. |
+| Each jolt's stretch of rim is highlighted | Every step outside the band is in just one jolt, and no other step is in any. A jolt's stretch has the degree that the wheel rests on at each step of a bump, or that's under the axle at each step of a drop, and no other degree. Such a degree can't touch the road with the axle in the band. The parts of wedges that are chosen for a stretch cover it, and nothing else. The jolt that the cart is in is chosen alone, and past the flag they all are. | Which step the cart is at, painting those parts, and the words about them, are only tested. |
+| A saved wheel keeps its meaning | A road's number decides its pile. A wheel that's assembled again from its list of wedges is the same wheel, and any other list still gives a legal one. A change to a wheel is kept if it was made to the saved wheel, and otherwise the saved one stays. | That the piles and roads stay the same from one version to the next is only tested, to the millimeter, for the festival and 150 miles. Writing and reading the saved text, and that the page passes the wheel that was really changed, are only tested. |
 
-The rest of the page isn't proved. Page tests cover building, dragging, undo, rolling, interruptions, saving, several tabs at once and a phone's screen, and read back words and pixels. They win each of the first ten roads from a saved wheel. The sounds aren't tested.
+The rest of the page isn't proved. Page tests cover building, dragging, undo, rolling, interruptions, saving, several tabs at once and a phone's screen, and read back words and pixels. They win each of the first ten roads from a saved wheel. The sounds have only been checked by hand.
 
 A saved wheel names its wedges by their places in the pile. So changing a road's design, the shuffle or the number of festival roads changes what players have saved, and so may changing how a wheel rolls, since that decides which open roads are accepted. rules/routes.tests fails if that happens.
 
