@@ -145,9 +145,13 @@ test "a tab that missed another's wheel shows it, and doesn't save over it" {
   tab.store(:local, "progress", `{"attempts":[` + saved_attempt(1, "C D E") + "]}", is_heard: false)
   add(tab, "B")
   expect order(tab) == "CDE" and tab.is_disabled("Undo")
+  expect not tab.screen().contains("the gap is only")
   add(tab, "B")
   tab.reload()
   expect order(tab) == "CDEB"
+  tab.click("Remove B")
+  add(tab, "AF")
+  expect tab.screen().contains("the gap is only")
 }
 
 test "the game can be won while storage is full" {
