@@ -113,6 +113,9 @@ fn put_down() {
 }
 
 fn place(id: Size, at: Size) {
-  game.place(id, at)
-  if not game.wheel.has(id) { toasts.show(words.too_wide(game.wheel, id)) }
+  if game.wheel.has(id) or game.wheel.can_add(id) {
+    game.place(id, at)
+  } else {
+    toasts.show(words.too_wide(game.wheel, id))
+  }
 }
