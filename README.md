@@ -36,7 +36,7 @@ They're in site/src/rules, which has no vars or views. Each proof is about calls
 
 | Rule | What's proved | What isn't |
 |-|-|-|
-| Wedges span whole degrees, and must total one turn | A wheel holds only supplied wedges, each at most once. A wedge from the pile is refused only if it would pass 360°. It goes where it's put, and the others keep their order. The wheel that's rolled from a list of wedges is the one that the list was taken from. A wheel has a rim to roll on if and only if its wedges total 360°, and that rim is their radii in order, reversed where a wedge is flipped. | The wedges' curves, and which place a drag points at, are only tested. |
+| Wedges span whole degrees, and must total one turn | A wheel holds only supplied wedges, each at most once. A wedge from the pile is refused only if it would pass 360°. It goes where it's put, and the others keep their order. The list of wedges that's kept for a player's wheel gives back that same wheel to roll. A wheel has a rim to roll on if and only if its wedges total 360°, and that rim is their radii in order, reversed where a wedge is flipped. | The wedges' curves, and which place a drag points at, are only tested. |
 | Every road comes from a wheel that the wedges can make | A puzzle's road is derived from a wheel of its own pile, which adding wedges one at a time builds. The road repeats. At each step its depth is that wheel's radius, and between two steps it's between their radii. | That this wheel wins is checked every time a puzzle is made. That a puzzle passing the check is found is tested for the festival and 150 miles of open road. |
 | Any wheel that keeps the axle in the band wins | A ride ends at the first step that reaches the flag, two repeats along. It wins if and only if the axle is in the band at every step. Each step covers a degree's arc of rim, to within 0.003 mm, and leaves the axle at the least height that keeps every degree out of the road. | The trigonometry that places the degrees that aren't under the axle is only tested, against shapes worked out by hand, and against a plain model on generated wheels. |
 | A road is won only by riding it | Counting a ride marks its road as won if and only if a whole wheel from that road's pile has reached that road's flag inside that road's band. It changes no other road, and never takes a win back. Changing a wheel or choosing a road changes no win. Only the functions for those three, and for muting, can save anything. | It's only tested that those functions do no more than that, and that the page rolls the wheel that it shows, plays the ride out and counts it once. Saved text is trusted, so a win can be written there by hand. |
