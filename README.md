@@ -8,24 +8,33 @@ It's written in Stet, whose pages are experimental. It has only been tried in Ch
     stet test           # runs the tests, which need Chromium
     stet prove          # proves the claims
 
-## Questions for the owner
-The spec leaves these open. Each says what the page does today.
-- **Should the right wheel lose if it starts on the wrong wedge?** It does. The page could try each wedge as the start, which would make every road easier.
-- **Should saves outlast a crash?** A browser that's killed can lose up to a minute of wheels and wins, and if two tabs save within a few milliseconds, one change may be lost. `storage.records` would stop both, but players' saves would have to be moved, and an older version couldn't read them.
-- **Should a player be told when a save can't be read?** The game starts afresh without a word, and the old text is kept under "progress.unread". The page itself never writes such text.
-- **Should there be a way back along the open road?** Its tab goes to the first mile that isn't won. An earlier mile's wheel is kept, but it's reached only by *Next road* from road 8, once that's won.
-- **Should a dragged wedge follow the point that was grabbed?** Its middle follows the pointer, so a small nudge near a wide wedge's edge can swap it with its neighbor. The bench shows that before the drop.
-
 ## How to play
 1. **Fill the wheel.** Click wedges in the pile, or drag them onto the wheel, until they total 360°. Some are spares.
 2. **Order and flip them.** On the big wheel, click a wedge to flip it, and drag it round to move it or away to remove it. The row of cards does the same, and works from the keyboard. The colored strips under the road show where each wedge will land, and *Chalk hint* draws the road that each would need.
 3. **Roll.** The page traces the axle's path. Rim that props the cart up turns red, and rim that falls short turns blue. Pick a jolt, or drag *Replay*, to see it happen.
 
+*Next road* goes on from a road that's won. On the open road, *Previous mile* goes back one mile, as far as mile 1. Going from one road to another never changes a wheel, a win or a count of rolls.
+
+A ride thuds at its jolts, and chimes once for a win. A replay is silent, and so is a muted page.
+
+## What's saved
 Your wheels and wins are saved in the browser. Each road has its own undo steps, which last until you reload or another tab changes that wheel.
+
+If the page opens on a save that can't be read, it says so and starts afresh. The old text is kept, and the next save copies it to "progress.unread".
+
+Saving has two limits, which aren't worth moving players' saves for:
+- A browser that crashes or is killed can lose up to a minute of wheels and wins.
+- If two tabs save within a few milliseconds, one change may be lost.
+
+## Where a dragged wedge goes
+- A wedge from the big wheel follows the point that was grabbed. Its middle moves round by as many degrees as the pointer has since the press, even if the pointer has been off the dial.
+- It takes the place that brings its middle nearest to there. On a tie it keeps its own place if that's among the nearest, and else takes the earliest. So a wedge that's moved 10° or less keeps its place.
+- A wedge from the pile goes by its middle.
 
 ## How a wheel rolls
 The spec leaves these open, so they were decided here.
-- A ride starts with the first wedge's first degree under the axle, so the right wheel can lose if it starts on the wrong wedge. It ends at the first step that reaches a flag two repeats along, and that step counts.
+- A ride starts with the first wedge's first degree under the axle, and no other start is tried. So the right wheel, begun on the wrong wedge, loses if its axle leaves the band.
+- A ride ends at the first step that reaches a flag two repeats along, and that step counts.
 - The wheel turns a degree at a time, moves on by the radius that's under its axle, and rests on whichever degree of its rim touches first. There's no momentum, and a corner of a wrong wheel may slide.
 - A jolt is an unbroken run of steps above the band, or below it. The band's edges count as inside.
 - A bump is blamed on the rim that's touching the road, and a drop on the rim under the axle. Only those degrees are highlighted, so a bump's stretch is in parts if the wheel steps over some rim without touching it.
