@@ -1,6 +1,6 @@
 import test_tabs { BrowserTab, css, open_tab }
 import ./paint/colors
-import ./playing { add, bench_color, on_bench, open_on_road, order }
+import ./playing { add, bench_color, build, on_bench, open_on_road, order }
 
 with test_tabs
 
@@ -172,4 +172,46 @@ test "a click on the pile that wobbles still adds its wedge" {
   tab.point_at("Add B", 30.0, 30.0)
   tab.pointer_up()
   expect order(tab) == "B"
+}
+
+// D covers 0° to 110°, E to 180°, A to 240° and C to 360°.
+fn open_ramps() -> BrowserTab {
+  tab = open_on_road(2)
+  build(tab, "D E A' C'")
+  tab
+}
+
+// Presses at the first angle, and moves through the others without letting go.
+fn hold_and_turn(tab: BrowserTab, angles: [F64]) {
+  point_at_bench(tab, angles[0])
+  tab.pointer_down()
+  for degrees in angles[1..] { point_at_bench(tab, degrees) }
+}
+
+test "a nudge near a wedge's edge leaves the wheel as it was, with no undo step" {
+  set_time_limit(2m)
+  (from, to) = each((250.0, 258.0), (105.0, 97.0), (350.0, 10.0))
+  tab = open_ramps()
+  tab.reload()
+  saved = tab.stored(:local, "progress")
+  hold_and_turn(tab, [from, to])
+  expect tab.count(css(".held")) == 1
+  tab.pointer_up()
+  expect order(tab) == "DEAC"
+  expect tab.stored(:local, "progress") == saved and tab.is_disabled("Undo")
+}
+
+test "a wedge that's dragged its neighbor's width passes it, wherever it was grabbed" {
+  set_time_limit(2m)
+  from = each(10.0, 100.0)
+  tab = open_ramps()
+  saved = tab.stored(:local, "progress")
+  hold_and_turn(tab, [from, from + 70.0])
+  expect order(tab) == "DEAC"
+  expect bench_color(tab, 10.0, 340.0) == colors.of_wedge(4)
+  expect bench_color(tab, 170.0, 340.0) == colors.of_wedge(3)
+  tab.pointer_up()
+  expect order(tab) == "EDAC"
+  tab.click("Undo")
+  expect tab.stored(:local, "progress") == saved
 }
