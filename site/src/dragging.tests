@@ -1,6 +1,8 @@
 import test_tabs { BrowserTab, css, open_tab }
 import ./paint/colors
 import ./playing { add, bench_color, build, on_bench, open_on_road, order }
+import ./rules/routes { route }
+import ./words { letter }
 
 with test_tabs
 
@@ -214,4 +216,77 @@ test "a wedge that's dragged its neighbor's width passes it, wherever it was gra
   expect order(tab) == "EDAC"
   tab.click("Undo")
   expect tab.stored(:local, "progress") == saved
+}
+
+type FirstRoad = Int where 1 <= it <= 10
+type Degree = Int where 0 <= it < 360
+type Nudge = Int where -10 <= it <= 10
+type Turn = nudge(Nudge) | sweep(Degree)
+data Drag { from: Degree, turn: Turn, leaves_dial: Bool, is_by_finger: Bool }
+type Drags = List<Drag> where 3 <= it.size <= 6
+
+// The pointer goes by way of the far side, or of a corner that's off the dial, so it's never a
+// click.
+fn drag_round(tab: BrowserTab, from: F64, to: F64, leaves_dial: Bool, is_by_finger: Bool) {
+  (bench, start) = (css("#bench"), on_bench(tab, from, 300.0))
+  detour = if leaves_dial { (2.0, 2.0) } else { on_bench(tab, from + 180.0, 300.0) }
+  path = [detour, on_bench(tab, to, 300.0)]
+  if is_by_finger {
+    tab.finger_down(bench, start.0, start.1)
+    for (x, y) in path { tab.finger_move(bench, x, y) }
+    tab.finger_up()
+  } else {
+    tab.point_at(bench, start.0, start.1)
+    tab.pointer_down()
+    for (x, y) in path { tab.point_at(bench, x, y) }
+    tab.pointer_up()
+  }
+}
+
+// A card reads "D 110°".
+fn cards(tab: BrowserTab) -> List<Text> { tab.texts(css(".axle .name")) }
+
+fn width(card: Str) -> F64 {
+  card[2..].strip_suffix("°")?.to_float() else panic("a card has its wedge's span")
+}
+
+// A slow model, from the rule's words. It tries the grabbed card in every place, its own first.
+fn after_turning(before: [Text], from: F64, turn: F64) -> List<Text> {
+  own = List.filled_by(before.size, at => before[..at + 1].sum(width)).find_where(end => from < end)
+    else return before
+  goal = before[..own].sum(width) + width(before[own]) / 2.0 + turn
+  var others: List<Text> = before
+  card = others.remove(own)
+  var best = own, least = 360.0
+  for place in [own] + List.filled_by(before.size, at => at) {
+    apart = (others[..place].sum(width) + width(card) / 2.0 - goal).abs() % 360.0
+    if min(apart, 360.0 - apart) < least { (best, least) = (place, min(apart, 360.0 - apart)) }
+  }
+
+  others.insert(best, card)
+  others
+}
+
+test "a wedge goes as far round as the pointer, wherever it's grabbed" (
+  road: FirstRoad,
+  has_gap: Bool,
+  drags: Drags,
+) {
+  set_time_limit(2m)
+  tab = open_on_road(road)
+  slots = route(road).puzzle.answer.slots
+  add(tab, slots[Int(has_gap)..].map(slot => letter(slot.id)).join(""))
+  for drag in drags {
+    turn = match drag.turn {
+      :nudge(degrees) => F64(degrees)
+      :sweep(degrees) => F64(degrees)
+    }
+
+    // This is the degree's middle, so that it's never on the line between two wedges.
+    from = F64(drag.from) + 0.5
+    before = cards(tab)
+    drag_round(tab, from, from + turn, drag.leaves_dial, drag.is_by_finger)
+    expect cards(tab) == after_turning(before, from, turn)
+    if drag.turn is :nudge(_) { expect cards(tab) == before }
+  }
 }
