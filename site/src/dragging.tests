@@ -1,3 +1,4 @@
+import random
 import test_tabs { BrowserTab, css, open_tab }
 import ./paint/colors
 import ./playing { add, bench_color, build, on_bench, open_on_road, order }
@@ -190,6 +191,24 @@ fn hold_and_turn(tab: BrowserTab, angles: [F64]) {
   for degrees in angles[1..] { point_at_bench(tab, degrees) }
 }
 
+// The pointer goes by way of the far side, or of a corner that's off the dial, so it's never a
+// click.
+fn drag_round(tab: BrowserTab, from: F64, to: F64, leaves_dial: Bool, is_by_finger: Bool) {
+  (bench, start) = (css("#bench"), on_bench(tab, from, 300.0))
+  detour = if leaves_dial { (2.0, 2.0) } else { on_bench(tab, from + 180.0, 300.0) }
+  path = [detour, on_bench(tab, to, 300.0)]
+  if is_by_finger {
+    tab.finger_down(bench, start.0, start.1)
+    for (x, y) in path { tab.finger_move(bench, x, y) }
+    tab.finger_up()
+  } else {
+    tab.point_at(bench, start.0, start.1)
+    tab.pointer_down()
+    for (x, y) in path { tab.point_at(bench, x, y) }
+    tab.pointer_up()
+  }
+}
+
 test "a nudge near a wedge's edge leaves the wheel as it was, with no undo step" {
   set_time_limit(2m)
   (from, to) = each((250.0, 258.0), (105.0, 97.0), (350.0, 10.0))
@@ -218,28 +237,65 @@ test "a wedge that's dragged its neighbor's width passes it, wherever it was gra
   expect tab.stored(:local, "progress") == saved
 }
 
-type FirstRoad = Int where 1 <= it <= 10
-type Degree = Int where 0 <= it < 360
-type Nudge = Int where -10 <= it <= 10
-type Turn = nudge(Nudge) | sweep(Degree)
-data Drag { from: Degree, turn: Turn, leaves_dial: Bool, is_by_finger: Bool }
-type Drags = List<Drag> where 3 <= it.size <= 6
+test "the last wedge comes first once its middle is well past the arrow" {
+  tab = open_ramps()
+  hold_and_turn(tab, [245.0, 355.0])
+  tab.pointer_up()
+  expect order(tab) == "CDEA"
+}
 
-// The pointer goes by way of the far side, or of a corner that's off the dial, so it's never a
-// click.
-fn drag_round(tab: BrowserTab, from: F64, to: F64, leaves_dial: Bool, is_by_finger: Bool) {
-  (bench, start) = (css("#bench"), on_bench(tab, from, 300.0))
-  detour = if leaves_dial { (2.0, 2.0) } else { on_bench(tab, from + 180.0, 300.0) }
-  path = [detour, on_bench(tab, to, 300.0)]
-  if is_by_finger {
-    tab.finger_down(bench, start.0, start.1)
-    for (x, y) in path { tab.finger_move(bench, x, y) }
-    tab.finger_up()
-  } else {
-    tab.point_at(bench, start.0, start.1)
-    tab.pointer_down()
-    for (x, y) in path { tab.point_at(bench, x, y) }
+test "a wedge that leaves the dial and comes back is still held by the same point" {
+  tab = open_ramps()
+  hold_and_turn(tab, [250.0])
+  tab.point_at(css(".pile"), 200.0, 50.0)
+  expect bench_color(tab, 300.0, 340.0) != colors.of_wedge(2)
+  point_at_bench(tab, 258.0)
+  expect bench_color(tab, 250.0, 340.0) == colors.of_wedge(2)
+  tab.pointer_up()
+  expect order(tab) == "DEAC"
+}
+
+test "a wedge that's dragged just half way past its neighbor keeps its place, by mouse or finger" {
+  set_time_limit(2m)
+  is_by_finger = each(false, true)
+  tab = open_ramps()
+  for (from, to, expected) in [(10.0, 45.0, "DEAC"), (250.0, 220.0, "DEAC"), (10.0, 46.0, "EDAC")] {
+    drag_round(tab, from, to, false, is_by_finger)
+    expect order(tab) == expected
+  }
+}
+
+test "a second finger doesn't shift the first one's hold" {
+  tab = open_ramps()
+  (bench, other) = (css("#bench"), on_bench(tab, 350.0, 300.0))
+  (from, to) = (on_bench(tab, 250.0, 300.0), on_bench(tab, 258.0, 300.0))
+  tab.finger_down(bench, from.0, from.1)
+  tab.finger_down(bench, other.0, other.1, finger: 2)
+  tab.finger_move(bench, to.0, to.1)
+  tab.finger_up()
+  tab.finger_up(finger: 2)
+  expect order(tab) == "DEAC"
+}
+
+test "a wedge still follows the grabbed point if Undo takes it off or moves it in mid-drag" {
+  set_time_limit(2m)
+  tab = open_tab("/")
+  add(tab, "ABC")
+  if each(true, false) {
+    hold_and_turn(tab, [140.0, 150.0])
+    tab.press("ctrl+z")
+    expect order(tab) == "AB"
+    point_at_bench(tab, 145.0)
     tab.pointer_up()
+    expect order(tab) == "ABC"
+  } else {
+    drag_round(tab, 140.0, 5.0, false, false)
+    hold_and_turn(tab, [85.0, 75.0])
+    tab.press("ctrl+z")
+    expect order(tab) == "ABC"
+    point_at_bench(tab, 80.0)
+    tab.pointer_up()
+    expect order(tab) == "CAB"
   }
 }
 
@@ -267,26 +323,23 @@ fn after_turning(before: [Text], from: F64, turn: F64) -> List<Text> {
   others
 }
 
-test "a wedge goes as far round as the pointer, wherever it's grabbed" (
-  road: FirstRoad,
-  has_gap: Bool,
-  drags: Drags,
-) {
+// A page is slow to open, so each one gets many drags, which are drawn from its road's number.
+test "a wedge goes as far round as the pointer, wherever it's grabbed" {
   set_time_limit(2m)
+  road = each(1..=10)
+  var rng = random.new(road)
   tab = open_on_road(road)
-  slots = route(road).puzzle.answer.slots
-  add(tab, slots[Int(has_gap)..].map(slot => letter(slot.id)).join(""))
-  for drag in drags {
-    turn = match drag.turn {
-      :nudge(degrees) => F64(degrees)
-      :sweep(degrees) => F64(degrees)
-    }
+  add(tab, route(road).puzzle.answer.slots.map(slot => letter(slot.id)).join(""))
+  for count in 0..12 {
+    if count == 8 { tab.click("Remove {Char(order(tab)[0])}") }
+    is_nudge = count % 2 == 0
+    turn = F64(if is_nudge { rng.below(21) - 10 } else { rng.below(360) })
 
-    // This is the degree's middle, so that it's never on the line between two wedges.
-    from = F64(drag.from) + 0.5
+    // This is a degree's middle, so that it's never on the line between two wedges.
+    from = F64(rng.below(360)) + 0.5
     before = cards(tab)
-    drag_round(tab, from, from + turn, drag.leaves_dial, drag.is_by_finger)
+    drag_round(tab, from, from + turn, rng.below(2) == 0, rng.below(2) == 0)
     expect cards(tab) == after_turning(before, from, turn)
-    if drag.turn is :nudge(_) { expect cards(tab) == before }
+    if is_nudge { expect cards(tab) == before }
   }
 }

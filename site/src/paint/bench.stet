@@ -34,8 +34,13 @@ pub fn paint_bench(pen: Pen, wheel: Wheel, playback: Playback?) {
 pub fn spot_on_bench(across: F64, down: F64) -> Polar? {
   (x, y) = ((2.0 * across - 1.0) * reach, (2.0 * down - 1.0) * reach)
   if x.hypot(y) > reach { return none }
-  degree = x.atan2(y).to_degrees().floor().to_int_clamped().floor_mod(full_turn)
+  degree = angle_on_bench(across, down).floor().to_int_clamped().floor_mod(full_turn)
   Polar { degree, radius: x.hypot(y).to_int_clamped() * millimeter }
+}
+
+// How many degrees that point is round from the arrow, from -180 to 180.
+pub fn angle_on_bench(across: F64, down: F64) -> F64 {
+  (across - 0.5).atan2(down - 0.5).to_degrees()
 }
 
 // The dial has a tick every five degrees, and an arrow at the edge that starts on the road.

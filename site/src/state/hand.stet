@@ -3,8 +3,8 @@
 import page
 import extra/sortable/dragging
 import widgets/toasts
-import ../paint/bench { spot_on_bench }
-import ../rules/aiming { position_near, wedge_at }
+import ../paint/bench { angle_on_bench, spot_on_bench }
+import ../rules/aiming { Grab, grab, position_near, wedge_at }
 import ../rules/routes { RoadNumber }
 import ../rules/wheel { Wheel }
 import ../words
@@ -13,16 +13,20 @@ import ./game
 // `position` is where the wedge would go on the axle, or none if it would go to the pile.
 pub data Held { id: Size, position: Size? }
 
+// A wedge from the pile has no `grab`, and goes by its middle.
+data Press { road: RoadNumber, id: Size, grab: Grab? = none }
+
 // The keyboard can change the road at any time after a press, and the wedge doesn't belong to the
 // new one.
-var grip: (RoadNumber, Held)? = none
-pub live held: Held? = if @grip is some((road, it)) and road == game.number { it } else { none }
+var grip: (Press, Held)? = none
+pub live held: Held? =
+  if @grip is some((press, it)) and press.road == game.number { it } else { none }
 
 // The browser sends a click after a drag too, and that one mustn't flip or add anything.
 var has_dragged = false
 
-live drag = dragging.drag<(RoadNumber, Size)>(
-  on.lift: if value.0 == game.number { carry(value.1) },
+live drag = dragging.drag<Press>(
+  on.lift: carry(value),
   on.follow: follow(),
   on.drop: put_down(),
   on.cancel: @grip = none,
@@ -55,7 +59,7 @@ fn after_drop(take wheel: Wheel, in_hand: Held?) -> Wheel {
 
 pub fn press_pile(id: Size, event: PointerEvent) {
   if @held is none { @has_dragged = false }
-  @drag.begin((game.number, id), event.handle)
+  @drag.begin(Press { road: game.number, id }, event.handle)
 }
 
 pub fn click_pile(id: Size, event: PointerEvent) {
@@ -65,9 +69,10 @@ pub fn click_pile(id: Size, event: PointerEvent) {
 
 pub fn press_bench(event: PointerEvent) {
   if @held is none { @has_dragged = false }
-  if wedge_under(event) is some(id) {
-    @drag.begin((game.number, id), event.handle, on_handle: true)
-  }
+  id = wedge_under(event) else return
+  angle = angle_on_bench(event.x / event.width, event.y / event.height)
+  press = Press { road: game.number, id, grab: grab(game.wheel, id, angle) }
+  @drag.begin(press, event.handle, on_handle: true)
 }
 
 pub fn click_bench(event: PointerEvent) {
@@ -78,24 +83,26 @@ fn wedge_under(event: PointerEvent) -> Size? {
   wedge_at(game.wheel, try spot_on_bench(event.x / event.width, event.y / event.height))
 }
 
-fn carry(id: Size) {
-  position = aim(id)
-  @grip = (game.number, Held { id, position })
+fn carry(press: Press) {
+  if press.road != game.number { return }
+  position = aim(press.id, press.grab)
+  @grip = (press, Held { id: press.id, position })
 
   // Until a wedge from the pile has been to the axle, this may be only a click that wobbled.
-  if position is not none or game.wheel.has(id) { @has_dragged = true }
+  if position is not none or game.wheel.has(press.id) { @has_dragged = true }
 }
 
 fn follow() {
-  if @held is some(in_hand) { carry(in_hand.id) }
+  if @grip is some((press, _)) { carry(press) }
 }
 
-fn aim(id: Size) -> Size? {
+fn aim(id: Size, grabbed: Grab?) -> Size? {
   // The row of cards stands for the axle too, so a wedge that's dropped there goes on or stays on.
   if pointer_in(".axle") is not none { return game.wheel.position(id) else game.wheel.slots.size }
   (across, down) = try pointer_in("#bench")
   spot = try spot_on_bench(across, down)
-  position_near(game.wheel, id, spot.degree)
+  middle = grabbed?.middle_at(angle_on_bench(across, down)) else spot.degree
+  position_near(game.wheel, id, middle)
 }
 
 // How far the pointer is across and down an element, from 0 to 1, if it's over it.
