@@ -1,6 +1,6 @@
 // The festival's own roads. Each is written as the wheel that it's derived from.
 import ./cut { cut }
-import ./wedge { Wedge }
+import ./wedge { Wedge, are_wide }
 
 // `band` is in millimeters, on each side of the level line.
 pub table Street | title: Str      | band: Size | tip: Str {
@@ -15,6 +15,8 @@ pub table Street | title: Str      | band: Size | tip: Str {
 }
 
 pub fn Street.wheel(self) -> List<Wedge> {
+  claim are_wide(result)
+
   match self {
     :arches => [
       cut(90, 620, 620, :straight),
@@ -82,6 +84,8 @@ pub fn Street.wheel(self) -> List<Wedge> {
 
 // These wedges are in the pile only to mislead.
 pub fn Street.spares(self) -> List<Wedge> {
+  claim are_wide(result)
+
   match self {
     :arches => [cut(90, 620, 620, :spiral)]
     :ramps => [cut(70, 510, 510, :spiral)]

@@ -2,7 +2,7 @@
 import random
 import ./cut { Curve, cut }
 import ./puzzle { Puzzle, deal }
-import ./wedge { Span, Wedge, full_turn, millimeter }
+import ./wedge { Span, Wedge, are_wide, full_turn, millimeter }
 
 // With only a few lengths of edge, many wedges fit side by side, and the road has to choose.
 const edge_lengths = [420, 510, 600]
@@ -11,6 +11,8 @@ const narrowest = 30
 const spare_count = 3
 
 pub fn invent_puzzle(edit rng: random.Rng) -> Puzzle {
+  claim result.band == band and are_wide(result.answer.wedges)
+
   loop {
     spans = invent_spans(6 + rng.below(3), edit rng)
     edges = spans.map(_ => invent_edge(edit rng))
@@ -24,11 +26,15 @@ pub fn invent_puzzle(edit rng: random.Rng) -> Puzzle {
       invent_wedge(span, from, to, edit rng)
     })
 
+    prove are_wide(wheel)
+    prove are_wide(spares)
     if deal(wheel, spares, band, edit rng) is some(puzzle) { return puzzle }
   }
 }
 
 fn invent_spans(count: Size, edit rng: random.Rng) -> List<Span> {
+  claim every span in result { span >= narrowest }
+
   var spans: List<Span> = List.filled(count, narrowest)
   var left = full_turn - count * narrowest
   while left > 0 {
@@ -44,6 +50,8 @@ fn invent_edge(edit rng: random.Rng) -> Int { edge_lengths[rng.below(edge_length
 
 // A wedge that's narrow or already steep gets a gentler curve, or the wheel would trip on it.
 fn invent_wedge(span: Span, from: Int, to: Int, edit rng: random.Rng) -> Wedge {
+  claim result.span() == span
+
   height = (span * 2 - (to - from).abs() / 4).clamp(15, 110)
   curve: Curve = match rng.below(7) {
     0 => :spiral

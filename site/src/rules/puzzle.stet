@@ -2,7 +2,7 @@
 import random
 import ./ride { roll }
 import ./road { Road }
-import ./wedge { Wedge }
+import ./wedge { Wedge, are_wide }
 import ./wheel { Slot, Wheel }
 
 // Every road is derived from a wheel that the supplied wedges can make, and that wheel wins.
@@ -22,6 +22,11 @@ pub fn Puzzle.solved_by(take answer: Wheel, band: Size) -> Puzzle? {
 // Saved wheels rely on the outcome, so it only uses draws that Stet keeps the same between
 // releases.
 pub fn deal(wheel: [Wedge], spares: [Wedge], band: Size, edit rng: random.Rng) -> Puzzle? {
+  claim if result is some(puzzle) { puzzle.band == band }
+  claim if result is some(puzzle) and are_wide(wheel) and are_wide(spares) {
+    are_wide(puzzle.answer.wedges)
+  }
+
   var pile: List<Wedge> = wheel
   pile.extend(spares)
   var slots = List.filled_by(pile.size, id => Slot { id, is_flipped: rng.float() < 0.5 })

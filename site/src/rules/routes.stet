@@ -3,7 +3,7 @@ import random
 import ./festival { Street }
 import ./open_road { invent_puzzle }
 import ./puzzle { Puzzle, deal }
-import ./wedge { millimeter }
+import ./wedge { are_wide, millimeter }
 
 pub type RoadNumber = Int where it >= 1
 
@@ -36,6 +36,8 @@ pub fn route(number: RoadNumber) -> Route {
 pub fn puzzle_for(number: RoadNumber) -> Puzzle {
   claim result.band
     == if number <= festival_roads { Street.all[number - 1].band * 1000 } else { 15_000 }
+
+  claim are_wide(result.answer.wedges)
 
   var rng = random.new(number)
   street = Street.all.get(number - 1) else return invent_puzzle(edit rng)

@@ -21,3 +21,8 @@ pub fn Wedge.flipped(self) -> Wedge {
 
   Wedge { radii: @radii.reversed() }
 }
+
+// None is so narrow that a nudge of 10° could take a neighbor past it.
+pub spec fn are_wide(wedges: [Wedge]) -> Bool {
+  every wedge in wedges { wedge.span() >= 20 }
+}

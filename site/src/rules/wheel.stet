@@ -16,7 +16,7 @@ pub type Wheel { pub readonly wedges: List<Wedge>, pub readonly slots: List<Slot
   // The wedges never overlap.
   claim total_span(@wedges, @slots) <= full_turn
 
-spec fn total_span(wedges: [Wedge], slots: [Slot]) -> Int {
+pub spec fn total_span(wedges: [Wedge], slots: [Slot]) -> Int {
   slots.sum(slot => if slot.id < wedges.size { wedges[slot.id].radii.size } else { 0 })
 }
 
@@ -125,7 +125,7 @@ pub fn Wheel.place(edit self, id: Size, at: Size) {
   }
 }
 
-spec fn all_but(id: Size, slots: [Slot]) -> [Slot] { slots.filter(slot => slot.id != id) }
+pub spec fn all_but(id: Size, slots: [Slot]) -> [Slot] { slots.filter(slot => slot.id != id) }
 
 // The radius of each degree that has a wedge, from degree 0.
 pub fn Wheel.radii(self) -> List<Radius> {

@@ -19,8 +19,12 @@ data Press { road: RoadNumber, id: Size, grab: Grab? = none }
 // The keyboard can change the road at any time after a press, and the wedge doesn't belong to the
 // new one.
 var grip: (Press, Held)? = none
-pub live held: Held? =
-  if @grip is some((press, it)) and press.road == game.number { it } else { none }
+
+pub live held: Held? = if @grip is some((press, it)) and press.road == game.number {
+  it
+} else {
+  none
+}
 
 // The browser sends a click after a drag too, and that one mustn't flip or add anything.
 var has_dragged = false
