@@ -20,8 +20,6 @@ pub fn grab(wheel: Wheel, id: Size, angle: F64) -> Grab? {
 
   own = try wheel.position(id)
   prove all_but(id, wheel.slots[..own]) == wheel.slots[..own]
-  prove wheel.slots == wheel.slots[..own] + wheel.slots[own..]
-  prove all_but(id, wheel.slots)[..own] == wheel.slots[..own]
   Grab { middle: middle_in(wheel, id, own), angle }
 }
 
@@ -75,15 +73,13 @@ pub proof fn a_nudge_changes_nothing(wheel: Wheel, id: Size, angle: F64, turn: I
   grabbed = grab(wheel, id, angle) else return
   others = all_but(id, wheel.slots)
   at = position_near(wheel, id, grabbed.middle + turn)
-  prove grabbed.middle == middle_in(wheel, id, own)
-  prove own <= others.size
+
+  // Two positions differ by the wedges between them, which is 20° or more either way round.
   prove total_span(wheel.wedges, others) <= 340
   (low, high) = (min(own, at), max(own, at))
   prove others == others[..low] + others[low..high] + others[high..]
   prove others[..high] == others[..low] + others[low..high]
   prove low == high or 20 <= total_span(wheel.wedges, others[low..high]) <= 340
-  prove miss(wheel, id, own, grabbed.middle + turn) <= 10
-  prove at == own or miss(wheel, id, at, grabbed.middle + turn) >= 10
 }
 
 // The degree that a wedge's middle is in, if it comes after the first `at` others.

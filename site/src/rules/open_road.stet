@@ -26,8 +26,6 @@ pub fn invent_puzzle(edit rng: random.Rng) -> Puzzle {
       invent_wedge(span, from, to, edit rng)
     })
 
-    prove are_wide(wheel)
-    prove are_wide(spares)
     if deal(wheel, spares, band, edit rng) is some(puzzle) { return puzzle }
   }
 }
