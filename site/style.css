@@ -85,6 +85,8 @@
 
   h2 { margin: 0; font-size: 1.1rem; }
   > header p { margin: 0 auto 0 0; font-size: 0.9rem; color: var(--dim); }
+  .previous { background: var(--tile); color: var(--cream); }
+  > header:has(.previous) { align-items: center; }
   .score { font-size: 0.85rem; color: var(--brass); }
   .chalk { align-self: center; margin: 0; min-height: 0; font-size: 0.85rem; }
   .band { font-size: 0.85rem; color: var(--level); }

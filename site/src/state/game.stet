@@ -28,6 +28,10 @@ pub live history = match @histories.get(@number) {
 }
 
 pub fn go_to(road: RoadNumber) {
+  // Going to another road never changes a wheel, a win or a count of rolls.
+  claim never uses Progress.keep_wheel
+  claim never uses Progress.count_ride
+
   if road == @number { return }
   @number = road
   @saved.change(it => it.visit(road))

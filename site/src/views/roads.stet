@@ -37,6 +37,17 @@ view FestivalLabel(number: RoadNumber) {
   }
 }
 
+pub view PreviousMile() {
+  if game.number < open_road { return }
+  <button
+    class="previous small"
+    disabled={game.number == open_road}
+    on.click={game.go_to(game.number - 1)}
+  >
+    <Icon name={icons.arrow_left}/>"Previous mile"
+  </button>
+}
+
 pub view NextRoad() {
   <button class="next" on.click={game.go_to(game.number + 1)}>
     "Next road"<Icon name={icons.arrow_right}/>

@@ -6,6 +6,7 @@ import ../state/trial
 import ../words
 import ./easel
 import ./report { Report }
+import ./roads { PreviousMile }
 
 // This is on the label for a mouse, and on the switch for the keyboard.
 const chalk_tip = "Draw the road that each of your wedges would need"
@@ -29,6 +30,8 @@ pub view Stage() {
 
   <section class="stage">
     <header>
+      // It comes first, so that it stays under the pointer from one mile to the next.
+      <PreviousMile/>
       <h2>{game.route.title}</h2>
       <p>{game.route.tip}</p>
       if game.attempt.is_won {

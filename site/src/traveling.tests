@@ -1,0 +1,101 @@
+import json
+import test_tabs { BrowserTab, css, open_blank_tab, wait }
+import ./playing { add, build, on_bench, open_on_road, order, roll, verdict }
+import ./rules/progress { Attempt, Progress }
+
+with test_tabs
+
+const first_mile = "C A' F B D E'"
+const second_mile = "H' E' D B' I' K J A"
+
+fn title(tab: BrowserTab) -> Text { tab.texts(css(".stage h2")).join("") }
+
+test "Previous mile goes back to that mile's wheel and score, but not into the festival" {
+  tab = open_on_road(8)
+  expect not tab.is_visible("Previous mile")
+  tab.click("Open road")
+  expect tab.is_disabled("Previous mile")
+  build(tab, first_mile)
+  roll(tab)
+  tab.click("Next road")
+  add(tab, "A")
+  tab.click("Previous mile")
+  expect title(tab) == "Open Road, mile 1" and order(tab) == "CAFBDE"
+  expect tab.is_visible("Won in 1 roll") and tab.is_disabled("Previous mile")
+  tab.reload()
+  expect title(tab) == "Open Road, mile 1"
+  tab.click("Next road")
+  expect title(tab) == "Open Road, mile 2" and order(tab) == "A"
+}
+
+test "the keyboard goes back a mile at a time, and still works once it's at the first" {
+  tab = open_on_road(11)
+  tab.focus("How to play")
+  for _ in 0..2 { tab.press("tab") }
+  expect tab.is_focused("Previous mile")
+  tab.press("enter")
+  expect title(tab) == "Open Road, mile 2"
+  tab.press("space")
+  expect title(tab) == "Open Road, mile 1"
+  tab.press("tab")
+  expect tab.is_focused("Chalk hint")
+}
+
+test "the shortcuts are heard after Previous mile has disabled itself" {
+  tab = open_on_road(9)
+  build(tab, first_mile)
+  roll(tab)
+  tab.click("Next road")
+  tab.press_in("Previous mile", "enter")
+  tab.press("r")
+  expect verdict(tab) == "Rolling…"
+}
+
+test "on a phone, Previous mile is on the first screen, and stays put from mile to mile" {
+  tab = open_blank_tab()
+  tab.add_touch_screen()
+  tab.resize(390, 800)
+  tab.store(:local, "progress", `{"last_road":11,"attempts":[[10,{"rolls":12,"is_won":true}]]}`)
+  tab.visit("/")
+  (button, pile) = (tab.bounding_box("Previous mile"), tab.bounding_box(css(".pile")))
+  expect button.y >= 0.0 and pile.y + pile.height < 800.0
+  tab.tap("Previous mile")
+  expect title(tab) == "Open Road, mile 2" and tab.is_visible("Won in 12 rolls")
+  expect tab.bounding_box("Previous mile") == button
+  expect not tab.overflows_horizontally(css("html"))
+}
+
+fn saved_attempts(tab: BrowserTab) -> List<Attempt> {
+  progress = json.decode<Progress>(tab.stored(:local, "progress") else panic("there's a save"))
+  List.filled_by(12, at => progress.attempt(at + 1))
+}
+
+type Doing = nothing | rolling | dragging
+
+test "no way of changing road changes a wheel, a win or a count of rolls, whatever it interrupts" {
+  set_time_limit(2m)
+  (doing, way) = (each(Doing.all), each("Previous mile", "Next road", "Road 1"))
+  tab = open_on_road(9)
+  tab.set_frame_rate(2)
+  build(tab, first_mile)
+  roll(tab)
+  tab.click("Next road")
+  build(tab, second_mile)
+  if way == "Next road" { roll(tab) }
+  before = saved_attempts(tab)
+  match doing {
+    :nothing => {}
+    :rolling => tab.click("Roll")
+    :dragging => for degrees in [10.0, 200.0] {
+      (x, y) = on_bench(tab, degrees, 300.0)
+      tab.point_at(css("#bench"), x, y)
+      if degrees == 10.0 { tab.pointer_down() }
+    }
+  }
+
+  tab.press_in(way, "enter")
+  if doing == :dragging { tab.pointer_up() }
+  if doing == :rolling { wait(8s) }
+  expect title(tab) != "Open Road, mile 2"
+  expect saved_attempts(tab) == before and before[8].is_won and before[9].slots.size == 8
+}
