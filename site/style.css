@@ -61,6 +61,16 @@
   .won svg { width: 0.7rem; height: 0.7rem; stroke-width: 4; }
 }
 
+main > .alert {
+  display: flex;
+  align-items: center;
+  justify-content: space-between;
+  margin: 0 0 0.6rem;
+  padding-block: 0.3rem;
+
+  p { margin: 0; }
+}
+
 .help {
   width: 34rem;
 

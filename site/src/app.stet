@@ -28,6 +28,7 @@ view Page() {
       <HelpButton/>
     </header>
     <main>
+      <UnreadableSave/>
       <tabs.Panel id="roads">
         <Stage/>
         // Each road gets a new one, so that no click or card's drag ends on another's wheel.
@@ -36,6 +37,19 @@ view Page() {
     </main>
     <toasts.ToastList/>
     <tooltips.Tooltips/>
+  </div>
+}
+
+// This is about the save that the page opened on, so it stays after the next one has replaced it.
+view UnreadableSave() {
+  var is_shown = game.is_save_unreadable
+
+  if not @is_shown { return }
+  <div class="alert warning" role="alert">
+    <p>"Your saved progress couldn't be read, so the game has started afresh."</p>
+    <button class="ghost icon small" aria-label="Dismiss" on.click={@is_shown = false}>
+      <Icon name={icons.x}/>
+    </button>
   </div>
 }
 

@@ -1,4 +1,4 @@
-import test_tabs { css, open_blank_tab, open_tab, wait }
+import test_tabs { css, open_blank_tab, open_tab, role, wait }
 import ./playing { add, build, build_square, open_saved, order, roll, verdict }
 import ./rules/samples { slots_of }
 
@@ -89,6 +89,38 @@ test "a saved wheel that breaks the rules keeps only what fits" {
   tab.store(:local, "progress", `{"attempts":[[1,{"slots":[` + slots + "]}]]}")
   tab.visit("/")
   expect order(tab) == "ACEB"
+}
+
+const afresh = "Your saved progress couldn't be read, so the game has started afresh."
+
+test "a save that can't be read is reported and kept, and the game starts afresh" {
+  text = each("not json", "", `{"last_road":0}`, `{"last_road":2,"attempts":[[2,{"slots":[`)
+  tab = open_saved(text)
+  expect tab.is_visible(afresh) and tab.is_visible("Four Arches") and order(tab) == ""
+  expect tab.stored(:local, "progress") == text
+  add(tab, "A")
+  wait(1m)
+  expect tab.is_visible(afresh)
+  tab.reload()
+  expect order(tab) == "A" and not tab.is_visible(afresh)
+  expect tab.stored(:local, "progress.unread") == text
+}
+
+test "a first visit, or a save that can be read, isn't reported" {
+  tab = open_tab("/")
+  expect not tab.is_visible(afresh)
+  add(tab, "A")
+  tab.store(:local, "muted", "not json")
+  tab.reload()
+  expect order(tab) == "A" and not tab.is_visible(afresh)
+}
+
+test "on a short phone, the report covers none of the game, and can be dismissed" {
+  tab = open_saved("not json")
+  tab.resize(390, 660)
+  expect not tab.bounding_box(css(".alert")).overlaps(tab.bounding_box(role(:tabpanel)))
+  tab.click("Dismiss")
+  expect not tab.is_visible(afresh)
 }
 
 test "two tabs share their wheels, and each keeps its own road" {

@@ -11,6 +11,7 @@ live saved = storage.slot("progress", Progress())
 // Each tab has its own road, so this only starts from the saved one.
 pub var number: RoadNumber = @saved.value.last_road
 
+pub live is_save_unreadable = @saved.is_unreadable
 pub live progress = @saved.value
 pub live attempt = @progress.attempt(@number)
 pub live route = routes.route(@number)
