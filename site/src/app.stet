@@ -5,6 +5,7 @@ import widgets/toasts
 import widgets/tooltips
 import ./state/game
 import ./state/sound
+import ./state/speaker { Speaker, WebAudio }
 import ./views/help { Help }
 import ./views/roads { RoadTabs }
 import ./views/stage { Stage }
@@ -13,6 +14,11 @@ import ./views/workshop { Workshop }
 // Nothing else saves. The first three each call one of the proved methods of Progress, and the last
 // only saves whether the sound is on.
 claim never uses Storage.set except [game.go_to, game.keep, game.count_ride, sound.toggle]
+
+// Every note goes through the function that checks whether the page is muted.
+claim never uses Speaker.play except [sound.play_note]
+
+with Speaker = WebAudio {}
 
 view Page() {
   var keys = shortcuts.Listener()

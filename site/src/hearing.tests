@@ -1,0 +1,91 @@
+import test_tabs { BrowserTab, css, open_tab, wait }
+import ./playing { build, roll }
+import ./state/speaker { Speaker }
+
+with test_tabs, Speaker = FakeSpeaker {}
+
+type FakeSpeaker { is_awake: Bool = false }
+
+FakeSpeaker is Speaker {
+  fn wake(edit self) { @is_awake = true }
+
+  fn play(self, _frequency: F64, _delay: F64, _seconds: F64) {
+    if not @is_awake { panic("a browser would lose this note") }
+  }
+}
+
+const thud = 98.0
+const chime: List<F64> = [523.25, 659.25, 783.99, 1046.5]
+const bumpy = "A C E F"
+const level = "F' C E D' B"
+
+fn heard() -> List<F64> { Speaker.play.calls.map(call => call.args.frequency) }
+
+// This lasts until the cart has passed the flag, and everything has settled.
+fn ride_out(tab: BrowserTab) {
+  tab.set_frame_rate(4)
+  tab.click("Roll")
+  wait(10s)
+}
+
+fn replay(tab: BrowserTab) {
+  flag = tab.attribute(css(".replay input"), "max") else panic("the slider ends at the flag")
+  for step in ["0", "150", flag, "300", "0", flag] { tab.type("Replay", step) }
+}
+
+test "a lost ride thuds and doesn't chime, and its replay is silent" {
+  tab = open_tab("/")
+  build(tab, bumpy)
+  expect heard().is_empty()
+  ride_out(tab)
+  notes = heard()
+  expect not notes.is_empty() and notes.all(note => note == thud)
+  replay(tab)
+  tab.click(css(".jolts button:last-child"))
+  expect heard() == notes
+}
+
+test "a win chimes once and doesn't thud, however it's watched or shown again" {
+  set_time_limit(2m)
+  tab = open_tab("/")
+  build(tab, level)
+  match each("watched", "skipped", "with reduced motion") {
+    "watched" => ride_out(tab)
+    "skipped" => roll(tab)
+    else => {
+      tab.set_reduced_motion(true)
+      tab.click("Roll")
+    }
+  }
+
+  expect heard() == chime
+  replay(tab)
+  for label in ["Flip B", "Undo", "Road 2", "Road 1 won"] { tab.click(label) }
+  expect heard() == chime
+}
+
+test "a muted page is silent, until it's unmuted" {
+  set_time_limit(2m)
+  tab = open_tab("/")
+  tab.click("Mute")
+  build(tab, each(bumpy, level))
+  ride_out(tab)
+  expect heard().is_empty()
+  tab.click("Roll")
+  tab.click("Unmute")
+  tab.click("Skip")
+  expect not heard().is_empty()
+}
+
+test "muting in mid-ride, from this tab or another, silences the rest of it" {
+  set_time_limit(2m)
+  tabs = [open_tab("/"), open_tab("/")]
+  tabs[0].set_frame_rate(4)
+  build(tabs[0], bumpy)
+  tabs[0].click("Roll")
+  wait(2s)
+  tabs[each(0, 1)].click("Mute")
+  notes = heard()
+  wait(8s)
+  expect not notes.is_empty() and heard() == notes
+}
