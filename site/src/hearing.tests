@@ -45,6 +45,14 @@ test "a lost ride thuds and doesn't chime, and its replay is silent" {
   expect heard() == notes
 }
 
+test "a jolt on the start line thuds like the others" {
+  tab = open_tab("/")
+  build(tab, bumpy)
+  ride_out(tab)
+  expect tab.count(css(".jolts button")) == 6
+  expect heard() == List.filled(6, thud)
+}
+
 test "a win chimes once and doesn't thud, however it's watched or shown again" {
   set_time_limit(2m)
   tab = open_tab("/")
