@@ -1,5 +1,5 @@
 import test_tabs { BrowserTab, css, open_tab, wait }
-import ./playing { build, roll }
+import ./playing { build, open_on_road, roll }
 import ./state/speaker { Speaker }
 
 with test_tabs, Speaker = FakeSpeaker {}
@@ -51,6 +51,19 @@ test "a jolt on the start line thuds like the others" {
   ride_out(tab)
   expect tab.count(css(".jolts button")) == 6
   expect heard() == List.filled(6, thud)
+}
+
+// A frame is 13 steps here, and each of these wheels' jolts begin farther apart than that.
+test "every jolt thuds once, wherever it begins and whichever wedge the wheel starts on" {
+  set_time_limit(2m)
+  (wedges, first) = (["D", "E", "A'", "C'"], each(0..4))
+  tab = open_on_road(2)
+  build(tab, (wedges[first..] + wedges[..first]).join(" "))
+  tab.set_frame_rate(10)
+  tab.click("Roll")
+  wait(7s)
+  expect tab.is_visible("Replay")
+  expect heard().count(note => note == thud) == tab.count(css(".jolts button"))
 }
 
 test "a win chimes once and doesn't thud, however it's watched or shown again" {
