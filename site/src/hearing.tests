@@ -66,6 +66,14 @@ test "every jolt thuds once, wherever it begins and whichever wedge the wheel st
   expect heard().count(note => note == thud) == tab.count(css(".jolts button"))
 }
 
+test "the jolts that are skipped share one thud" {
+  tab = open_tab("/")
+  build(tab, bumpy)
+  tab.set_reduced_motion(true)
+  tab.click("Roll")
+  expect heard() == [thud]
+}
+
 test "a win chimes once and doesn't thud, however it's watched or shown again" {
   set_time_limit(2m)
   tab = open_tab("/")

@@ -25,6 +25,13 @@ pub fn Playback.seen_jolts(self) -> List<Jolt> {
   @ride.jolts.filter(jolt => jolt.steps.first <= @last_seen())
 }
 
+// How many jolts the cart has run into. One on the start line counts once the cart has moved off.
+pub fn Playback.jolts_struck(self) -> Size {
+  claim if @has_arrived { result == @ride.jolts.size }
+
+  @ride.jolts.count(jolt => @has_arrived or F64(jolt.steps.first) < @clock)
+}
+
 // The position of the jolt that the cart is in. There's none once it's past the finish.
 pub fn Playback.current_jolt(self) -> Size? {
   if @clock > F64(@last_step()) { return none }

@@ -78,7 +78,7 @@ fn set_clock(clock: F64) {
   trial = @latest?.moved_to(clock) else return
   after = trial.playback
   @latest = copy trial
-  if after.seen_jolts().size > before.seen_jolts().size { sound.thud() }
+  if after.jolts_struck() > before.jolts_struck() { sound.thud() }
   if after.has_arrived and not before.has_arrived {
     game.count_ride(trial)
     if after.ride.is_win() { sound.chime() }
