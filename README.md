@@ -15,19 +15,19 @@ It's written in Stet, whose pages are experimental. It has only been tried in Ch
 
 *Next road* goes on from a road that's won. On the open road, *Previous mile* goes back one mile, as far as mile 1. Going from one road to another never changes a wheel, a win or a count of rolls.
 
-A ride thuds at its jolts, and chimes once for a win. A replay is silent, and so is a muted page.
+A ride thuds at its jolts, and chimes once for a win. A replay is silent, and so is a muted page, though a thud or chime that has begun rings out. Jolts that are skipped, or that begin in the same frame, share one thud.
 
 ## What's saved
 Your wheels and wins are saved in the browser. Each road has its own undo steps, which last until you reload or another tab changes that wheel.
 
-If the page opens on a save that can't be read, it says so and starts afresh. The old text is kept, and the next save copies it to "progress.unread".
+If the page opens on a save that can't be read, it starts afresh, and says so until that's dismissed. The old text is kept, and the next save copies it to "progress.unread".
 
 Saving has two limits, which aren't worth moving players' saves for:
 - A browser that crashes or is killed can lose up to a minute of wheels and wins.
 - If two tabs save within a few milliseconds, one change may be lost.
 
 ## Where a dragged wedge goes
-- A wedge from the big wheel follows the point that was grabbed. Its middle moves round by as many degrees as the pointer has since the press, even if the pointer has been off the dial.
+- A wedge from the big wheel follows the point that was grabbed. Its middle moves round by as many degrees as the pointer has since the press, to the nearest degree. That holds even if the pointer has been off the dial, or if Undo or another tab has changed the wheel meanwhile.
 - It takes the place that brings its middle nearest to there. On a tie it keeps its own place if that's among the nearest, and else takes the earliest. So a wedge that's moved 10° or less keeps its place.
 - A wedge from the pile goes by its middle.
 
@@ -45,19 +45,22 @@ They're in site/src/rules, which has no vars or views. Each proof is about calls
 
 | Rule | What's proved | What isn't |
 |-|-|-|
-| Wedges span whole degrees, and must total one turn | A wheel holds only supplied wedges, each at most once. A wedge from the pile is refused only if it would pass 360°. It goes where it's put, and the others keep their order. The list of wedges that's kept for a player's wheel gives back that same wheel to roll. A wheel has a rim to roll on if and only if its wedges total 360°, and that rim is their radii in order, reversed where a wedge is flipped. | The wedges' curves, and which place a drag points at, are only tested. |
+| Wedges span whole degrees, and must total one turn | A wheel holds only supplied wedges, each at most once. A wedge from the pile is refused only if it would pass 360°. It goes where it's put, and the others keep their order. The list of wedges that's kept for a player's wheel gives back that same wheel to roll. A wheel has a rim to roll on if and only if its wedges total 360°, and that rim is their radii in order, reversed where a wedge is flipped. | The wedges' curves are only tested. |
+| A dragged wedge takes the nearest place, and a nudge moves nothing | A wedge that's grabbed is counted from where its middle is on the wheel. The place that's chosen for a degree brings its middle nearest to that degree, with ties settled as above. No road has a wedge under 20°, and on such a wheel a turn of 10° or less chooses the wedge's own place. | Measuring the pointer's turn, and that the preview and the drop use the chosen place, are only tested, against a plain model on the first ten roads. |
 | Every road comes from a wheel that the wedges can make | A puzzle's road is derived from a wheel of its own pile, which adding wedges one at a time builds. The road repeats. At each step its depth is that wheel's radius, and between two steps it's between their radii. | That this wheel wins is checked every time a puzzle is made. That a puzzle passing the check is found is tested for the festival and 150 miles of open road. |
 | Any wheel that keeps the axle in the band wins | A ride ends at the first step that reaches the flag, two repeats along. It wins if and only if the axle is in the band at every step. Each step covers a degree's arc of rim, to within 0.003 mm, and leaves the axle at the least height that keeps every degree out of the road. | The trigonometry that places the degrees that aren't under the axle is only tested, against shapes worked out by hand, and against a plain model on generated wheels. |
-| A road is won only by riding it | Counting a ride marks its road as won if and only if a whole wheel from that road's pile has reached that road's flag inside that road's band. It changes no other road, and never takes a win back. Changing a wheel or choosing a road changes no win. Only the functions for those three, and for muting, can save anything. | It's only tested that those functions do no more than that, and that the page rolls the wheel that it shows, plays the ride out and counts it once. Saved text is trusted, so a win can be written there by hand. |
+| A road is won only by riding it | Counting a ride marks its road as won if and only if a whole wheel from that road's pile has reached that road's flag inside that road's band. It changes no other road, and never takes a win back. Changing a wheel changes no win. Recording the chosen road changes no wheel, win or count of rolls, and choosing one never calls the code that keeps a wheel or counts a ride. Only the functions for those three, and for muting, can save anything. | It's only tested that those functions do no more than that, and that the page rolls the wheel that it shows, plays the ride out and counts it once. Saved text is trusted, so a win can be written there by hand. |
 | The band that's shown is the one that decides | Every ride is judged by its road's band, which is the one in the festival's table, or ±15 mm on the open road. | The band's label and its painted edges are only tested, to within 3 mm, on the festival's roads and the first mile. |
 | Each jolt's stretch of rim is highlighted | Every step outside the band is in just one jolt, and no other step is in any. A jolt's stretch has the degree that the wheel rests on at each step of a bump, or that's under the axle at each step of a drop, and no other degree. Such a degree can't touch the road with the axle in the band. The parts of wedges that are chosen for a stretch cover it, and nothing else. The jolt that the cart is in is chosen alone, and past the flag they all are. | Which step the cart is at, painting those parts, and the words about them, are only tested. |
 | A saved wheel keeps its meaning | A road's number decides its pile. A wheel that's assembled again from its list of wedges is the same wheel, and any other list still gives a legal one. A change to a wheel is kept if it was made to the saved wheel, and otherwise the saved one stays. | That the piles and roads stay the same from one version to the next is only tested, to the millimeter, for the festival and 150 miles. Writing and reading the saved text, and that the page passes the wheel that was really changed, are only tested. |
 
-The rest of the page isn't proved. Page tests cover building, dragging, undo, rolling, interruptions, saving, several tabs at once and a phone's screen, and read back words and pixels. They win each of the first ten roads from a saved wheel. The sounds have only been checked by hand.
+The rest of the page isn't proved. Page tests cover building, dragging, undo, rolling, interruptions, changing road, saving, several tabs at once and a phone's screen, and read back words and pixels. They win each of the first ten roads from a saved wheel.
+
+The sound is tested through a fake speaker, which hears every note that the page plays, and the compiler checks that each goes through the one function that looks at Mute. No test hears state/speaker.stet, which turns a note into Web Audio. After changing that, check by hand on road 1 that A C E F thuds, that F' C E D' B chimes, and that both sound right (' marks a flipped wedge).
 
 A saved wheel names its wedges by their places in the pile. So changing a road's design, the shuffle or the number of festival roads changes what players have saved, and so may changing how a wheel rolls, since that decides which open roads are accepted. rules/routes.tests fails if that happens.
 
 ## The code
 In site/src, rules/ is the game, state/ has the vars, paint/ draws on the canvases, views/ has the markup, and words.stet has the sentences.
 
-The page uses Stet's look, icons, tabs, dialog, toasts, tooltips, shortcuts, extra/undo and extra/sortable. `Sortable` orders the cards. It can't order slices of a canvas, so the wheel and the pile use just its `dragging` helper. extra/zoomable was left out, since the street's view follows the cart by itself.
+The page uses Stet's look, icons, tabs, dialog, toasts, tooltips, shortcuts, extra/undo and extra/sortable. `Sortable` orders the cards. It can't order slices of a canvas, so the wheel and the pile use just its `dragging` helper. extra/zoomable was left out, since the street's view follows the cart by itself. The message about an unreadable save is the look's alert, since a toast that stays would cover the pile on a short phone.
