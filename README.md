@@ -12,13 +12,36 @@ It's written in Stet, whose pages are experimental. It has only been tried in Ch
 1. **Fill the wheel.** Click wedges in the pile, or drag them onto the wheel, until they total 360°. Some are spares.
 2. **Order and flip them.** On the big wheel, click a wedge to flip it, and drag it round to move it or away to remove it. The row of cards does the same, and works from the keyboard. The colored strips under the road show where each wedge will land, and *Chalk hint* draws the road that each would need.
 3. **Roll.** The page traces the axle's path. Rim that props the cart up turns red, and rim that falls short turns blue. Pick a jolt, or drag *Replay*, to see it happen.
+4. **Stuck?** *Ask the wheelwright*, or press W, for one tip about your wheel. *Do it* makes that change.
 
-*Next road* goes on from a road that's won. On the open road, *Previous mile* goes back one mile, as far as mile 1. Going from one road to another never changes a wheel, a win or a count of rolls.
+*Next road* goes on from a road that's won. On the open road, *Previous mile* goes back one mile, as far as mile 1. Going from one road to another never changes a wheel, a win or a score.
+
+A jolt's number keeps clear of the big wheel's arrow, the wheels' letters and the other numbers. On the street, one that would be on the cart's wheel rises above it.
 
 A ride thuds at its jolts, and chimes once for a win. A replay is silent, and so is a muted page, though a thud or chime that has begun rings out. Jolts that are skipped, or that begin in the same frame, share one thud.
 
+## The wheelwright
+A *true* wheel is a winning one from the pile whose rim is within 1 mm, at every degree, of the wheel that the road was derived from. The *good run* is the longest start of your wheel, flips included, that also starts some true wheel. The tip is the first of these that applies.
+
+| If | The tip is | It ticks | *Do it* |
+|-|-|-|-|
+| The wheel would win, true or not | "This wheel is sound. Roll it!" | every card | isn't offered |
+| It would win if begun on another wedge | "Right wheel, wrong start. Begin at A.", for the first such wedge | nothing | turns the wheel |
+| Flipping the wedge after the good run would lengthen the run | "Flip F." | the good run | flips it |
+| Otherwise | "Put H after F." or "Put H first.", for the earliest letter that could lengthen the run. It ends ", and flip it." if the wedge doesn't fit as it lies | the good run | puts it there, and sends the wedges just after it back to the pile until the wheel is within 360° |
+
+- Following the tips brings any wheel to one that wins, in no more changes than the pile has wedges.
+- *Do it* is one undo step. Asking changes no wheel, and neither button rolls it. A double click on either acts once. A ticked card shows no "!".
+- A tip is only shown for, and done to, the wheel that was asked about. It goes at a roll, a reload, a change of road or any change to that wheel, even from another tab, and Undo doesn't bring it back. You can't ask while a tip shows or the cart is rolling.
+- Until a road is won, each tip counts for it, followed or not, as in "Won in 2 rolls, with 3 tips". Undo and Clear don't lower the count, and a won road's score never changes. *Chalk hint* is free.
+
+The ticket left these open, so they were decided here.
+- A wedge in the pile lies unflipped, as it's drawn there.
+- A tip belongs to its tab. It stays if another tab rolls, asks or changes road, and each tab's tips count.
+- A tab that has missed another's change to the wheel shows the new wheel when it's asked, and no tip is given or counted.
+
 ## What's saved
-Your wheels and wins are saved in the browser. Each road has its own undo steps, which last until you reload or another tab changes that wheel.
+Your wheels, wins and scores are saved in the browser. A save from before the wheelwright opens with no tips counted. Each road has its own undo steps, which last until you reload or another tab changes that wheel.
 
 If the page opens on a save that can't be read, it starts afresh, and says so until that's dismissed. The old text is kept, and the next save copies it to "progress.unread".
 
