@@ -3,6 +3,7 @@ import ./rules/blame { blamed_wedges }
 import ./rules/jolts { Jolt, Lurch }
 import ./rules/playback { Playback }
 import ./rules/ride { Ride }
+import ./rules/tips { Tip }
 import ./rules/wedge { full_turn, millimeter }
 import ./rules/wheel { Wheel }
 
@@ -67,4 +68,17 @@ fn outcome(ride: Ride) -> Text {
 
   praise = if worst <= millimeter { "Perfectly level!" } else { "Level enough!" }
   "{praise} The axle stayed within {length(max(worst, millimeter))}."
+}
+
+pub fn tip(wheel: Wheel, given: Tip) -> Text {
+  match given {
+    :sound => "This wheel is sound. Roll it!"
+    :begin_at(at) => "Right wheel, wrong start. Begin at {letter(wheel.slots[at].id)}."
+    :flip(at) => "Flip {letter(wheel.slots[at].id)}."
+    :put(slot, at) => {
+      place = if at == 0 { "first" } else { "after {letter(wheel.slots[at - 1].id)}" }
+      ending = if slot == wheel.as_it_lies(slot.id) { "." } else { ", and flip it." }
+      "Put {letter(slot.id)} {place}{ending}"
+    }
+  }
 }

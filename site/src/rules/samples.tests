@@ -6,7 +6,11 @@ import ./wheel { Slot, Wheel }
 
 // Reads a wheel such as "F E' D", where a ' marks a flipped wedge.
 pub fn slots_of(letters: Str) -> List<Slot> {
-  letters.split(' ').list().map(word => Slot { id: word[0] - 'A', is_flipped: word.ends_with("'") })
+  letters.words().list().map(word => Slot { id: word[0] - 'A', is_flipped: word.ends_with("'") })
+}
+
+pub fn letters_of(slots: [Slot]) -> Text {
+  slots.map(slot => "{Char(u8('A' + slot.id))}{if slot.is_flipped { "'" } else { "" }}").join(" ")
 }
 
 pub fn rim_of(wedges: [Wedge]) -> Rim {

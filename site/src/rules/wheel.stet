@@ -127,6 +127,25 @@ pub fn Wheel.place(edit self, id: Size, at: Size) {
 
 pub spec fn all_but(id: Size, slots: [Slot]) -> [Slot] { slots.filter(slot => slot.id != id) }
 
+// Turns the wheel, so that the wedge at this position comes first.
+pub fn Wheel.begin_at(edit self, at: Size) {
+  require at < @slots.size
+
+  @slots = @slots[at..] + @slots[..at]
+}
+
+// Puts a wedge from the pile, or from later on the axle, after the first `at` others. The wedges
+// just after it go back to the pile, one by one, until there's room.
+pub fn Wheel.squeeze_in(edit self, slot: Slot, at: Size) {
+  if @position(slot.id) is some(from) { @remove(from) }
+  while not @add(slot, at) { @remove(at) }
+}
+
+// A wedge's slot on the axle. One that's in the pile lies unflipped.
+pub fn Wheel.as_it_lies(self, id: Size) -> Slot {
+  @slots.first_where(slot => slot.id == id) else Slot { id }
+}
+
 // The radius of each degree that has a wedge, from degree 0.
 pub fn Wheel.radii(self) -> List<Radius> {
   claim result.size == @degrees()

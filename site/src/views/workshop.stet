@@ -1,7 +1,6 @@
 // Where the wheel is assembled.
 import browser
 import ../paint/bench { paint_bench }
-import ../rules/wheel { Slot }
 import ../state/game
 import ../state/hand
 import ../state/trial
@@ -68,7 +67,7 @@ view Pile() {
 
 view HeldWedge() {
   id = hand.held?.id else return
-  slot = game.wheel.slots.first_where(other => other.id == id) else Slot { id }
+  slot = game.wheel.as_it_lies(id)
 
   <div class="held" style.left="{hand.pointer.x}px" style.top="{hand.pointer.y}px">
     <WedgePicture id={id} wedge={game.wheel.wedge_in(slot)}/>
