@@ -208,6 +208,7 @@ main > .alert {
   }
 
   li:has(.blamed) { border-color: var(--cream); }
+  li:has(.tick) { border-color: var(--level); }
 
   .blamed::after {
     content: "!" / "causes a jolt";
@@ -221,10 +222,32 @@ main > .alert {
     text-align: center;
   }
 
+  .tick {
+    position: absolute;
+    inset: -0.35rem -0.25rem auto auto;
+    display: grid;
+    padding: 0.15rem;
+    border-radius: 50%;
+    background: var(--level);
+    color: var(--background);
+  }
+
+  .tick svg { width: 0.7rem; height: 0.7rem; stroke-width: 4; }
   .name { grid-area: name; padding-right: 0.4rem; font-size: 0.85rem; white-space: nowrap; }
   .wedge { grid-area: picture; justify-self: center; }
   .tools { grid-area: tools; display: grid; }
   .tools button { width: 2rem; min-width: 0; height: 2.2rem; min-height: 0; color: inherit; }
+}
+
+.tip-row {
+  display: flex;
+  flex-wrap: wrap;
+  align-items: center;
+  gap: 0 0.7rem;
+  margin-bottom: 0.45rem;
+
+  #ask { background: var(--tile); color: var(--cream); }
+  p { margin: 0; outline: none; font-weight: 600; color: var(--brass); }
 }
 
 .pile {

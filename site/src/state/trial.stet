@@ -3,6 +3,7 @@ import ../rules/playback { Playback, steps_per_second }
 import ../rules/trials { Trial }
 import ./game
 import ./sound
+import ./wheelwright
 
 const longest_frame_ms = 250.0
 
@@ -32,6 +33,7 @@ pub fn roll_or_skip() {
 fn roll() {
   fresh = Trial.start(game.route, game.wheel.slots) else return
   sound.wake()
+  wheelwright.dismiss()
   @latest = fresh
   if Window.matches_media("(prefers-reduced-motion: reduce)") {
     set_clock(fresh.playback.end())

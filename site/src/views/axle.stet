@@ -5,11 +5,13 @@ import ../rules/blame { blamed_wedges }
 import ../rules/wedge { Wedge }
 import ../state/game
 import ../state/trial
+import ../state/wheelwright
 import ../words { letter }
+import ./tip { TipRow }
 import ./wedge_picture { WedgePicture }
 
 pub view Axle() {
-  <section class="axle" tabindex="-1">
+  <section id="axle" class="axle" tabindex="-1">
     <header>
       <h2>"On the axle " <small>"In the order that they meet the road."</small></h2>
       <button
@@ -30,6 +32,7 @@ pub view Axle() {
         <Icon name={icons.eraser}/>"Clear"
       </button>
     </header>
+    <TipRow/>
     if game.wheel.slots.is_empty() {
       <p class="bare">"The axle is bare. Add wedges from the pile until they total 360°."</p>
     } else {
@@ -48,11 +51,15 @@ pub view Axle() {
 }
 
 view Card(id: Size, wedge: Wedge) {
-  live is_blamed =
-    trial.lit_jolts.any(jolt => blamed_wedges(game.wheel.mounted(), jolt.rim).has(id))
+  live is_ticked = wheelwright.ticked.has(id)
+  live is_blamed = not @is_ticked
+    and trial.lit_jolts.any(jolt => blamed_wedges(game.wheel.mounted(), jolt.rim).has(id))
   name = letter(id)
 
   <span class="name" class.blamed={@is_blamed}><b>{name}</b>" {wedge.span()}°"</span>
+  if @is_ticked {
+    <span class="tick"><Icon name={icons.check}/><span class="sr-only">"is right"</span></span>
+  }
   <WedgePicture id={id} wedge={wedge}/>
   <div class="tools">
     <button class="ghost icon" aria-label="Flip {name}" data-tip="Flip" on.click={game.flip(id)}>

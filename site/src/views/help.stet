@@ -3,11 +3,13 @@ import widgets/dialog
 import widgets/shortcuts { Command }
 import ../state/game
 import ../state/trial
+import ./tip
 
-pub type Shortcut = roll | undo | redo
+pub type Shortcut = roll | ask | undo | redo
 
 pub live commands = [
   Command { id: Shortcut.roll, label: "Roll, or skip to the finish", keys: "r" },
+  Command { id: Shortcut.ask, label: "Ask the wheelwright", keys: "w" },
   Command { id: Shortcut.undo, label: "Undo", keys: "mod+z" },
   Command { id: Shortcut.redo, label: "Redo", keys: "mod+shift+z" },
 ]
@@ -16,6 +18,7 @@ pub fn run(shortcut: Shortcut, event: KeyEvent) {
   match shortcut {
     // A key that's held would roll and skip by turns, and each of those rides would count.
     :roll => if not event.repeat { trial.roll_or_skip() }
+    :ask => if not event.repeat { tip.ask() }
     :undo => game.undo_step()
     :redo => game.redo_step()
   }

@@ -1,0 +1,109 @@
+import test_tabs { BrowserTab, css, open_tab, role, wait }
+import ./playing { build, open_on_road, order, roll, verdict }
+
+with test_tabs
+
+const ask = "Ask the wheelwright"
+const sound = "This wheel is sound. Roll it!"
+
+fn tip(tab: BrowserTab) -> Text { tab.texts(css("#tip[role=status]")).join("") }
+fn ticks(tab: BrowserTab) -> Text { tab.texts(css(".axle li:has(.tick) .name b")).join("") }
+fn blamed(tab: BrowserTab) -> Text { tab.texts(css(".axle .blamed b")).join("") }
+
+fn open_with(road: Int, wheel: Str) -> BrowserTab {
+  tab = open_on_road(road)
+  build(tab, wheel)
+  tab
+}
+
+test "a tip ticks the good run, and changes nothing" {
+  (road, wheel, said, ticked) = each(
+    (8, "G D A F H B E' L", "Flip F.", "GDA"),
+    (8, "G D A F' B I E' L", "Put H after F.", "GDAF"),
+    (5, "D G E B F A'", "Right wheel, wrong start. Begin at A.", ""),
+    (1, "C B' D", "Put E after D.", "CBD"),
+    (10, "H' C' D B' I' K J A", sound, "HCDBIKJA"),
+  )
+
+  tab = open_with(road, wheel)
+  (cards, before) = (order(tab), verdict(tab))
+  expect (tip(tab), ticks(tab)) == ("", "")
+  tab.click(ask)
+  expect (tip(tab), ticks(tab)) == (said, ticked)
+  expect (order(tab), verdict(tab)) == (cards, before) and tab.is_disabled(ask)
+}
+
+test "a ticked card shows no blame, and the others keep theirs" {
+  tab = open_with(2, "D B A' C")
+  roll(tab)
+  expect blamed(tab) == "DBAC"
+  tab.click(ask)
+  expect (ticks(tab), blamed(tab)) == ("D", "BAC")
+}
+
+type Event = roll | instant_roll | reload | other_road | flip | clear | other_tab | tab_behind
+
+test "a tip goes at a roll, a reload or a change of road or wheel, and doesn't come back" {
+  set_time_limit(2m)
+  tab = open_with(2, "D A' E C")
+  tab.press("w")
+  expect (tip(tab), ticks(tab)) == ("Put E after D.", "D")
+  match each(Event.all) {
+    :roll => roll(tab)
+    :instant_roll => {
+      tab.set_reduced_motion(true)
+      tab.click("Roll")
+    }
+    :reload => tab.reload()
+    :other_road => for road in ["Road 1", "Road 2"] { tab.click(road) }
+    :flip => for _ in 0..2 { tab.click("Flip C") }
+    :clear => for button in ["Clear", "Undo"] { tab.click(button) }
+    :other_tab => remove_and_put_back(open_tab("/"))
+    :tab_behind => {
+      tab.hide()
+      remove_and_put_back(open_tab("/"))
+      tab.show()
+    }
+  }
+
+  expect (order(tab), tip(tab), ticks(tab)) == ("DAEC", "", "") and tab.is_enabled(ask)
+}
+
+fn remove_and_put_back(tab: BrowserTab) {
+  tab.click("Remove C")
+  tab.click("Undo")
+}
+
+test "a tip stays through whatever leaves its wheel alone" {
+  (tab, other) = (open_with(2, "D A' E C"), open_tab("/"))
+  roll(tab)
+  tab.click(ask)
+  tab.type("Replay", "100")
+  tab.click("Chalk hint")
+  tab.click("Add B")
+  other.click(ask)
+  other.click("Road 1")
+  build(other, "A")
+  expect (tip(tab), ticks(tab)) == ("Put E after D.", "D")
+}
+
+test "nobody can ask while the cart rolls, nor by a key that's been held since then" {
+  tab = open_with(2, "D A' E C")
+  tab.set_frame_rate(4)
+  tab.click("Roll")
+  tab.key_down("w")
+  expect tab.is_disabled(ask) and tip(tab) == ""
+  wait(8s)
+  tab.key_repeat("w")
+  tab.key_up("w")
+  expect tab.is_enabled(ask) and tip(tab) == ""
+}
+
+test "How to play lists the key, which does nothing behind it" {
+  tab = open_tab("/")
+  tab.click("How to play")
+  expect tab.has_text(css(".help dl"), ask)
+  tab.press("w")
+  tab.click("Got it")
+  expect tab.count(role(:dialog)) == 0 and tip(tab) == ""
+}

@@ -1,0 +1,24 @@
+// The tip that was last asked for in this tab.
+import ../rules/advice { Advice }
+import ../rules/tips { Tip }
+import ./game
+import ./trial
+
+var latest: Advice? = none
+
+pub live tip: Tip? = @latest?.tip_about(game.number, game.wheel.slots)
+pub live ticked = game.wheel.slots[..@tip?.ticks(game.wheel) else 0].map(slot => slot.id)
+pub live can_ask = @tip is none and not trial.is_rolling
+
+// A tip that has gone doesn't come back with its wheel or its road.
+task forget {
+  run while @latest is not none and @tip is none
+
+  dismiss()
+}
+
+pub fn ask() {
+  if @can_ask { @latest = Advice(game.route, game.wheel.slots) }
+}
+
+pub fn dismiss() { @latest = none }

@@ -1,0 +1,25 @@
+// Asking the wheelwright, and the answer.
+import icons { Icon }
+import ../state/game
+import ../state/wheelwright
+import ../words
+
+pub view TipRow() {
+  <div class="tip-row">
+    <button id="ask" class="small" disabled={not wheelwright.can_ask} on.click={ask()}>
+      <Icon name={icons.hammer}/>"Ask the wheelwright"
+    </button>
+    // It's there even when it's empty, so that a screen reader hears it change.
+    <p id="tip" role="status" tabindex="-1">
+      if wheelwright.tip is some(tip) { {words.tip(game.wheel, tip)} }
+    </p>
+  </div>
+}
+
+// The button disables itself, so the focus moves on to the tip.
+pub fn ask() {
+  if not wheelwright.can_ask { return }
+  wheelwright.ask()
+  Window.focus("tip")
+  Window.scroll_into_view("axle")
+}
