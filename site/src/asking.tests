@@ -1,5 +1,8 @@
+import json
 import test_tabs { BrowserTab, css, open_tab, role, wait }
 import ./playing { build, open_on_road, order, roll, verdict }
+import ./rules/progress { Progress }
+import ./rules/samples { letters_of }
 
 with test_tabs
 
@@ -9,6 +12,12 @@ const sound = "This wheel is sound. Roll it!"
 fn tip(tab: BrowserTab) -> Text { tab.texts(css("#tip[role=status]")).join("") }
 fn ticks(tab: BrowserTab) -> Text { tab.texts(css(".axle li:has(.tick) .name b")).join("") }
 fn blamed(tab: BrowserTab) -> Text { tab.texts(css(".axle .blamed b")).join("") }
+
+// The cards don't spell out their flips, so this reads them from the save.
+fn saved_wheel(tab: BrowserTab, road: Int) -> Text {
+  progress = json.decode<Progress>(tab.stored(:local, "progress") else panic("there's a save"))
+  letters_of(progress.attempt(road).slots)
+}
 
 fn open_with(road: Int, wheel: Str) -> BrowserTab {
   tab = open_on_road(road)
@@ -31,6 +40,7 @@ test "a tip ticks the good run, and changes nothing" {
   tab.click(ask)
   expect (tip(tab), ticks(tab)) == (said, ticked)
   expect (order(tab), verdict(tab)) == (cards, before) and tab.is_disabled(ask)
+  expect tab.is_visible("Do it") == (said != sound)
 }
 
 test "a ticked card shows no blame, and the others keep theirs" {
@@ -67,6 +77,7 @@ test "a tip goes at a roll, a reload or a change of road or wheel, and doesn't c
   }
 
   expect (order(tab), tip(tab), ticks(tab)) == ("DAEC", "", "") and tab.is_enabled(ask)
+  expect not tab.is_visible("Do it")
 }
 
 fn remove_and_put_back(tab: BrowserTab) {
@@ -99,11 +110,72 @@ test "nobody can ask while the cart rolls, nor by a key that's been held since t
   expect tab.is_enabled(ask) and tip(tab) == ""
 }
 
-test "How to play lists the key, which does nothing behind it" {
+test "How to play explains it and lists the key, which does nothing behind it" {
   tab = open_tab("/")
   tab.click("How to play")
+  expect tab.has_text(css(".help ol"), "Do it makes that change for you.")
   expect tab.has_text(css(".help dl"), ask)
   tab.press("w")
   tab.click("Got it")
   expect tab.count(role(:dialog)) == 0 and tip(tab) == ""
+}
+
+test "Do it makes just that change, doesn't roll, and is one undo step" {
+  (road, before, after) = each(
+    (8, "G D A F H B E' L", "G D A F' H B E' L"),
+    (8, "G D A F' B I E' L", "G D A F' H E' L"),
+    (5, "D G E B F A'", "A' D G E B F"),
+  )
+
+  tab = open_with(road, before)
+  tab.click(ask)
+  tab.click("Do it")
+  expect saved_wheel(tab, road) == after and order(tab) == after.replace("'", "").replace(" ", "")
+  expect (tip(tab), ticks(tab)) == ("", "") and not tab.is_visible("Skip")
+  tab.click("Undo")
+  expect (saved_wheel(tab, road), tip(tab)) == (before, "")
+}
+
+test "the tips lead to a true wheel that isn't the one that the road was derived from" {
+  tab = open_with(1, "A C E F")
+  for (said, wheel) in [
+    ("Put B first, and flip it.", "B' C E F"),
+    ("Put D after B.", "B' D C E F"),
+  ] {
+    tab.click(ask)
+    expect tip(tab) == said
+    tab.click("Do it")
+    expect saved_wheel(tab, 1) == wheel
+  }
+
+  roll(tab)
+  expect tab.is_visible("Road 1 won")
+}
+
+test "a tab that missed another's wheel doesn't do its tip to that wheel" {
+  tab = open_with(2, "D A' E C")
+  tab.click(ask)
+  tab.store(:local, "progress", `{"attempts":[[2,{"slots":[{"id":1}]}]]}`, is_heard: false)
+  tab.click("Do it")
+  expect (order(tab), saved_wheel(tab, 2), tip(tab)) == ("B", "B", "")
+}
+
+test "the keyboard goes from Ask to the tip, to Do it and back, and a held key acts once" {
+  tab = open_on_road(2)
+  key = each("enter", "space")
+  tab.focus("Chalk hint")
+  tab.press("tab")
+  expect tab.is_focused(ask)
+  hold(tab, key)
+  expect tab.is_focused(css("#tip")) and (order(tab), tip(tab)) == ("", "Put D first.")
+  tab.press("tab")
+  expect tab.is_focused("Do it")
+  hold(tab, key)
+  expect tab.is_focused(ask) and (order(tab), tip(tab)) == ("D", "")
+}
+
+fn hold(tab: BrowserTab, key: Str) {
+  tab.key_down(key)
+  for _ in 0..3 { tab.key_repeat(key) }
+  tab.key_up(key)
 }

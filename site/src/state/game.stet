@@ -3,6 +3,7 @@ import storage
 import extra/undo
 import ../rules/progress { Progress }
 import ../rules/routes { RoadNumber }
+import ../rules/tips { Tip, followed }
 import ../rules/trials { Trial }
 import ../rules/wheel { Slot, Wheel }
 
@@ -51,6 +52,8 @@ pub fn remove(id: Size) {
 }
 
 pub fn clear() { rebuild((edit it) => it = Wheel(it.wedges)) }
+
+pub fn follow(tip: Tip) { rebuild((edit it) => it = followed(it, tip)) }
 
 pub fn undo_step() {
   var slots = copy @wheel.slots, steps = copy @history

@@ -21,4 +21,8 @@ pub fn ask() {
   if @can_ask { @latest = Advice(game.route, game.wheel.slots) }
 }
 
+pub fn follow() {
+  if @tip is some(tip) { game.follow(tip) }
+}
+
 pub fn dismiss() { @latest = none }

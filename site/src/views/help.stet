@@ -43,6 +43,13 @@ pub view Help(on.close) {
         "Red rim props the cart up, and blue rim falls short. Mend the wheel from its first wedge "
         "on, since one wrong wedge can put the rest out of step."
       </li>
+      <li>
+        <b>"Stuck? Ask the wheelwright. "</b>
+        "You get one tip about your wheel, and the cards that are right so far are ticked. "
+        <i>"Do it"</i>
+        " makes that change for you. Until a road is won, each tip counts in its score, whether or "
+        "not you follow it. The chalk hint is free."
+      </li>
     </ol>
     <shortcuts.Sheet commands={@commands}/>
     <footer><button class="primary" on.click={on.close()}>"Got it"</button></footer>

@@ -13,6 +13,9 @@ pub view TipRow() {
     <p id="tip" role="status" tabindex="-1">
       if wheelwright.tip is some(tip) { {words.tip(game.wheel, tip)} }
     </p>
+    if wheelwright.tip is some(tip) and tip != :sound {
+      <button class="small primary" aria-describedby="tip" on.click={follow()}>"Do it"</button>
+    }
   </div>
 }
 
@@ -22,4 +25,9 @@ pub fn ask() {
   wheelwright.ask()
   Window.focus("tip")
   Window.scroll_into_view("axle")
+}
+
+fn follow() {
+  wheelwright.follow()
+  Window.focus("ask")
 }
