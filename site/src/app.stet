@@ -11,9 +11,15 @@ import ./views/roads { RoadTabs }
 import ./views/stage { Stage }
 import ./views/workshop { Workshop }
 
-// Nothing else saves. The first three each call one of the proved methods of Progress, and the last
+// Nothing else saves. The first four each call one of the proved methods of Progress, and the last
 // only saves whether the sound is on.
-claim never uses Storage.set except [game.go_to, game.keep, game.count_ride, sound.toggle]
+claim never uses Storage.set except [
+  game.go_to,
+  game.keep,
+  game.count_ride,
+  game.count_tip,
+  sound.toggle,
+]
 
 // Every note goes through the function that checks whether the page is muted.
 claim never uses Speaker.play except [sound.play_note]

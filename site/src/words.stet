@@ -2,6 +2,7 @@
 import ./rules/blame { blamed_wedges }
 import ./rules/jolts { Jolt, Lurch }
 import ./rules/playback { Playback }
+import ./rules/progress { Attempt }
 import ./rules/ride { Ride }
 import ./rules/tips { Tip }
 import ./rules/wedge { full_turn, millimeter }
@@ -81,4 +82,9 @@ pub fn tip(wheel: Wheel, given: Tip) -> Text {
       "Put {letter(slot.id)} {place}{ending}"
     }
   }
+}
+
+pub fn score(attempt: Attempt) -> Text {
+  won = "Won in {attempt.rolls.with_noun("roll", "rolls")}"
+  if attempt.tips == 0 { won } else { "{won}, with {attempt.tips.with_noun("tip", "tips")}" }
 }

@@ -5,8 +5,9 @@ import ./routes { RoadNumber, puzzle_for }
 import ./trials { Trial }
 import ./wheel { Slot }
 
-// `rolls` counts the rides that reached the finish, up to and including the first win.
-pub data Attempt { slots: List<Slot> = [], rolls: Size = 0, is_won: Bool = false }
+// `rolls` counts the rides that reached the finish, up to and including the first win, and `tips`
+// the wheelwright's tips before it.
+pub data Attempt { slots: List<Slot> = [], rolls: Size = 0, is_won: Bool = false, tips: Size = 0 }
 pub Attempt is Json
 
 pub type Progress { pub readonly last_road: RoadNumber = 1, attempts: Map<Int, Attempt> = Map() }
@@ -14,6 +15,22 @@ pub type Progress { pub readonly last_road: RoadNumber = 1, attempts: Map<Int, A
   claim every method except [count_ride] {
     every road: RoadNumber { @attempt(road).is_won == (old self).attempt(road).is_won }
   }
+  // Nothing but a tip changes a count of tips.
+  claim every method except [count_tip] {
+    every road: RoadNumber { @attempt(road).tips == (old self).attempt(road).tips }
+  }
+  // Once a road is won, its score never changes.
+  claim every method {
+    every road: RoadNumber { keeps_a_won_score((old self).attempt(road), @attempt(road)) }
+  }
+
+spec fn keeps_a_won_score(before: Attempt, after: Attempt) -> Bool {
+  if before.is_won {
+    after.is_won and after.rolls == before.rolls and after.tips == before.tips
+  } else {
+    true
+  }
+}
 
 pub Progress is Json
 
@@ -81,6 +98,20 @@ pub fn Progress.count_ride(edit self, trial: Trial) {
   if attempt.is_won { return }
   attempt.rolls += 1
   attempt.is_won = trial.playback.ride.is_win()
+}
+
+// `seen` is the wheel that was asked about. If that's no longer the saved one, there's no tip to
+// show or to count, and this returns false.
+pub fn Progress.count_tip(edit self, number: RoadNumber, seen: [Slot]) -> Bool {
+  spec before = old @attempt(number)
+  claim result == (before.slots == seen)
+  claim @attempt(number).tips == before.tips + (if result and not before.is_won { 1 } else { 0 })
+  claim @attempt(number).slots == before.slots and @attempt(number).rolls == before.rolls
+  claim keeps_other_roads(old self, self, number)
+
+  if @attempt(number).slots != seen { return false }
+  if not @attempt(number).is_won { @attempts.get_or_insert(number, Attempt {}).tips += 1 }
+  true
 }
 
 spec fn keeps_other_roads(before: Progress, after: Progress, number: RoadNumber) -> Bool {

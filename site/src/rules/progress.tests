@@ -18,3 +18,13 @@ test "a ride counts at the flag, for its own road, until that road is won" {
   expect progress.attempt(2) == Attempt { rolls: 2, is_won: true }
   expect (progress.first_unwon(1), progress.first_unwon(2)) == (1, 3)
 }
+
+test "a tip counts for its own road, until that road is won" {
+  var progress = Progress()
+  expect progress.count_tip(2, []) and progress.count_tip(2, [])
+  expect not progress.count_tip(2, slots_of("A"))
+  progress.count_ride(trial_at(720.0, 2, "D E A' C'"))
+  expect progress.count_tip(2, [])
+  expect progress.attempt(2) == Attempt { rolls: 1, is_won: true, tips: 2 }
+  expect progress.attempt(1) == Attempt {}
+}

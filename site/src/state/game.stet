@@ -30,9 +30,10 @@ pub live history = match @histories.get(@number) {
 }
 
 pub fn go_to(road: RoadNumber) {
-  // Going to another road never changes a wheel, a win or a count of rolls.
+  // Going to another road never changes a wheel, a win or a score.
   claim never uses Progress.keep_wheel
   claim never uses Progress.count_ride
+  claim never uses Progress.count_tip
 
   if road == @number { return }
   @number = road
@@ -40,6 +41,12 @@ pub fn go_to(road: RoadNumber) {
 }
 
 pub fn count_ride(trial: Trial) { @saved.change(it => it.count_ride(trial)) }
+
+// This is false if another tab turns out to have changed the wheel.
+pub fn count_tip() -> Bool {
+  (road, seen) = (@number, copy @attempt.slots)
+  @saved.change(it => it.count_tip(road, seen))
+}
 
 pub fn place(id: Size, at: Size) { rebuild((edit it) => it.place(id, at)) }
 

@@ -1,5 +1,6 @@
 // The tip that was last asked for in this tab.
 import ../rules/advice { Advice }
+import ../rules/progress { Progress }
 import ../rules/tips { Tip }
 import ./game
 import ./trial
@@ -18,10 +19,16 @@ task forget {
 }
 
 pub fn ask() {
-  if @can_ask { @latest = Advice(game.route, game.wheel.slots) }
+  // Asking changes no wheel, and doesn't roll it.
+  claim never uses Progress.keep_wheel
+  claim never uses trial.roll_or_skip
+
+  if @can_ask and game.count_tip() { @latest = Advice(game.route, game.wheel.slots) }
 }
 
 pub fn follow() {
+  claim never uses trial.roll_or_skip
+
   if @tip is some(tip) { game.follow(tip) }
 }
 

@@ -35,7 +35,7 @@ pub view Stage() {
       <h2>{game.route.title}</h2>
       <p>{game.route.tip}</p>
       if game.attempt.is_won {
-        <span class="score">"Won in {game.attempt.rolls.with_noun("roll", "rolls")}"</span>
+        <span class="score">{words.score(game.attempt)}</span>
       }
       <span class="band">"Level band ±{words.length(game.route.puzzle.band)}"</span>
       <label class="chalk" data-tip={chalk_tip}>
