@@ -178,6 +178,7 @@ main > .alert {
 
 .axle {
   outline: none;
+  scroll-margin-block: 0.5rem;
 
   > header { display: flex; align-items: center; margin-bottom: 0.2rem; }
   > header h2 { margin: 0 auto 0 0; }
@@ -243,7 +244,7 @@ main > .alert {
   display: flex;
   flex-wrap: wrap;
   align-items: center;
-  gap: 0 0.7rem;
+  gap: 0.3rem 0.7rem;
   margin-bottom: 0.45rem;
 
   #ask { background: var(--tile); color: var(--cream); }
@@ -295,6 +296,7 @@ main > .alert {
   .bench canvas { max-width: 15rem; }
   .shelves h2 small { display: none; }
   .wedge { zoom: 0.7; }
+  .tip-row button { min-height: 2.2rem; }
   .axle li { height: 6.2rem; padding-inline: 0.2rem 0; }
   .pile button { min-width: 3.3rem; padding-inline: 0.25rem; }
 }

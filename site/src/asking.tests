@@ -1,5 +1,5 @@
 import json
-import test_tabs { BrowserTab, css, open_tab, role, wait }
+import test_tabs { BoundingBox, BrowserTab, css, open_tab, role, wait }
 import ./playing { build, open_on_road, open_saved, order, roll, verdict }
 import ./rules/progress { Attempt, Progress }
 import ./rules/samples { letters_of }
@@ -268,4 +268,56 @@ test "tips are given and counted while storage is full" {
 
   roll(tab)
   expect score(tab) == "Won in 1 roll, with 2 tips"
+}
+
+// The first click moves the page about. Asking scrolls to the cards, and Do it clears the jolts.
+test "a double click on either button acts once, whatever comes under the pointer" {
+  set_time_limit(2m)
+  (width, before, after) = each(
+    (390, "D G E B F A'", "A' D G E B F"),
+    (390, "A' D E G B F", "A' D G E B F"),
+    (1280, "D G E B F A'", "A' D G E B F"),
+  )
+
+  tab = open_with(5, before)
+  tab.resize(width, 800)
+  roll(tab)
+  for at, across in [0.1, 0.3, 0.5, 0.7, 0.9] {
+    tab.hover(css("h1"))
+    double_click_at(tab, ask, across)
+    expect saved_wheel(tab, 5) == before and tab.is_visible("Do it")
+    tab.hover(css("h1"))
+    double_click_at(tab, "Do it", across)
+    expect (saved_wheel(tab, 5), tip(tab)) == (after, "") and saved_attempt(tab, 5).tips == at + 1
+    tab.click("Undo")
+  }
+}
+
+test "that holds when asking scrolls a card under the pointer" {
+  tab = open_with(5, "D G E B F A'")
+  tab.resize(390, 810)
+  tab.point_at(ask, 60.0, 3.0)
+  button = tab.bounding_box(ask)
+  tab.double_click(ask)
+  under = BoundingBox { x: button.x + 60.0, y: button.y + 3.0, width: 1.0, height: 1.0 }
+  expect tab.bounding_box("Remove F").overlaps(under)
+  expect saved_wheel(tab, 5) == "D G E B F A'" and tab.is_visible("Do it")
+}
+
+fn double_click_at(tab: BrowserTab, button: Str, across: F64) {
+  box = tab.bounding_box(button)
+  tab.point_at(button, box.width * across, box.height / 2.0)
+  tab.double_click(button)
+}
+
+test "on a phone, asking brings the tip, Do it and all the cards onto the screen" {
+  set_time_limit(2m)
+  tab = open_with(8, "L J' D A F' H B E'")
+  tab.resize(390, 800)
+  roll(tab)
+  if each(false, true) { tab.press("w") } else { tab.click(ask) }
+  wait(1s)
+  boxes = tab.bounding_boxes(css("#tip, .tip-row .primary, .axle li"))
+  expect boxes.size == 10 and boxes.all(box => box.y >= 0.0 and box.y + box.height <= 800.0)
+  expect not tab.overflows_horizontally(css("html"))
 }

@@ -19,12 +19,13 @@ pub view TipRow() {
   </div>
 }
 
-// The button disables itself, so the focus moves on to the tip.
+// The button disables itself, so the focus moves on to the tip. On a phone, that and the cards may
+// be off the screen.
 pub fn ask() {
   if not wheelwright.can_ask { return }
   wheelwright.ask()
-  Window.focus("tip")
   Window.scroll_into_view("axle")
+  Window.focus("tip")
 }
 
 fn follow() {
