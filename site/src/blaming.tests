@@ -1,6 +1,13 @@
 import test_tabs { BrowserTab, css, open_tab }
+import ./paint/camera { Camera }
 import ./paint/colors
+import ./paint/shapes { around }
+import ./paint/trace { axle_now }
+import ./paint/wheels { letter_disc }
 import ./playing { add, bench_color, build, open_on_road, ramps_color, roll, street_color, verdict }
+import ./rules/routes { route }
+import ./rules/samples { letters_of, slots_of }
+import ./rules/trials { Trial }
 
 with test_tabs
 
@@ -116,4 +123,37 @@ test "a wedge that hangs clear of the road between two corners isn't blamed for 
   expect bench_color(tab, 35.0, 490.0) == colors.of_wedge(1)
   expect bench_color(tab, 359.5, 638.0) == colors.bump
   expect bench_color(tab, 70.5, 638.0) == colors.bump
+}
+
+test "no number covers the big wheel's arrow" {
+  tab = open_on_road(5)
+  tab.resize(1280, 800)
+  build(tab, "D G E B F A'")
+  roll(tab)
+  for (degrees, radius) in [(0.0, 722.0), (0.0, 745.0), (-1.8, 765.0), (1.8, 765.0)] {
+    expect bench_color(tab, degrees, radius) == colors.brass
+  }
+}
+
+test "at the flag, neither a number nor the trace covers a letter on the cart's wheel" {
+  set_time_limit(2m)
+  (tab, slots) = (open_on_road(8), slots_of("J' D A F' H B E' L"))
+  tab.resize(1280, 800, pixel_ratio: 3.0)
+  build(tab, letters_of(slots))
+  roll(tab)
+  (puzzle, box) = (route(8).puzzle, tab.bounding_box(css("#street")))
+  trial = Trial.start(route(8), slots) else panic("the wheel is whole")
+  ended = trial.playback.moved_to(trial.playback.end())
+  camera = Camera(box.width, box.height, puzzle.road, axle_now(ended).x)
+  for mounted in puzzle.wheel(slots).mounted() {
+    letter = letter_disc(mounted, F64(ended.last_step()) + 0.5, 105.0).center.plus(axle_now(ended))
+
+    // Ink on a wedge's paint is never as strongly colored as a number or the trace is.
+    for degrees in 0..360 by 30 {
+      spot = letter.plus(around(F64(degrees), 46.0))
+      (x, y) = ((spot.x - camera.left) * camera.scale, (spot.y - camera.top) * camera.scale)
+      color = tab.color_at(css("#street"), x, y)
+      expect color.r - color.g < 100 and color.b - color.r < 100 and color.g - color.r < 100
+    }
+  }
 }

@@ -3,17 +3,25 @@ import ../rules/aiming { Polar }
 import ../rules/jolts { culprit }
 import ../rules/wedge { full_turn, millimeter }
 import ../rules/playback { Playback }
+import ../rules/rim { Rim }
 import ../rules/wheel { Wheel }
 import ./colors
 import ./highlights { paint_badge, paint_blame }
 import ./pen { Pen }
-import ./shapes { Point, around, point, to_mm }
-import ./wheels { paint_gap, paint_hub, paint_wedges }
+import ./shapes { around, point, to_mm }
+import ./spacing { Disc }
+import ./wheels { letter_disc, paint_gap, paint_hub, paint_letters, paint_wedges }
 
 // How many millimeters the canvas shows on each side of the axle.
 const reach = 800.0
 const dial_radius = 760.0
 const badge_radius = 50.0
+const letter_size = 84.0
+const round_the_arrow = Disc { center: point(0.0, 750.0), radius: 65.0 }
+
+// How far beyond the rim a number may go.
+const inner_ring = 95.0
+const outer_ring = 200.0
 
 pub fn paint_bench(pen: Pen, wheel: Wheel, playback: Playback?) {
   middle = point(pen.width / 2.0, pen.height / 2.0)
@@ -21,7 +29,8 @@ pub fn paint_bench(pen: Pen, wheel: Wheel, playback: Playback?) {
     paint_dial(pen)
     paint_gap(pen, wheel)
     label_gap(pen, wheel)
-    paint_wedges(pen, wheel.mounted(), 0.0, 84.0)
+    paint_wedges(pen, wheel.mounted(), 0.0)
+    paint_letters(pen, wheel.mounted(), 0.0, letter_size)
     paint_hub(pen)
     if playback is some(shown) {
       paint_blame(pen, wheel.mounted(), shown, 0.0)
@@ -59,23 +68,44 @@ fn label_gap(pen: Pen, wheel: Wheel) {
   if wheel.gap() >= 30 { pen.write("{wheel.gap()}°", middle, 72.0, colors.cream) }
 }
 
-// A jolt's number goes by the degree that's to blame at its worst. That usually causes a jolt in
-// each turn, so a number moves along until it has room.
 fn number_stretches(pen: Pen, wheel: Wheel, playback: Playback) {
-  rim = wheel.rim() else return
-  var taken = List<Point>()
+  for (at, badge) in numbers_on_bench(wheel, playback) {
+    paint_badge(pen, at, playback.ride.jolts[at], badge)
+  }
+}
+
+// A jolt's number goes by the degree that's to blame at its worst. That usually causes a jolt in
+// each turn, so a number takes the nearest spot that has room.
+pub fn numbers_on_bench(wheel: Wheel, playback: Playback) -> List<(Size, Disc)> {
+  rim = wheel.rim() else return []
+  var placed = List<(Size, Disc)>()
+  var taken = wheel.mounted().map(mounted => letter_disc(mounted, 0.0, letter_size))
+  taken.push(round_the_arrow)
   for at, jolt in playback.ride.jolts {
     if not playback.lit_jolts().has(jolt) { continue }
-    worst = culprit(jolt.lurch, jolt.peak, playback.ride.path[jolt.peak])
-    spots = List.filled_by(45, shift => {
-      degree = worst + shift
-      around(F64(degree), min(to_mm(rim.radius(degree)) + 95.0, reach - badge_radius))
-    })
-
-    center = spots.first_where(
-      spot => taken.all(other => spot.distance_to(other) > 2.0 * badge_radius)
-    ) else spots[0]
-    paint_badge(pen, at, jolt, center, badge_radius)
-    taken.push(center)
+    badge = room_near(rim, culprit(jolt.lurch, jolt.peak, playback.ride.path[jolt.peak]), taken)
+    placed.push((at, badge))
+    taken.push(badge)
   }
+
+  placed
+}
+
+// If the dial were ever full, a number would overlap another rather than be left out.
+fn room_near(rim: Rim, worst: Int, taken: [Disc]) -> Disc {
+  for shift in 0..=180 {
+    for ring in [inner_ring, outer_ring] {
+      for degree in [worst + shift, worst - shift] {
+        badge = badge_at(rim, degree, ring)
+        if badge.is_clear_of(taken) { return badge }
+      }
+    }
+  }
+
+  badge_at(rim, worst, inner_ring)
+}
+
+fn badge_at(rim: Rim, degree: Int, beyond_rim: F64) -> Disc {
+  distance = min(to_mm(rim.radius(degree)) + beyond_rim, reach - badge_radius)
+  Disc { center: around(F64(degree), distance), radius: badge_radius }
 }

@@ -6,6 +6,7 @@ import ../rules/wheel { Mounted }
 import ./colors
 import ./pen { Pen }
 import ./shapes { Point, rim_points }
+import ./spacing { Disc }
 
 // Each layer is painted for all the jolts before the next, so that overlapping stretches merge.
 pub fn paint_blame(pen: Pen, wedges: [Mounted], playback: Playback, turned: F64) {
@@ -25,7 +26,8 @@ fn points_of(share: Share, turned: F64) -> List<Point> {
   points[share.degrees.first..share.degrees.last + 3]
 }
 
-pub fn paint_badge(pen: Pen, at: Int, jolt: Jolt, center: Point, radius: F64) {
+pub fn paint_badge(pen: Pen, at: Int, jolt: Jolt, badge: Disc) {
+  Disc { center, radius } = badge
   pen.disc(center, radius, colors.of_lurch(jolt.lurch))
   pen.edge(colors.ink, 10.0)
   pen.write("{at + 1}", center, radius * 1.25, colors.ink)

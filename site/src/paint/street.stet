@@ -14,7 +14,7 @@ import ./scenery { paint_scenery }
 import ./shapes { Point, axle_point, origin, point }
 import ./trace { axle_now, number_peaks, paint_trace }
 import ./tracks { paint_chalk, paint_tracks }
-import ./wheels { paint_gap, paint_hub, paint_wedges }
+import ./wheels { paint_gap, paint_hub, paint_letters, paint_wedges }
 
 pub data Scene {
   puzzle: Puzzle,
@@ -37,10 +37,13 @@ pub fn Scene.paint(self, pen: Pen) {
     if @shows_chalk { paint_chalk(pen, @wheel) }
     if @playback is some(playback) {
       paint_trace(pen, playback)
-      number_peaks(pen, playback)
+      number_peaks(pen, @wheel, playback)
     }
 
-    pen.at(axle, () => paint_hub(pen))
+    pen.at(axle, () => {
+      paint_letters(pen, @wheel.mounted(), @turned(), 105.0)
+      paint_hub(pen)
+    })
   })
 }
 
@@ -62,10 +65,13 @@ fn Scene.paint_course(self, pen: Pen, camera: Camera) {
   if @outdated is some(outdated) { pen.faded(0.3, () => paint_trace(pen, outdated)) }
 }
 
+// At step 0 it's the middle of degree 0 that points down, and not its edge.
+fn Scene.turned(self) -> F64 {
+  0.5 + (@playback.map(shown => min(shown.clock, F64(shown.last_step()))) else 0.0)
+}
+
 fn Scene.paint_vehicle(self, pen: Pen) {
-  // At step 0 it's the middle of degree 0 that points down, and not its edge.
-  turned = 0.5 + (@playback.map(shown => min(shown.clock, F64(shown.last_step()))) else 0.0)
   paint_cart(pen, @playback.map(lantern_swing) else 0.0)
-  paint_wedges(pen, @wheel.mounted(), turned, 105.0)
-  if @playback is some(playback) { paint_blame(pen, @wheel.mounted(), playback, turned) }
+  paint_wedges(pen, @wheel.mounted(), @turned())
+  if @playback is some(playback) { paint_blame(pen, @wheel.mounted(), playback, @turned()) }
 }

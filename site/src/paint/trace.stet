@@ -1,9 +1,11 @@
 // The axle's path.
 import ../rules/playback { Playback }
+import ../rules/wheel { Wheel }
 import ./colors
 import ./highlights { paint_badge }
 import ./pen { Pen }
-import ./shapes { Point, axle_point, point }
+import ./shapes { Point, axle_point, point, to_mm }
+import ./spacing { Disc }
 
 // The clock is usually between two steps.
 pub fn axle_now(playback: Playback) -> Point {
@@ -24,11 +26,31 @@ pub fn paint_trace(pen: Pen, playback: Playback) {
   }
 }
 
-pub fn number_peaks(pen: Pen, playback: Playback) {
-  for at, jolt in playback.ride.jolts {
+pub fn number_peaks(pen: Pen, wheel: Wheel, playback: Playback) {
+  for at, badge in numbers_on_street(wheel, playback) {
+    paint_badge(pen, at, playback.ride.jolts[at], badge)
+  }
+}
+
+// A number goes by its jolt's peak, or just after it if an earlier one is there. While the cart's
+// wheel is in the way, it rises above that.
+pub fn numbers_on_street(wheel: Wheel, playback: Playback) -> List<Disc> {
+  var badges = List<Disc>()
+  for jolt in playback.ride.jolts {
     if jolt.peak > playback.last_seen() { break }
     peak = axle_point(playback.ride.path[jolt.peak])
     away = if jolt.lurch == :bump { -135.0 } else { 135.0 }
-    paint_badge(pen, at, jolt, point(peak.x, peak.y + away), 72.0)
+    badge = Disc { center: point(peak.x, peak.y + away), radius: 72.0 }
+    badges.push(badge.slid(point(5.0, 0.0), badges))
   }
+
+  swept = Disc { center: axle_now(playback), radius: to_mm(wheel.radii().max() else 0) }
+  var taken = badges.filter(badge => badge.is_clear_of([swept])) + [swept]
+  for edit badge in badges {
+    if badge.is_clear_of([swept]) { continue }
+    badge = badge.slid(point(0.0, -5.0), taken)
+    taken.push(badge)
+  }
+
+  badges
 }
