@@ -180,8 +180,8 @@ main > .alert {
   outline: none;
   scroll-margin-block: 0.5rem;
 
-  > header { display: flex; align-items: center; margin-bottom: 0.2rem; }
-  > header h2 { margin: 0 auto 0 0; }
+  > header { display: flex; flex-wrap: wrap; align-items: center; margin-bottom: 0.2rem; }
+  > header h2 { flex: 1; margin: 0; }
   ul { display: flex; flex-wrap: wrap; gap: 0.35rem; }
 
   .bare {
@@ -242,13 +242,15 @@ main > .alert {
 
 .tip-row {
   display: flex;
-  flex-wrap: wrap;
   align-items: center;
-  gap: 0.3rem 0.7rem;
-  margin-bottom: 0.45rem;
+  gap: 0.6rem;
+  order: 1;
+  flex-basis: 100%;
+  margin-block: 0.2rem 0.25rem;
 
+  button { flex: none; }
   #ask { background: var(--tile); color: var(--cream); }
-  p { margin: 0; outline: none; font-weight: 600; color: var(--brass); }
+  p { margin: 0; outline: none; font-weight: 600; line-height: 1.2; color: var(--brass); }
 }
 
 .pile {
@@ -271,6 +273,13 @@ main > .alert {
   .too-wide .wedge { opacity: 0.6; }
   button:disabled { background: var(--panel); opacity: 0.35; }
   button:disabled .wedge { opacity: 0.3; }
+}
+
+/* In a wide window the tip shares the axle's heading, so that the pile stays on the screen. */
+@media (min-width: 75rem) {
+  .tip-row { order: 0; flex-basis: auto; margin: 0 0.7rem 0 0; }
+  .tip-row #ask { order: 1; }
+  .axle:has(#tip:not(:empty)) h2 small { display: none; }
 }
 
 @media (min-width: 100rem) and (min-height: 64rem) {
@@ -297,6 +306,7 @@ main > .alert {
   .shelves h2 small { display: none; }
   .wedge { zoom: 0.7; }
   .tip-row button { min-height: 2.2rem; }
+  .tip-row p { flex: 1; font-size: 0.85rem; }
   .axle li { height: 6.2rem; padding-inline: 0.2rem 0; }
   .pile button { min-width: 3.3rem; padding-inline: 0.25rem; }
 }

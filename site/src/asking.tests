@@ -321,3 +321,13 @@ test "on a phone, asking brings the tip, Do it and all the cards onto the screen
   expect boxes.size == 10 and boxes.all(box => box.y >= 0.0 and box.y + box.height <= 800.0)
   expect not tab.overflows_horizontally(css("html"))
 }
+
+test "in a wide window, the longest tip moves nothing, and the pile stays on the screen" {
+  tab = open_with(5, "D G E B F A'")
+  tab.resize(each(1200, 1280), 800)
+  roll(tab)
+  (button, pile) = (tab.bounding_box(ask), tab.bounding_box(css(".pile")))
+  tab.click(ask)
+  expect (tab.bounding_box(ask), tab.bounding_box(css(".pile"))) == (button, pile)
+  expect pile.y + pile.height < 800.0
+}

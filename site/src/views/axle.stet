@@ -14,6 +14,7 @@ pub view Axle() {
   <section id="axle" class="axle" tabindex="-1">
     <header>
       <h2>"On the axle " <small>"In the order that they meet the road."</small></h2>
+      <TipRow/>
       <button
         class="ghost small"
         disabled={not game.history.can_undo()}
@@ -32,7 +33,6 @@ pub view Axle() {
         <Icon name={icons.eraser}/>"Clear"
       </button>
     </header>
-    <TipRow/>
     if game.wheel.slots.is_empty() {
       <p class="bare">"The axle is bare. Add wedges from the pile until they total 360°."</p>
     } else {
