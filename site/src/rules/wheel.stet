@@ -38,7 +38,7 @@ pub fn Wheel.assembled(take wedges: List<Wedge>, slots: [Slot]) -> Wheel {
   wheel
 }
 
-spec fn all_fit(wedges: [Wedge], slots: [Slot]) -> Bool {
+pub spec fn all_fit(wedges: [Wedge], slots: [Slot]) -> Bool {
   total_span(wedges, slots) <= full_turn and every later in 0..slots.size {
     slots[later].id < wedges.size
       and every earlier in 0..later { slots[earlier].id != slots[later].id }
@@ -130,6 +130,7 @@ pub spec fn all_but(id: Size, slots: [Slot]) -> [Slot] { slots.filter(slot => sl
 // Turns the wheel, so that the wedge at this position comes first.
 pub fn Wheel.begin_at(edit self, at: Size) {
   require at < @slots.size
+  claim @slots == (old @slots)[at..] + (old @slots)[..at] and @wedges == old @wedges
 
   @slots = @slots[at..] + @slots[..at]
 }
@@ -137,6 +138,11 @@ pub fn Wheel.begin_at(edit self, at: Size) {
 // Puts a wedge from the pile, or from later on the axle, after the first `at` others. The wedges
 // just after it go back to the pile, one by one, until there's room.
 pub fn Wheel.squeeze_in(edit self, slot: Slot, at: Size) {
+  require at <= @slots.size
+  claim @wedges == old @wedges
+  spec before = (old @slots)[..at]
+  claim if every other in before { other.id != slot.id } { @slots.starts_with(before + [slot]) }
+
   if @position(slot.id) is some(from) { @remove(from) }
   while not @add(slot, at) { @remove(at) }
 }
@@ -161,7 +167,7 @@ pub fn Wheel.radii(self) -> List<Radius> {
   radii
 }
 
-spec fn laid_end_to_end(wedges: [Wedge], slots: [Slot]) -> [Radius] {
+pub spec fn laid_end_to_end(wedges: [Wedge], slots: [Slot]) -> [Radius] {
   slots.flat_map(slot => radii_in(wedges, slot))
 }
 
