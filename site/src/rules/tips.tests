@@ -46,7 +46,7 @@ test "of several starts that would win, the first on the axle is named" {
 }
 
 // The model below is written from the ticket's words, and lists a road's true wheels outright.
-fn wins(puzzle: Puzzle, slots: [Slot]) -> Bool {
+fn rides_level(puzzle: Puzzle, slots: [Slot]) -> Bool {
   rim = puzzle.wheel(slots).rim() else return false
   roll(rim, puzzle.road, puzzle.band).is_win()
 }
@@ -77,24 +77,24 @@ fn wheels_within_a_millimeter(puzzle: Puzzle, start: [Slot]) -> List<List<Slot>>
 fn name(slot: Slot) -> Text { "ABCDEFGHIJKL"[slot.id..slot.id + 1] }
 
 fn model_answer(puzzle: Puzzle, near: [List<Slot>], slots: [Slot]) -> Answer {
-  if wins(puzzle, slots) {
+  if rides_level(puzzle, slots) {
     return Answer { said: "This wheel is sound. Roll it!", ticks: slots.size, slots }
   }
 
   for at, slot in slots {
     turned = List.filled_by(slots.size, step => slots[(at + step) % slots.size])
     said = "Right wheel, wrong start. Begin at {name(slot)}."
-    if wins(puzzle, turned) { return Answer { said, ticks: 0, slots: turned } }
+    if rides_level(puzzle, turned) { return Answer { said, ticks: 0, slots: turned } }
   }
 
   var run = List<Slot>()
   for slot in slots {
-    if not is_good(puzzle, near, run + [slot]) { break }
+    if not starts_a_winner(puzzle, near, run + [slot]) { break }
     run.push(slot)
   }
 
   rest = slots[run.size..]
-  if rest.first() is some(slot) and is_good(puzzle, near, run + [over(slot)]) {
+  if rest.first() is some(slot) and starts_a_winner(puzzle, near, run + [over(slot)]) {
     changed = run + [over(slot)] + rest[1..]
     return Answer { said: "Flip {name(slot)}.", ticks: run.size, slots: changed }
   }
@@ -102,7 +102,7 @@ fn model_answer(puzzle: Puzzle, near: [List<Slot>], slots: [Slot]) -> Answer {
   for id in 0..puzzle.answer.wedges.size {
     lying = Slot { id, is_flipped: slots.has(Slot { id, is_flipped: true }) }
     for (slot, ending) in [(lying, "."), (over(lying), ", and flip it.")] {
-      if not is_good(puzzle, near, run + [slot]) { continue }
+      if not starts_a_winner(puzzle, near, run + [slot]) { continue }
       var after = rest.filter(other => other.id != id)
       while span_of(puzzle, run + [slot] + after) > 360 { after.remove(0) }
       place = run.last().map(last => "after {name(last)}") else "first"
@@ -116,8 +116,8 @@ fn model_answer(puzzle: Puzzle, near: [List<Slot>], slots: [Slot]) -> Answer {
 
 fn over(slot: Slot) -> Slot { Slot { id: slot.id, is_flipped: not slot.is_flipped } }
 
-fn is_good(puzzle: Puzzle, near: [List<Slot>], run: [Slot]) -> Bool {
-  near.any(wheel => wheel.starts_with(run) and wins(puzzle, wheel))
+fn starts_a_winner(puzzle: Puzzle, near: [List<Slot>], run: [Slot]) -> Bool {
+  near.any(wheel => wheel.starts_with(run) and rides_level(puzzle, wheel))
 }
 
 // Some of a true wheel, begun anywhere, and then whatever fits.
@@ -147,7 +147,7 @@ fn follow_the_tips(road: Int, seed: Int) {
     expect changes <= puzzle.answer.wedges.size
   }
 
-  expect wins(puzzle, slots)
+  expect rides_level(puzzle, slots)
 }
 
 test "on each of the first roads, the tips are the model's and lead to a win in time" {

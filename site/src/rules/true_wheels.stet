@@ -51,6 +51,7 @@ pub proof fn good_runs(puzzle: Puzzle, run: [Slot]) {
 
   spec wedges = puzzle.answer.wedges
   claim all_fit(wedges, run) and is_near(puzzle, run)
+  claim run.size <= wedges.size
   claim if total_span(wedges, run) == 360 {
     any wheel: Wheel { is_true(puzzle, wheel) and wheel.slots == run }
   } else {
@@ -70,9 +71,21 @@ pub proof fn good_runs(puzzle: Puzzle, run: [Slot]) {
   } by {
     a_good_run_fits_and_goes_on(puzzle, wheel, run)
   }
+
+  pigeonhole_in_range(run, slot => slot.id, 0, wedges.size)
+}
+
+pub proof fn a_shorter_run_is_good(puzzle: Puzzle, run: [Slot], length: Size) {
+  require is_good(puzzle, run) and length <= run.size
+  claim is_good(puzzle, run[..length])
 }
 
 pub fn would_win(puzzle: Puzzle, wheel: Wheel) -> Bool {
+  claim result
+    == (wheel.rim() is some(rim) and every pose in roll(rim, puzzle.road, puzzle.band).path {
+      pose.height.abs() <= puzzle.band
+    })
+
   wheel.rim() is some(rim) and roll(rim, puzzle.road, puzzle.band).is_win()
 }
 

@@ -141,10 +141,30 @@ pub fn Wheel.squeeze_in(edit self, slot: Slot, at: Size) {
   require at <= @slots.size
   claim @wedges == old @wedges
   spec before = (old @slots)[..at]
-  claim if every other in before { other.id != slot.id } { @slots.starts_with(before + [slot]) }
+  spec after = all_but(slot.id, (old @slots)[at..])
+  spec is_new = every other in before { other.id != slot.id }
+  claim if is_new {
+    sent_back = at + 1 + after.size - @slots.size
+    0 <= sent_back <= after.size
+      and @slots == before + [slot] + after[sent_back..]
+      and (sent_back == 0 or total_span(@wedges, before + [slot] + after[sent_back - 1..]) > 360)
+  }
 
   if @position(slot.id) is some(from) { @remove(from) }
-  while not @add(slot, at) { @remove(at) }
+  prove if is_new { @slots == before + after }
+  while not @add(slot, at) {
+    invariant @wedges == old @wedges
+    invariant if is_new {
+      gone = at + after.size - @slots.size
+      0 <= gone <= after.size
+        and @slots == before + after[gone..]
+        and (gone == 0
+          or slot.id >= @wedges.size
+          or total_span(@wedges, before + [slot] + after[gone - 1..]) > 360)
+    }
+
+    @remove(at)
+  }
 }
 
 // A wedge's slot on the axle. One that's in the pile lies unflipped.
