@@ -1,7 +1,8 @@
 // What the wheelwright says about a wheel, and what following that does.
 import ./puzzle { Puzzle }
 import ./true_wheels {
-  begins, good_run, good_runs, is_good, next_wedge, starts_a_true_wheel, wins, would_win,
+  begins, good_run, a_good_run_fits_and_goes_on, is_good, next_wedge, starts_a_true_wheel, wins,
+  would_win,
 }
 import ./wheel { Slot, Wheel }
 
@@ -49,8 +50,8 @@ pub fn tip_for(puzzle: Puzzle, wheel: Wheel) -> Tip {
     if starts_a_true_wheel(puzzle, run + [flipped]) { return :flip(at) }
   }
 
-  // So the panic below is never reached.
-  proof good_runs(puzzle, run)
+  // These steps show that there's always a tip, so the panic is never reached.
+  proof a_good_run_fits_and_goes_on(puzzle, run)
   found = next_wedge(puzzle, run)
   prove found is not none
   next = found else panic("a good run that doesn't win can be lengthened")
@@ -101,8 +102,6 @@ pub proof fn the_tips_lead_to_a_win(puzzle: Puzzle, wheel: Wheel) {
   require wheel.wedges == puzzle.answer.wedges
   claim wins_within(puzzle, wheel, wheel.wedges.size)
 
-  prove true_wheels.is_true(puzzle, puzzle.answer)
-
   each_tip_gains_a_wedge(puzzle, wheel, 0)
 }
 
@@ -114,6 +113,7 @@ spec fn wins_within(puzzle: Puzzle, wheel: Wheel, changes: Int) -> Bool {
   }
 }
 
+// A flip or a put lengthens the good run, and that can't be longer than the pile.
 proof fn each_tip_gains_a_wedge(puzzle: Puzzle, wheel: Wheel, good: Size) {
   require wheel.wedges == puzzle.answer.wedges
   require good <= wheel.slots.size and is_good(puzzle, wheel.slots[..good])
@@ -122,12 +122,12 @@ proof fn each_tip_gains_a_wedge(puzzle: Puzzle, wheel: Wheel, good: Size) {
 
   if wins(puzzle, wheel) { return }
   run = wheel.slots[..good]
-  good_runs(puzzle, run)
+  a_good_run_fits_and_goes_on(puzzle, run)
   prove any slot: Slot { is_good(puzzle, run + [slot]) }
   prove every slot: Slot {
     if is_good(puzzle, run + [slot]) { good < wheel.wedges.size }
   } by {
-    good_runs(puzzle, run + [slot])
+    a_good_run_fits_and_goes_on(puzzle, run + [slot])
   }
 
   if tip_for(puzzle, wheel) returns tip {

@@ -9,6 +9,7 @@ pub spec fn is_true(puzzle: Puzzle, wheel: Wheel) -> Bool {
   wheel.wedges == puzzle.answer.wedges and wins(puzzle, wheel) and is_near(puzzle, wheel.slots)
 }
 
+// As with every claim, this says nothing about a ride that panics.
 pub spec fn wins(puzzle: Puzzle, wheel: Wheel) -> Bool {
   total_span(wheel.wedges, wheel.slots) == 360
     and if would_win(puzzle, wheel) returns is_win { is_win }
@@ -27,57 +28,6 @@ pub spec fn is_good(puzzle: Puzzle, run: [Slot]) -> Bool {
 
 pub spec fn begins(slots: [Slot], run: [Slot]) -> Bool {
   run.size <= slots.size and slots[..run.size] == run
-}
-
-proof fn a_good_run_fits_and_goes_on(puzzle: Puzzle, wheel: Wheel, run: [Slot]) {
-  require is_true(puzzle, wheel) and begins(wheel.slots, run)
-  claim all_fit(wheel.wedges, run) and is_near(puzzle, run)
-  claim if total_span(wheel.wedges, run) == 360 {
-    wheel.slots == run
-  } else {
-    run.size < wheel.slots.size and is_good(puzzle, run + [wheel.slots[run.size]])
-  }
-
-  rest = wheel.slots[run.size..]
-  prove wheel.slots == run + rest
-  prove laid_end_to_end(wheel.wedges, wheel.slots)
-    == laid_end_to_end(wheel.wedges, run) + laid_end_to_end(wheel.wedges, rest)
-  prove if rest.size > 0 { total_span(wheel.wedges, rest) > 0 }
-  prove if rest.size > 0 { begins(wheel.slots, run + [wheel.slots[run.size]]) }
-}
-
-pub proof fn good_runs(puzzle: Puzzle, run: [Slot]) {
-  require is_good(puzzle, run)
-
-  spec wedges = puzzle.answer.wedges
-  claim all_fit(wedges, run) and is_near(puzzle, run)
-  claim run.size <= wedges.size
-  claim if total_span(wedges, run) == 360 {
-    any wheel: Wheel { is_true(puzzle, wheel) and wheel.slots == run }
-  } else {
-    any slot: Slot { is_good(puzzle, run + [slot]) }
-  }
-
-  prove every wheel: Wheel {
-    if is_true(puzzle, wheel) and begins(wheel.slots, run) {
-      all_fit(wedges, run)
-        and is_near(puzzle, run)
-        and if total_span(wedges, run) == 360 {
-          wheel.slots == run
-        } else {
-          any slot: Slot { is_good(puzzle, run + [slot]) }
-        }
-    }
-  } by {
-    a_good_run_fits_and_goes_on(puzzle, wheel, run)
-  }
-
-  pigeonhole_in_range(run, slot => slot.id, 0, wedges.size)
-}
-
-pub proof fn a_shorter_run_is_good(puzzle: Puzzle, run: [Slot], length: Size) {
-  require is_good(puzzle, run) and length <= run.size
-  claim is_good(puzzle, run[..length])
 }
 
 pub fn would_win(puzzle: Puzzle, wheel: Wheel) -> Bool {
@@ -99,6 +49,7 @@ pub fn good_run(puzzle: Puzzle, slots: [Slot]) -> Size {
     if starts_a_true_wheel(puzzle, slots[..length]) { return length }
   }
 
+  // The empty run is good, since the road's own wheel is true.
   prove is_true(puzzle, puzzle.answer)
   0
 }
@@ -107,7 +58,7 @@ pub fn good_run(puzzle: Puzzle, slots: [Slot]) -> Size {
 pub fn starts_a_true_wheel(puzzle: Puzzle, run: [Slot]) -> Bool {
   claim result == is_good(puzzle, run)
 
-  proof if is_good(puzzle, run) { good_runs(puzzle, run) }
+  proof if is_good(puzzle, run) { a_good_run_fits_and_goes_on(puzzle, run) }
   wheel = puzzle.wheel(run)
   if wheel.slots != run or not matches_the_road(puzzle, wheel) { return false }
   if wheel.gap() == 0 { would_win(puzzle, wheel) } else { next_wedge(puzzle, run) is not none }
@@ -137,4 +88,52 @@ fn matches_the_road(puzzle: Puzzle, wheel: Wheel) -> Bool {
   }
 
   true
+}
+
+proof fn a_start_fits_and_goes_on(puzzle: Puzzle, wheel: Wheel, run: [Slot]) {
+  require is_true(puzzle, wheel) and begins(wheel.slots, run)
+  claim all_fit(wheel.wedges, run) and is_near(puzzle, run)
+  claim if total_span(wheel.wedges, run) == 360 {
+    wheel.slots == run
+  } else {
+    run.size < wheel.slots.size and is_good(puzzle, run + [wheel.slots[run.size]])
+  }
+
+  rest = wheel.slots[run.size..]
+  prove wheel.slots == run + rest
+}
+
+// So the search loses nothing by dropping a run that doesn't fit, or that strays from the road.
+pub proof fn a_good_run_fits_and_goes_on(puzzle: Puzzle, run: [Slot]) {
+  require is_good(puzzle, run)
+
+  spec wedges = puzzle.answer.wedges
+  claim all_fit(wedges, run) and is_near(puzzle, run)
+  claim run.size <= wedges.size
+  claim if total_span(wedges, run) == 360 {
+    any wheel: Wheel { is_true(puzzle, wheel) and wheel.slots == run }
+  } else {
+    any slot: Slot { is_good(puzzle, run + [slot]) }
+  }
+
+  prove every wheel: Wheel {
+    if is_true(puzzle, wheel) and begins(wheel.slots, run) {
+      all_fit(wedges, run)
+        and is_near(puzzle, run)
+        and if total_span(wedges, run) == 360 {
+          wheel.slots == run
+        } else {
+          any slot: Slot { is_good(puzzle, run + [slot]) }
+        }
+    }
+  } by {
+    a_start_fits_and_goes_on(puzzle, wheel, run)
+  }
+
+  pigeonhole_in_range(run, slot => slot.id, 0, wedges.size)
+}
+
+pub proof fn a_shorter_run_is_good(puzzle: Puzzle, run: [Slot], length: Size) {
+  require is_good(puzzle, run) and length <= run.size
+  claim is_good(puzzle, run[..length])
 }
