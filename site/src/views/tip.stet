@@ -1,11 +1,28 @@
 // Asking the wheelwright, and the answer.
+import browser
 import icons { Icon }
 import ../state/game
 import ../state/wheelwright
 import ../words
 
 pub view TipRow() {
-  <div class="tip-row">
+  var had_the_first_click = false
+
+  // Either button can move a card under the pointer. Stet drops the rest of a double tap for half
+  // a second, but on a slow phone a tip can take longer than that.
+  fn drop_repeat(event: browser.PointerEvent) {
+    if event.detail <= 1 {
+      @had_the_first_click = false
+    } else if @had_the_first_click {
+      event.stop_propagation()
+    }
+  }
+
+  <div
+    class="tip-row"
+    on.mount={window.on_click(click => drop_repeat(click), capture: true)}
+    on.click={@had_the_first_click = true}
+  >
     <button id="ask" class="small" disabled={not wheelwright.can_ask} on.click={ask()}>
       <Icon name={icons.hammer}/>"Ask the wheelwright"
     </button>
