@@ -5,7 +5,7 @@ A puzzle in a web page. A festival cart faces a repeating road of ramps, dips an
 It's written in Stet, whose pages are experimental. It has only been tried in Chromium.
 
     stet run --watch    # serves the page, with Node 22.15 or later
-    stet test           # runs the tests, which need Chromium
+    stet test           # runs the tests, which need Chromium. --scripts adds test/, which needs Python
     stet prove          # proves the claims
 
 ## How to play
@@ -45,6 +45,8 @@ Your wheels, wins and scores are saved in the browser. A save from before the wh
 
 If the page opens on a save that can't be read, it starts afresh, and says so until that's dismissed. The old text is kept, and the next save copies it to "progress.unread".
 
+A tab that still runs a version from before the wheelwright drops the counts of tips when it saves.
+
 Saving has two limits, which aren't worth moving players' saves for:
 - A browser that crashes or is killed can lose up to a minute of wheels and wins.
 - If two tabs save within a few milliseconds, one change may be lost.
@@ -72,12 +74,15 @@ They're in site/src/rules, which has no vars or views. Each proof is about calls
 | A dragged wedge takes the nearest place, and a nudge moves nothing | A wedge that's grabbed is counted from where its middle is on the wheel. The place that's chosen for a degree brings its middle nearest to that degree, with ties settled as above. No road has a wedge under 20°, and on such a wheel a turn of 10° or less chooses the wedge's own place. | Measuring the pointer's turn, and that the preview and the drop use the chosen place, are only tested, against a plain model on the first ten roads. |
 | Every road comes from a wheel that the wedges can make | A puzzle's road is derived from a wheel of its own pile, which adding wedges one at a time builds. The road repeats. At each step its depth is that wheel's radius, and between two steps it's between their radii. | That this wheel wins is checked every time a puzzle is made. That a puzzle passing the check is found is tested for the festival and 150 miles of open road. |
 | Any wheel that keeps the axle in the band wins | A ride ends at the first step that reaches the flag, two repeats along. It wins if and only if the axle is in the band at every step. Each step covers a degree's arc of rim, to within 0.003 mm, and leaves the axle at the least height that keeps every degree out of the road. | The trigonometry that places the degrees that aren't under the axle is only tested, against shapes worked out by hand, and against a plain model on generated wheels. |
-| A road is won only by riding it | Counting a ride marks its road as won if and only if a whole wheel from that road's pile has reached that road's flag inside that road's band. It changes no other road, and never takes a win back. Changing a wheel changes no win. Recording the chosen road changes no wheel, win or count of rolls, and choosing one never calls the code that keeps a wheel or counts a ride. Only the functions for those three, and for muting, can save anything. | It's only tested that those functions do no more than that, and that the page rolls the wheel that it shows, plays the ride out and counts it once. Saved text is trusted, so a win can be written there by hand. |
+| A road is won only by riding it | Counting a ride marks its road as won if and only if a whole wheel from that road's pile has reached that road's flag inside that road's band. It changes no other road, and never takes a win back. Changing a wheel changes no win. Recording the chosen road changes no wheel, win or score, and choosing one never calls the code that keeps a wheel or counts a ride or a tip. Only the functions for those four, and for muting, can save anything. | It's only tested that those functions do no more than that, and that the page rolls the wheel that it shows, plays the ride out and counts it once. Saved text is trusted, so a win can be written there by hand. |
+| A won road's score never changes | Nothing changes a won road's rolls or tips. Counting a tip adds one to its own road, if that isn't won and its saved wheel is the one that was asked about, and changes no wheel or win. Nothing else changes a count of tips. | That the page counts each tip once, the score's words and opening an old save are only tested. |
+| The tips lead to a win | From any wheel on any road, following the tips reaches a wheel that wins in no more changes than the pile has wedges. A wheel is called sound if and only if it would win. Otherwise the tip is the first of the others that applies, with the start, the good run, the letter and the flip as above. Turning a wheel keeps its order and flips, and putting a wedge in sends back only those just after it, and no more than it must. | The tip's words and ticks, and that working it out and following it always return, are only tested, against a plain model on generated wheels. |
+| A tip is only for the wheel that was asked about | A tip that's kept is given out only for its own road and wheel, and it's that wheel's tip. Asking never calls the code that keeps a wheel, and neither asking nor following a tip calls the code that rolls. | That the page names the wheel that it shows, and forgets a tip when it should, is only tested. |
 | The band that's shown is the one that decides | Every ride is judged by its road's band, which is the one in the festival's table, or ±15 mm on the open road. | The band's label and its painted edges are only tested, to within 3 mm, on the festival's roads and the first mile. |
 | Each jolt's stretch of rim is highlighted | Every step outside the band is in just one jolt, and no other step is in any. A jolt's stretch has the degree that the wheel rests on at each step of a bump, or that's under the axle at each step of a drop, and no other degree. Such a degree can't touch the road with the axle in the band. The parts of wedges that are chosen for a stretch cover it, and nothing else. The jolt that the cart is in is chosen alone, and past the flag they all are. | Which step the cart is at, painting those parts, and the words about them, are only tested. |
 | A saved wheel keeps its meaning | A road's number decides its pile. A wheel that's assembled again from its list of wedges is the same wheel, and any other list still gives a legal one. A change to a wheel is kept if it was made to the saved wheel, and otherwise the saved one stays. | That the piles and roads stay the same from one version to the next is only tested, to the millimeter, for the festival and 150 miles. Writing and reading the saved text, and that the page passes the wheel that was really changed, are only tested. |
 
-The rest of the page isn't proved. Page tests cover building, dragging, undo, rolling, interruptions, changing road, saving, several tabs at once and a phone's screen, and read back words and pixels. They win each of the first ten roads from a saved wheel.
+The rest of the page isn't proved. Page tests cover building, dragging, undo, rolling, interruptions, changing road, asking for tips, saving, several tabs at once and a phone's screen, and read back words and pixels. They win each of the first ten roads from a saved wheel. Where the jolts' numbers go is tested on generated wheels. test/late_second_tap.py double-taps the built page as a slow phone would. No screen reader has been tried: the tests check that the tip is a status message, and that it gets the focus.
 
 The sound is tested through a fake speaker, which hears every note that the page plays, and the compiler checks that each goes through the one function that looks at Mute. No test hears state/speaker.stet, which turns a note into Web Audio. After changing that, check by hand on road 1 that A C E F thuds, that F' C E D' B chimes, and that both sound right (' marks a flipped wedge).
 
@@ -86,4 +91,4 @@ A saved wheel names its wedges by their places in the pile. So changing a road's
 ## The code
 In site/src, rules/ is the game, state/ has the vars, paint/ draws on the canvases, views/ has the markup, and words.stet has the sentences.
 
-The page uses Stet's look, icons, tabs, dialog, toasts, tooltips, shortcuts, extra/undo and extra/sortable. `Sortable` orders the cards. It can't order slices of a canvas, so the wheel and the pile use just its `dragging` helper. extra/zoomable was left out, since the street's view follows the cart by itself. The message about an unreadable save is the look's alert, since a toast that stays would cover the pile on a short phone.
+The page uses Stet's look, icons, tabs, dialog, toasts, tooltips, shortcuts, extra/undo and extra/sortable. `Sortable` orders the cards. It can't order slices of a canvas, so the wheel and the pile use just its `dragging` helper. extra/zoomable was left out, since the street's view follows the cart by itself. The message about an unreadable save is the look's alert, since a toast that stays would cover the pile on a short phone. A tip isn't a toast either, since it has to stay beside the cards.
