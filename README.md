@@ -18,7 +18,18 @@ It's written in Stet, whose pages are experimental. It has only been tried in Ch
 
 A jolt's number keeps clear of the big wheel's arrow, the wheels' letters and the other numbers. On the street, one that would be on the cart's wheel rises above it.
 
-A ride thuds at its jolts, and chimes once for a win. A replay is silent, and so is a muted page, though a thud or chime that has begun rings out. Jolts that are skipped, or that begin in the same frame, share one thud.
+A ride thuds at its jolts, listed or not, and chimes once for a win. A replay is silent, and so is a muted page, though a thud or chime that has begun rings out. Jolts that are skipped, or that begin in the same frame, share one thud.
+
+## Which jolts are listed
+The wheel goes round about twice on its way to the flag, so only the first turn's jolts are listed. Those are the ones that begin before it has turned 360°. One that runs on past 360° is still one jolt, with all of its size and its stretch.
+
+- A listed jolt has a button, and a number on the street and on the big wheel. The buttons are numbered from 1 with no gap, and a jolt has the same number wherever it's shown.
+- The summary's count is the number of buttons, and its size is the largest of theirs, as in "7 jolts in the first turn, up to 256 mm off level."
+- A later jolt has no button and no number. If *Replay* stops in one, no button is pressed, and the sentence begins "Later jolt:". It's still traced, thuds and spills oranges.
+
+The ticket left these open, so they were decided here.
+- A wheel that's nearly right can drift out of step, and first jolt in its second turn. It still loses. There are no buttons, and the summary is "0 jolts in the first turn, but the axle leaves the band later. Drag Replay to see why."
+- A later jolt's stretch of rim is still highlighted, and its wedges' cards still show a "!", since the spec asks for each jolt's.
 
 ## The wheelwright
 A *true* wheel is a winning one from the pile whose rim is within 1 mm, at every degree, of the wheel that the road was derived from. The *good run* is the longest start of your wheel, flips included, that also starts some true wheel. The tip is the first of these that applies.
