@@ -3,6 +3,7 @@ import ./jolts { Jolt, culprit, find_jolts, lurch_at }
 import ./rim { Rim }
 import ./road { Road }
 import ./rolling { Pose, settle, touching_height, trace_path }
+import ./wedge { full_turn }
 
 pub data Ride { path: List<Pose>, jolts: List<Jolt> }
 
@@ -20,6 +21,17 @@ pub fn Ride.is_win(self) -> Bool { @jolts.is_empty() }
 
 // The farthest that the axle gets from the level line, up or down.
 pub fn Ride.worst_height(self) -> Int { @path.map(pose => pose.height.abs()).max() else 0 }
+
+// The jolts that the player is told of, which are those that begin in the first turn. They're the
+// start of the ride's own list, so a jolt's position, which gives its number, is the same in both.
+pub fn Ride.listed_jolts(self) -> [Jolt] {
+  @jolts[..@jolts.find_where(jolt => jolt.steps.first >= full_turn) else @jolts.size]
+}
+
+// The farthest that a listed jolt takes the axle from the level line, up or down.
+pub fn Ride.worst_listed_height(self) -> Int? {
+  @listed_jolts().map(jolt => @path[jolt.peak].height.abs()).max()
+}
 
 // A step's culprit never fits the road. For it to touch, the axle would have to be outside the
 // band.

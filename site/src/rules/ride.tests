@@ -1,5 +1,6 @@
 import ./cut { Curve, cut }
-import ./samples { circle, millimeters, rim_of, square }
+import ./routes { route }
+import ./samples { circle, millimeters, rim_of, slots_of, square }
 
 // A round wheel, apart from degrees 100 to 159, on a flat road.
 fn ride_with(flaw: Curve) -> Ride {
@@ -42,4 +43,38 @@ test "the step that reaches the flag counts, and a jolt beyond it doesn't" {
   expect roll(rim, road, 40_000).jolts.map(jolt => jolt.steps.first) == [717]
   expect settle(rim, road, 718).height > 40_300
   expect roll(rim, road, 40_300).is_win()
+}
+
+fn ride_on(number: Int, wheel: Str) -> Ride {
+  puzzle = route(number).puzzle
+  rim = puzzle.wheel(slots_of(wheel)).rim() else panic("the wheel is whole")
+  roll(rim, puzzle.road, puzzle.band)
+}
+
+fn starts(jolts: [Jolt]) -> List<Int> { jolts.map(jolt => jolt.steps.first) }
+
+test "a jolt that begins at 359° is listed, and one that begins at 360° isn't" {
+  expect starts(ride_on(9, "D B I E' F C").listed_jolts()) == [0, 18, 39, 359]
+  ride = ride_on(9, "B D' C H I' E'")
+  expect starts(ride.jolts) == [0, 37, 52, 156, 348, 360, 463, 488]
+  expect starts(ride.listed_jolts()) == [0, 37, 52, 156, 348]
+}
+
+test "a listed jolt that runs on past 360° keeps all of its size" {
+  heights = List.filled_by(400, step => if step < 350 { 0 } else if step < 380 { 30 } else { 80 })
+  path = heights.map(height => Pose { x: 0, height, contact: 0 })
+  ride = Ride { jolts: find_jolts(path, 20), path }
+  expect ride.listed_jolts().map(jolt => (jolt.steps.first, jolt.steps.last)) == [(350, 399)]
+  expect ride.worst_listed_height() == 80
+}
+
+test "the worst listed height may be a drop's, and leaves out a later jolt that's larger" {
+  ride = ride_on(2, "D B A' C")
+  expect (ride.worst_listed_height(), ride.worst_height()) == (111_716, 158_218)
+}
+
+test "a wheel whose jolts all come in its second turn has none listed, and still loses" {
+  ride = ride_on(49, "F' I' E' B' J' A D H")
+  expect starts(ride.jolts) == [489, 614, 714] and not ride.is_win()
+  expect ride.listed_jolts().is_empty() and ride.worst_listed_height() is none
 }
