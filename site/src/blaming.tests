@@ -21,12 +21,13 @@ fn ride_with_a_point() -> BrowserTab {
   tab
 }
 
-test "a point on a crown makes one bump in each turn, and only its wedges are blamed" {
+test "a point on a crown makes one bump in a turn, and only its wedges are blamed" {
   tab = ride_with_a_point()
 
   // The point's longest radius is 614.7 mm, and the crown is 438 mm down.
-  expect verdict(tab) == "2 jolts, up to 177 mm off level. Pick one to see its cause."
-  expect tab.texts(css(".jolts button")) == ["1 ▲ 177 mm", "2 ▲ 177 mm"]
+  expect verdict(tab)
+    == "1 jolt in the first turn, up to 177 mm off level. Pick one to see its cause."
+  expect tab.texts(css(".jolts button")) == ["1 ▲ 177 mm"]
   expect tab.texts(css(".axle .name.blamed b")) == ["B", "D"]
   expect bench_color(tab, 135.0, 610.0) == colors.bump
   expect bench_color(tab, 45.0, 425.0) == colors.of_wedge(2)
@@ -34,10 +35,15 @@ test "a point on a crown makes one bump in each turn, and only its wedges are bl
 
 test "picking a jolt takes the cart there, and explains it" {
   tab = ride_with_a_point()
-  tab.click("Jolt 2, a bump of 177 mm")
+  tab.click("Jolt 1, a bump of 177 mm")
   expect tab.has_text(css("#verdict"), "on wedges B and D, props the cart up.")
 
-  // That's five and a half arches along, and the lit point stands on the crown.
+  // That's one and a half arches along, and the lit point stands on the crown.
+  expect street_color(tab, 1154.0, 430.0) == colors.bump
+
+  // It does so again a turn later, five and a half arches along.
+  tab.type("Replay", "495")
+  expect tab.has_text(css("#verdict"), "on wedges B and D, props the cart up.")
   expect street_color(tab, 4245.0, 430.0) == colors.bump
 }
 
@@ -56,7 +62,7 @@ test "the blame goes when the wheel changes, and comes back with Undo" {
   expect tab.count(css(".jolts button")) == 0 and tab.count(css(".blamed")) == 0
   expect bench_color(tab, 135.0, 610.0) != colors.bump
   tab.click("Undo")
-  expect tab.count(css(".jolts button")) == 2
+  expect tab.count(css(".jolts button")) == 1
 }
 
 test "a wedge that's too short is blamed in blue for a drop" {
@@ -98,10 +104,10 @@ test "the lit rim is the stretch that's named, and no more of its wedge" {
 
 test "drops are traced and numbered in blue below the band, and bumps in red above it" {
   tab = ride_with_a_short_wedge()
-  expect tab.texts(css(".jolts button b")) == ["1 ▼", "2 ▼", "3 ▲", "4 ▼", "5 ▼", "6 ▲"]
+  expect tab.texts(css(".jolts button b")) == ["1 ▼", "2 ▼"]
 
   // The second jolt is worst 1,893 mm along, and the third 3,875 mm along.
-  expect tab.is_visible("Jolt 2, a drop of 80 mm") and tab.is_visible("Jolt 3, a bump of 44 mm")
+  expect tab.is_visible("Jolt 2, a drop of 80 mm")
   expect ramps_color(tab, 1900.0, 79.0) == colors.drop
   expect ramps_color(tab, 2500.0, 0.0) == colors.level
   expect ramps_color(tab, 3850.0, -44.0) == colors.bump

@@ -15,7 +15,8 @@ test "a wheel that a wider band would pass loses on a road with a narrow one" {
   roll(tab)
 
   // It's a little over 23 mm off, and the page rounds up.
-  expect verdict(tab) == "6 jolts, up to 24 mm off level. Pick one to see its cause."
+  expect verdict(tab)
+    == "1 jolt in the first turn, up to 24 mm off level. Pick one to see its cause."
   expect tab.count(css(".score")) == 0 and not tab.is_visible("Next road")
 }
 

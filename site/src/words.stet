@@ -34,7 +34,8 @@ pub fn verdict(wheel: Wheel, playback: Playback?) -> Text {
   shown = playback else return "The wheel is whole. Roll it!"
   if not shown.has_arrived { return "Rolling…" }
   at = shown.current_jolt() else return outcome(shown.ride)
-  "Jolt {at + 1}: {cause(wheel, shown.ride.jolts[at])}"
+  name = if at < shown.ride.listed_jolts().size { "Jolt {at + 1}" } else { "Later jolt" }
+  "{name}: {cause(wheel, shown.ride.jolts[at])}"
 }
 
 fn cause(wheel: Wheel, jolt: Jolt) -> Text {
@@ -61,14 +62,19 @@ fn wedge_list(ids: [Size]) -> Text {
 }
 
 fn outcome(ride: Ride) -> Text {
+  if not ride.is_win() { return summary(ride) }
   worst = ride.worst_height()
-  if not ride.is_win() {
-    jolts = ride.jolts.size.with_noun("jolt", "jolts")
-    return "{jolts}, up to {length(worst)} off level. Pick one to see its cause."
-  }
-
   praise = if worst <= millimeter { "Perfectly level!" } else { "Level enough!" }
   "{praise} The axle stayed within {length(max(worst, millimeter))}."
+}
+
+// A wheel that's nearly right can drift out of step, and lose with no jolt in its first turn.
+fn summary(ride: Ride) -> Text {
+  count = "{ride.listed_jolts().size.with_noun("jolt", "jolts")} in the first turn"
+  match ride.worst_listed_height() {
+    some(worst) => "{count}, up to {length(worst)} off level. Pick one to see its cause."
+    none => "{count}, but the axle leaves the band later. Drag Replay to see why."
+  }
 }
 
 pub fn tip(wheel: Wheel, given: Tip) -> Text {

@@ -50,9 +50,9 @@ fn press_roll(event: PointerEvent) {
 view Jolts() {
   shown = trial.playback else return
 
-  if not shown.has_arrived or shown.ride.is_win() { return }
+  if not shown.has_arrived or shown.ride.listed_jolts().is_empty() { return }
   <div class="jolts" role="group" aria-label="Jolts">
-    for at, jolt in shown.ride.jolts key at {
+    for at, jolt in shown.ride.listed_jolts() key at {
       size = words.length(shown.ride.path[jolt.peak].height)
       <button
         class="plain {jolt.lurch.name}"
