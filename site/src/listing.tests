@@ -1,7 +1,14 @@
 // Only the first turn's jolts are listed.
 import test_tabs { BrowserTab, css }
+import ./paint/bench { numbers_on_bench }
+import ./paint/camera { Camera }
 import ./paint/colors
-import ./playing { bench_color, build, open_on_road, roll, verdict }
+import ./paint/shapes { Point, axle_point, point }
+import ./paint/trace { axle_now, numbers_on_street }
+import ./playing { bench_color, build, hex, open_on_road, ramps_color, roll, verdict }
+import ./rules/routes { route }
+import ./rules/samples { slots_of }
+import ./rules/trials { Trial }
 
 with test_tabs
 
@@ -52,6 +59,49 @@ test "two wedges that are swapped read as a drop and a bump" {
   expect buttons(ride(2, "D A' E C")) == ["1 ▼ 83 mm", "2 ▲ 258 mm"]
 }
 
+test "both turns' jolts are traced, and only the first turn's are numbered" {
+  tab = ride(2, "D A' E C")
+
+  // Each turn is 3,057 mm long. The second points are on the badges, beside the numbers.
+  for (start, is_numbered) in [(0.0, true), (3057.0, false)] {
+    expect ramps_color(tab, start + 1253.0, 83.0) == colors.drop
+    expect ramps_color(tab, start + 2252.0, -257.0) == colors.bump
+    expect (ramps_color(tab, start + 1253.0 + 48.0, 83.0 + 135.0) == colors.drop) == is_numbered
+    expect (ramps_color(tab, start + 2252.0 + 48.0, -257.0 - 135.0) == colors.bump) == is_numbered
+  }
+}
+
+test "the street and the big wheel each show the numbers 1 to 7 once" {
+  set_time_limit(2m)
+  (tab, slots, puzzle) = (ride(5, "D G E B F A'"), slots_of("D G E B F A'"), route(5).puzzle)
+  tab.resize(1280, 800, pixel_ratio: 3.0)
+  trial = Trial.start(route(5), slots) else panic("the wheel is whole")
+  ended = trial.playback.moved_to(trial.playback.end())
+  on_bench = numbers_on_bench(puzzle.wheel(slots), ended)
+  on_street = numbers_on_street(puzzle.wheel(slots), ended)
+  expect on_bench.map(((at, _)) => at + 1) == [1, 2, 3, 4, 5, 6, 7] and on_street.size == 7
+
+  box = tab.bounding_box(css("#street"))
+  camera = Camera(box.width, box.height, puzzle.road, axle_now(ended).x)
+  for (at, badge) in on_bench {
+    color = if at % 2 == 0 { colors.bump } else { colors.drop }
+    (x, y) = (badge.center.x + 34.0, badge.center.y)
+    expect bench_color(tab, x.atan2(y).to_degrees(), x.hypot(y)) == color
+    expect color_through(tab, camera, on_street[at].center.plus(point(48.0, 0.0))) == color
+  }
+
+  for jolt in ended.ride.jolts[7..] {
+    beside = point(48.0, if jolt.lurch == :bump { -135.0 } else { 135.0 })
+    spot = axle_point(ended.ride.path[jolt.peak]).plus(beside)
+    expect color_through(tab, camera, spot) != colors.of_lurch(jolt.lurch)
+  }
+}
+
+fn color_through(tab: BrowserTab, camera: Camera, spot: Point) -> Text {
+  (x, y) = ((spot.x - camera.left) * camera.scale, (spot.y - camera.top) * camera.scale)
+  hex(tab.color_at(css("#street"), x, y))
+}
+
 test "mending the one jolt wins, and leaves no buttons" {
   tab = ride(1, "F' C E D B")
   expect verdict(tab) == "1 jolt in the first turn, up to 177 mm {pick_one}"
@@ -79,10 +129,15 @@ test "a wheel that only jolts in its second turn loses, and says where to look" 
     == "Later jolt: parts of the rim from 134° to 150°, on wedges B and J, prop the cart up."
 }
 
-test "a later jolt's rim and cards are still lit when Replay stops in it" {
+test "a later jolt's rim and cards are lit when Replay stops in it, but it has no number" {
   tab = ride(1, "C B D' E F")
+
+  // This is on the number's badge, which is 95 mm beyond the point.
+  tab.type("Replay", "135")
+  expect bench_color(tab, 137.8, 710.0) == colors.bump
   tab.type("Replay", "495")
   expect verdict(tab).starts_with("Later jolt: ")
   expect tab.texts(css(".axle .name.blamed b")) == ["B", "D"]
   expect bench_color(tab, 135.0, 610.0) == colors.bump
+  expect bench_color(tab, 137.8, 710.0) != colors.bump
 }

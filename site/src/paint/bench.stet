@@ -74,14 +74,14 @@ fn number_stretches(pen: Pen, wheel: Wheel, playback: Playback) {
   }
 }
 
-// A jolt's number goes by the degree that's to blame at its worst. That usually causes a jolt in
-// each turn, so a number takes the nearest spot that has room.
+// A listed jolt's number goes by the degree that's to blame at its worst. Jolts can share that
+// degree, so a number takes the nearest spot that has room.
 pub fn numbers_on_bench(wheel: Wheel, playback: Playback) -> List<(Size, Disc)> {
   rim = wheel.rim() else return []
   var placed = List<(Size, Disc)>()
   var taken = wheel.mounted().map(mounted => letter_disc(mounted, 0.0, letter_size))
   taken.push(round_the_arrow)
-  for at, jolt in playback.ride.jolts {
+  for at, jolt in playback.ride.listed_jolts() {
     if not playback.lit_jolts().has(jolt) { continue }
     badge = room_near(rim, culprit(jolt.lurch, jolt.peak, playback.ride.path[jolt.peak]), taken)
     placed.push((at, badge))

@@ -25,7 +25,8 @@ fn expect_readable(wheel: Wheel, shown: Playback) {
     ((x, y)) => Disc { center: point(x, y), radius: 5.0 }
   )
   on_bench = numbers_on_bench(wheel, shown).map(((_, number)) => number)
-  expect on_bench.size == shown.lit_jolts().size
+  expect numbers_on_bench(wheel, shown).map(((at, _)) => shown.ride.jolts[at])
+    == shown.lit_jolts().filter(jolt => jolt.steps.first < 360)
   expect_apart(on_bench, arrow + wheel.mounted().map(mounted => letter_disc(mounted, 0.0, 84.0)))
   expect on_bench.all(number => max(number.center.x.abs(), number.center.y.abs()) <= 750.0)
 
@@ -35,7 +36,7 @@ fn expect_readable(wheel: Wheel, shown: Playback) {
     Disc { ..disc, center: disc.center.plus(axle_now(shown)) }
   })
 
-  expect on_street.size == shown.ride.jolts.size
+  expect on_street.size == shown.ride.jolts.count(jolt => jolt.steps.first < 360)
   expect_apart(on_street, letters + [Disc { center: axle_now(shown), radius: 64.0 }])
 
   // The canvas's top is at least 1,640 mm up, and the lettered strips begin 740 mm down.

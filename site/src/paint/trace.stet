@@ -32,11 +32,11 @@ pub fn number_peaks(pen: Pen, wheel: Wheel, playback: Playback) {
   }
 }
 
-// A number goes by its jolt's peak, or just after it if an earlier one is there. While the cart's
-// wheel is in the way, it rises above that.
+// A listed jolt's number goes by its peak, or just after it if an earlier one is there. While the
+// cart's wheel is in the way, it rises above that.
 pub fn numbers_on_street(wheel: Wheel, playback: Playback) -> List<Disc> {
   var badges = List<Disc>()
-  for jolt in playback.ride.jolts {
+  for jolt in playback.ride.listed_jolts() {
     if jolt.peak > playback.last_seen() { break }
     peak = axle_point(playback.ride.path[jolt.peak])
     away = if jolt.lurch == :bump { -135.0 } else { 135.0 }
