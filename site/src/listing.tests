@@ -141,3 +141,12 @@ test "a later jolt's rim and cards are lit when Replay stops in it, but it has n
   expect bench_color(tab, 135.0, 610.0) == colors.bump
   expect bench_color(tab, 137.8, 710.0) != colors.bump
 }
+
+test "How to play says which jolts are listed" {
+  tab = open_on_road(1)
+  tab.click("How to play")
+  expect tab.has_text(
+    css(".help ol"),
+    "Only the jolts that begin in the wheel's first turn are listed and numbered. Drag Replay to",
+  )
+}

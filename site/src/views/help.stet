@@ -41,7 +41,10 @@ pub view Help(on.close) {
       <li>
         <b>"Read the jolts. "</b>
         "Red rim props the cart up, and blue rim falls short. Mend the wheel from its first wedge "
-        "on, since one wrong wedge can put the rest out of step."
+        "on, since one wrong wedge can put the rest out of step. Only the jolts that "
+        "begin in the wheel's first turn are listed and numbered. Drag "
+        <i>"Replay"</i>
+        " to see the later ones."
       </li>
       <li>
         <b>"Stuck? Ask the wheelwright. "</b>
