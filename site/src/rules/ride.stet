@@ -25,11 +25,19 @@ pub fn Ride.worst_height(self) -> Int { @path.map(pose => pose.height.abs()).max
 // The jolts that the player is told of, which are those that begin in the first turn. They're the
 // start of the ride's own list, so a jolt's position, which gives its number, is the same in both.
 pub fn Ride.listed_jolts(self) -> [Jolt] {
+  claim result.size <= @jolts.size and every at, jolt in result { jolt == @jolts[at] }
+
   @jolts[..@jolts.find_where(jolt => jolt.steps.first >= full_turn) else @jolts.size]
 }
 
 // The farthest that a listed jolt takes the axle from the level line, up or down.
 pub fn Ride.worst_listed_height(self) -> Int? {
+  claim (result is none) == @listed_jolts().is_empty()
+  claim if result is some(worst) {
+    (any jolt in @listed_jolts() { @path[jolt.peak].height.abs() == worst })
+      and every jolt in @listed_jolts() { @path[jolt.peak].height.abs() <= worst }
+  }
+
   @listed_jolts().map(jolt => @path[jolt.peak].height.abs()).max()
 }
 
@@ -40,4 +48,26 @@ pub proof fn the_blame_is_fair(rim: Rim, road: Road, band: Size, step: Int) {
   claim if lurch_at(pose, band) is some(lurch) {
     not (-band <= touching_height(rim, road, step, culprit(lurch, step, pose)) <= band)
   }
+}
+
+// A jolt is listed, whole and in its own place, if and only if it begins before 360°.
+pub proof fn the_first_turn_is_listed(rim: Rim, road: Road, band: Size) {
+  spec ride = roll(rim, road, band)
+  claim every at, jolt in ride.jolts { (at < ride.listed_jolts().size) == (jolt.steps.first < 360) }
+}
+
+// Wherever the axle leaves the band in the first turn, there's a jolt to pick, and the summary
+// doesn't make it sound smaller than it is.
+pub proof fn no_early_trouble_is_hidden(rim: Rim, road: Road, band: Size) {
+  claim if roll(rim, road, band) returns ride and ride.worst_listed_height() returns size {
+    every step, pose in ride.path {
+      if step < 360 and pose.height.abs() > band {
+        (any jolt in ride.listed_jolts() { jolt.steps.first <= step <= jolt.steps.last })
+          and size is some(worst)
+          and pose.height.abs() <= worst
+      }
+    }
+  }
+
+  the_first_turn_is_listed(rim, road, band)
 }
