@@ -141,7 +141,7 @@ test "no number covers the big wheel's arrow" {
   }
 }
 
-test "at the flag, neither a number nor the trace covers a letter on the cart's wheel" {
+test "neither a number nor the trace covers a letter on the cart's wheel" {
   set_time_limit(2m)
   (tab, slots) = (open_on_road(8), slots_of("J' D A F' H B E' L"))
   tab.resize(1280, 800, pixel_ratio: 3.0)
@@ -149,10 +149,17 @@ test "at the flag, neither a number nor the trace covers a letter on the cart's 
   roll(tab)
   (puzzle, box) = (route(8).puzzle, tab.bounding_box(css("#street")))
   trial = Trial.start(route(8), slots) else panic("the wheel is whole")
-  ended = trial.playback.moved_to(trial.playback.end())
-  camera = Camera(box.width, box.height, puzzle.road, axle_now(ended).x)
+  var shown = trial.playback.moved_to(trial.playback.end())
+
+  // The numbers are all in the first turn, so the cart has to go back to be among them.
+  if each("at the flag", "in the first turn") == "in the first turn" {
+    tab.type("Replay", "180")
+    shown = shown.moved_to(180.0)
+  }
+
+  camera = Camera(box.width, box.height, puzzle.road, axle_now(shown).x)
   for mounted in puzzle.wheel(slots).mounted() {
-    letter = letter_disc(mounted, F64(ended.last_step()) + 0.5, 105.0).center.plus(axle_now(ended))
+    letter = letter_disc(mounted, F64(shown.step()) + 0.5, 105.0).center.plus(axle_now(shown))
 
     // Ink on a wedge's paint is never as strongly colored as a number or the trace is.
     for degrees in 0..360 by 30 {
