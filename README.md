@@ -91,9 +91,10 @@ They're in site/src/rules, which has no vars or views. Each proof is about calls
 | A tip is only for the wheel that was asked about | A tip that's kept is given out only for its own road and wheel, and it's that wheel's tip. Asking never calls the code that keeps a wheel, and neither asking nor following a tip calls the code that rolls. | That the page names the wheel that it shows, and forgets a tip when it should, is only tested. |
 | The band that's shown is the one that decides | Every ride is judged by its road's band, which is the one in the festival's table, or ±15 mm on the open road. | The band's label and its painted edges are only tested, to within 3 mm, on the festival's roads and the first mile. |
 | Each jolt's stretch of rim is highlighted | Every step outside the band is in just one jolt, and no other step is in any. A jolt's stretch has the degree that the wheel rests on at each step of a bump, or that's under the axle at each step of a drop, and no other degree. Such a degree can't touch the road with the axle in the band. The parts of wedges that are chosen for a stretch cover it, and nothing else. The jolt that the cart is in is chosen alone, and past the flag they all are. | Which step the cart is at, painting those parts, and the words about them, are only tested. |
+| The first turn's jolts are listed | A jolt is listed, whole, if and only if it begins before 360°. The listed jolts are the start of the ride's own, so each has the same place in both. Every step of the first turn that's outside the band is in a listed jolt. The size that's worked out for the summary is the largest listed jolt's, and there's none only if none is listed. | That the buttons, the numbers and the summary show that list, and the words "Later jolt", are only tested. The tests read the color of a number's badge on a canvas, but not its digits. |
 | A saved wheel keeps its meaning | A road's number decides its pile. A wheel that's assembled again from its list of wedges is the same wheel, and any other list still gives a legal one. A change to a wheel is kept if it was made to the saved wheel, and otherwise the saved one stays. | That the piles and roads stay the same from one version to the next is only tested, to the millimeter, for the festival and 150 miles. Writing and reading the saved text, and that the page passes the wheel that was really changed, are only tested. |
 
-The rest of the page isn't proved. Page tests cover building, dragging, undo, rolling, interruptions, changing road, asking for tips, saving, several tabs at once and a phone's screen, and read back words and pixels. They win each of the first ten roads from a saved wheel. Where the jolts' numbers go is tested on generated wheels. test/late_second_tap.py double-taps the built page as a slow phone would. No screen reader has been tried: the tests check that the tip is a status message, and that it gets the focus.
+The rest of the page isn't proved. Page tests cover building, dragging, undo, rolling, interruptions, changing road, asking for tips, saving, several tabs at once and a phone's screen, and read back words and pixels. They win each of the first ten roads from a saved wheel. Which jolts get numbers, and where those go, is tested on generated wheels. test/late_second_tap.py double-taps the built page as a slow phone would. No screen reader has been tried: the tests check that the tip is a status message, and that it gets the focus.
 
 The sound is tested through a fake speaker, which hears every note that the page plays, and the compiler checks that each goes through the one function that looks at Mute. No test hears state/speaker.stet, which turns a note into Web Audio. After changing that, check by hand on road 1 that A C E F thuds, that F' C E D' B chimes, and that both sound right (' marks a flipped wedge).
 
