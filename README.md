@@ -56,7 +56,7 @@ Your wheels, wins and scores are saved in the browser. A save from before the wh
 
 If the page opens on a save that can't be read, it starts afresh, and says so until that's dismissed. The old text is kept, and the next save copies it to "progress.unread".
 
-A tab that still runs a version from before the wheelwright drops the counts of tips when it saves.
+A tab that still runs a version from before the wheelwright can't save once this one has, and says so. Reload it, or what's done there is lost.
 
 Saving has two limits, which aren't worth moving players' saves for:
 - A browser that crashes or is killed can lose up to a minute of wheels and wins.
@@ -77,30 +77,33 @@ The spec leaves these open, so they were decided here.
 - A wedge that would take the wheel past 360° is refused.
 
 ## The rules that it keeps
-They're in site/src/rules, which has no vars or views. Each proof is about calls that return, and none says what the page draws.
+The game's rules are in site/src/rules, and each is listed here with the part of it that's proved. Three gaps apply to them all.
+- **What the page shows and does is only tested.** That covers its pictures, words and numbers, and that each click, drag or key acts once, on the wheel that's shown.
+- **Saving is only tested.** The proofs about wheels, wins and scores cover each change to your progress, and not storing it or reading it back. So they don't rule out a lost save (see "What's saved"), or a win that's written there by hand.
+- **The proofs don't rule out a crash or a hang.** They say what's true of an answer, once there is one.
 
 | Rule | What's proved | What isn't |
 |-|-|-|
-| Wedges span whole degrees, and must total one turn | A wheel holds only supplied wedges, each at most once. A wedge from the pile is refused only if it would pass 360°. It goes where it's put, and the others keep their order. The list of wedges that's kept for a player's wheel gives back that same wheel to roll. A wheel has a rim to roll on if and only if its wedges total 360°, and that rim is their radii in order, reversed where a wedge is flipped. | The wedges' curves are only tested. |
-| A dragged wedge takes the nearest place, and a nudge moves nothing | A wedge that's grabbed is counted from where its middle is on the wheel. The place that's chosen for a degree brings its middle nearest to that degree, with ties settled as above. No road has a wedge under 20°, and on such a wheel a turn of 10° or less chooses the wedge's own place. | Measuring the pointer's turn, and that the preview and the drop use the chosen place, are only tested, against a plain model on the first ten roads. |
-| Every road comes from a wheel that the wedges can make | A puzzle's road is derived from a wheel of its own pile, which adding wedges one at a time builds. The road repeats. At each step its depth is that wheel's radius, and between two steps it's between their radii. | That this wheel wins is checked every time a puzzle is made. That a puzzle passing the check is found is tested for the festival and 150 miles of open road. |
-| Any wheel that keeps the axle in the band wins | A ride ends at the first step that reaches the flag, two repeats along. It wins if and only if the axle is in the band at every step. Each step covers a degree's arc of rim, to within 0.003 mm, and leaves the axle at the least height that keeps every degree out of the road. | The trigonometry that places the degrees that aren't under the axle is only tested, against shapes worked out by hand, and against a plain model on generated wheels. |
-| A road is won only by riding it | Counting a ride marks its road as won if and only if a whole wheel from that road's pile has reached that road's flag inside that road's band. It changes no other road, and never takes a win back. Changing a wheel changes no win. Recording the chosen road changes no wheel, win or score, and choosing one never calls the code that keeps a wheel or counts a ride or a tip. Only the functions for those four, and for muting, can save anything. | It's only tested that those functions do no more than that, and that the page rolls the wheel that it shows, plays the ride out and counts it once. Saved text is trusted, so a win can be written there by hand. |
-| A won road's score never changes | Nothing changes a won road's rolls or tips. Counting a tip adds one to its own road, if that isn't won and its saved wheel is the one that was asked about, and changes no wheel or win. Nothing else changes a count of tips. | That the page counts each tip once, the score's words and opening an old save are only tested. |
-| The tips lead to a win | From any wheel on any road, following the tips reaches a wheel that wins in no more changes than the pile has wedges. A wheel is called sound if and only if it would win. Otherwise the tip is the first of the others that applies, with the start, the good run, the letter and the flip as above. Turning a wheel keeps its order and flips, and putting a wedge in sends back only those just after it, and no more than it must. | The tip's words and ticks, and that working it out and following it always return, are only tested, against a plain model on generated wheels. |
-| A tip is only for the wheel that was asked about | A tip that's kept is given out only for its own road and wheel, and it's that wheel's tip. Asking never calls the code that keeps a wheel, and neither asking nor following a tip calls the code that rolls. | That the page names the wheel that it shows, and forgets a tip when it should, is only tested. |
-| The band that's shown is the one that decides | Every ride is judged by its road's band, which is the one in the festival's table, or ±15 mm on the open road. | The band's label and its painted edges are only tested, to within 3 mm, on the festival's roads and the first mile. |
-| Each jolt's stretch of rim is highlighted | Every step outside the band is in just one jolt, and no other step is in any. A jolt's stretch has the degree that the wheel rests on at each step of a bump, or that's under the axle at each step of a drop, and no other degree. Such a degree can't touch the road with the axle in the band. The parts of wedges that are chosen for a stretch cover it, and nothing else. The jolt that the cart is in is chosen alone, and past the flag they all are. | Which step the cart is at, painting those parts, and the words about them, are only tested. |
-| The first turn's jolts are listed | A jolt is listed, whole, if and only if it begins before 360°. The listed jolts are the start of the ride's own, so each has the same place in both. Every step of the first turn that's outside the band is in a listed jolt. The size that's worked out for the summary is the largest listed jolt's, and there's none only if none is listed. | That the buttons, the numbers and the summary show that list, and the words "Later jolt", are only tested. The tests read the color of a number's badge on a canvas, but not its digits. |
-| A saved wheel keeps its meaning | A road's number decides its pile. A wheel that's assembled again from its list of wedges is the same wheel, and any other list still gives a legal one. A change to a wheel is kept if it was made to the saved wheel, and otherwise the saved one stays. | That the piles and roads stay the same from one version to the next is only tested, to the millimeter, for the festival and 150 miles. Writing and reading the saved text, and that the page passes the wheel that was really changed, are only tested. |
+| Wedges span whole degrees, and must total one turn | A wheel holds only wedges from its pile, each at most once. A wedge is refused only if it would take the wheel past 360°. It goes where it's put, and the others keep their order. A wheel can roll if and only if it totals 360°, and its rim is its wedges in order, flips included. | The wedges' curves are only tested. |
+| A dragged wedge takes the nearest place | A wedge takes the place that brings its middle nearest to where it was dragged, with ties settled as above. One that's moved 10° or less keeps its place. | Which wedge was grabbed, and how far round the pointer went, are only tested. |
+| Every road comes from a wheel that the wedges can make | The road repeats, and its depth follows the rim of a wheel that can be built from its pile. | That this wheel wins is checked every time a road is made. That making a road succeeds is tested for the festival and 150 miles. |
+| Any wheel that keeps the axle in the band wins | A ride ends at the first step that reaches the flag, and wins if and only if the axle is in the band at every step. Each step moves on by a degree of rim, to within 0.003 mm. The axle then sits as low as it can with no degree of the rim in the road. | The trigonometry that says where each degree is, apart from the one under the axle, is only tested. The axle isn't judged between steps. |
+| Each road is judged by its own band | A festival road's band is the one in the festival's table, and the open road's is ±15 mm. | That the painted band matches is tested to within 3 mm, on the first nine roads. |
+| A road is won only by riding it | A ride wins its road if and only if a whole wheel from that road's pile reaches the flag without leaving the band. It changes no other road. Changing a wheel, counting a tip or recording which road you're on never gives or takes a win. | |
+| A won road's score never changes | Once a road is won, no ride, tip or change of wheel or road alters its rolls or tips. Until then, a ride that reaches the flag adds one roll, and a tip about the saved wheel adds one tip. | |
+| The tips lead to a win | Following the tips brings any wheel to one that wins, in no more changes than the pile has wedges. A wheel is called sound if and only if it would win. A wrong start is pointed out before any other tip. A tip to flip or put a wedge comes just after the good run and lengthens it, and a put names the earliest letter that could. | It's only tested that a tip names the right wedge to begin at, that it says "and flip it" only when that's needed, and that *Do it* makes just the change that the tip describes. |
+| A tip is only for the wheel that was asked about | A tip is given only for the road and the wheel that it was worked out for. Asking changes no wheel, and neither asking nor following a tip starts a ride. | That a tip which has gone doesn't come back with its wheel is only tested. |
+| Each jolt's stretch of rim is highlighted | Every step outside the band is in just one jolt, and no other step is in any. A bump is blamed on just the degrees that the wheel rests on, and a drop on just those under the axle. None of those degrees could touch the road at that step with the axle in the band, and each is found on the right wedge. While the cart is in a jolt, only that one is picked to be lit, and past the flag they all are. | Where the cart is at each moment is only tested. |
+| The first turn's jolts are listed | A jolt is listed, whole and in order, if and only if it begins before 360°. Every step of the first turn that's outside the band is in a listed jolt. The summary's size is the largest listed jolt's. | A later jolt may be larger than the summary says, and a short one can be out of reach of dragging *Replay* (see REVIEWS.md). |
+| A saved wheel keeps its meaning | A road's number decides its pile, and a wheel that's rebuilt from its list of wedges is the same wheel. Any other list still gives a legal wheel. A change is kept if it was made to the saved wheel, and otherwise the saved one stays. | That the piles and roads stay the same from one version to the next is tested, to the millimeter, for the festival and 150 miles. |
 
-The rest of the page isn't proved. Page tests cover building, dragging, undo, rolling, interruptions, changing road, asking for tips, saving, several tabs at once and a phone's screen, and read back words and pixels. They win each of the first ten roads from a saved wheel. Which jolts get numbers, and where those go, is tested on generated wheels. test/late_second_tap.py double-taps the built page as a slow phone would. No screen reader has been tried: the tests check that the tip is a status message, and that it gets the focus.
+Page tests cover building, dragging, undo, rolling, interruptions, changing road, asking for tips, saving, several tabs at once and a phone's screen, and read back words and pixels. They win each of the first ten roads from a saved wheel. Rolling, dragging and the tips are also compared with plain models. Which jolts get numbers, and where those go, is tested on generated wheels. On a canvas, the tests read the color of a number's badge, but not its digits. test/late_second_tap.py double-taps the built page as a slow phone would. No screen reader has been tried: the tests check that the tip is a status message, and that it gets the focus.
 
 The sound is tested through a fake speaker, which hears every note that the page plays, and the compiler checks that each goes through the one function that looks at Mute. No test hears state/speaker.stet, which turns a note into Web Audio. After changing that, check by hand on road 1 that A C E F thuds, that F' C E D' B chimes, and that both sound right (' marks a flipped wedge).
 
 A saved wheel names its wedges by their places in the pile. So changing a road's design, the shuffle or the number of festival roads changes what players have saved, and so may changing how a wheel rolls, since that decides which open roads are accepted. rules/routes.tests fails if that happens.
 
 ## The code
-In site/src, rules/ is the game, state/ has the vars, paint/ draws on the canvases, views/ has the markup, and words.stet has the sentences.
+In site/src, rules/ is the game, with no vars or views, state/ has the vars, paint/ draws on the canvases, views/ has the markup, and words.stet has the sentences.
 
 The page uses Stet's look, icons, tabs, dialog, toasts, tooltips, shortcuts, extra/undo and extra/sortable. `Sortable` orders the cards. It can't order slices of a canvas, so the wheel and the pile use just its `dragging` helper. extra/zoomable was left out, since the street's view follows the cart by itself. The message about an unreadable save is the look's alert, since a toast that stays would cover the pile on a short phone. A tip isn't a toast either, since it has to stay beside the cards.
