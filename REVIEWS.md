@@ -20,7 +20,7 @@ Two small bugs were found. Neither loses a save, or gives a wrong win or score. 
 
 ### What was tried
 All of it was on the built page, in Chromium.
-- The ticket's five wheels, four of them in twelve window sizes.
+- The ticket's four wheels, and one that first jolts in its second turn, in twelve window sizes.
 - 300 random wheels on the first 20 roads, against a model of rolling that was written apart, in C. Every button, summary and painted number agreed. That model also searched 208 roads for wheels that first jolt in their second turn, which found bug 1.
 - Following the tips to a win from 35 wheels, up to road 1,000,000. Each *Do it* did what its tip said, and no tip took much over half a second.
 - Double clicks, touch, the keyboard, keys and Undo in mid-drag, getting a cleared wheel back, and two tabs on one wheel.
