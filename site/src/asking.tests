@@ -1,8 +1,5 @@
-import json
 import test_tabs { BoundingBox, BrowserTab, css, open_tab, role, wait }
-import ./playing { build, open_on_road, open_saved, order, roll, verdict }
-import ./rules/progress { Attempt, Progress }
-import ./rules/samples { letters_of }
+import ./playing { build, open_on_road, open_saved, order, roll, saved_attempt, saved_wheel, verdict }
 
 with test_tabs
 
@@ -13,14 +10,6 @@ fn tip(tab: BrowserTab) -> Text { tab.texts(css("#tip[role=status]")).join("") }
 fn ticks(tab: BrowserTab) -> Text { tab.texts(css(".axle li:has(.tick) .name b")).join("") }
 fn score(tab: BrowserTab) -> Text { tab.texts(css(".score")).join("") }
 fn blamed(tab: BrowserTab) -> Text { tab.texts(css(".axle .blamed b")).join("") }
-
-fn saved_attempt(tab: BrowserTab, road: Int) -> Attempt {
-  progress = json.decode<Progress>(tab.stored(:local, "progress") else panic("there's a save"))
-  progress.attempt(road)
-}
-
-// The cards don't spell out their flips, so this reads them from the save.
-fn saved_wheel(tab: BrowserTab, road: Int) -> Text { letters_of(saved_attempt(tab, road).slots) }
 
 fn open_with(road: Int, wheel: Str) -> BrowserTab {
   tab = open_on_road(road)
