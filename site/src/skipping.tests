@@ -1,6 +1,6 @@
 // A press that was meant for Skip doesn't roll.
 import test_tabs { BrowserTab, becomes_true, css, wait }
-import ./playing { open_on_wheel, roll, verdict }
+import ./playing { open_on_wheel, roll, saved_attempt, verdict }
 
 with test_tabs
 
@@ -45,4 +45,91 @@ test "Roll and R do nothing just after the flag, and roll a second later" {
 
   wait_for_flag(tab)
   expect score_once_mended(tab) == ["Won in 3 rolls"]
+}
+
+type Way = mouse | finger | space | enter | r
+
+fn press(tab: BrowserTab, way: Way) {
+  match way {
+    :mouse => {
+      tab.hover(css(".roll"))
+      tab.pointer_down()
+    }
+    :finger => tab.finger_down(css(".roll"), 8.0, 20.0)
+    else => {
+      tab.focus(css(".roll"))
+      tab.key_down(way.name)
+    }
+  }
+}
+
+fn let_go(tab: BrowserTab, way: Way) {
+  match way {
+    :mouse => tab.pointer_up()
+    :finger => tab.finger_up()
+    else => {
+      tab.key_repeat(way.name)
+      tab.key_up(way.name)
+    }
+  }
+}
+
+// A press begins this long after the flag, or just before it if that's none.
+const beginnings: List<Duration?> = [none, 0ms, 450ms, 550ms]
+
+test "a press rolls, and is counted, only if it begins half a second or more after the flag" {
+  set_time_limit(2m)
+  (tab, way, hold) = (set_off(), each(Way.all), each(100ms, 2s))
+  for rides, beginning in beginnings {
+    if beginning is some(pause) {
+      wait_for_flag(tab)
+      wait(pause)
+      press(tab, way)
+    } else {
+      wait(5s)
+      expect tab.is_visible("Skip")
+      press(tab, way)
+      wait_for_flag(tab)
+    }
+
+    wait(hold)
+    let_go(tab, way)
+    is_asked_for = beginning is some(pause) and pause >= 500ms
+    expect verdict(tab) == if is_asked_for { "Rolling…" } else { one_jolt }
+    expect saved_attempt(tab, 1).rolls == rides + 1
+
+    // Whatever came of that press, the next one counts.
+    if is_asked_for { continue }
+    wait(1s)
+    press(tab, way)
+    let_go(tab, way)
+    expect verdict(tab) == "Rolling…"
+  }
+}
+
+test "there's no wait after a Skip, or for a wheel that has been changed" {
+  tab = set_off()
+  tab.click("Skip")
+  tab.click("Roll")
+  wait_for_flag(tab)
+  tab.click("Flip D")
+  tab.press("ctrl+z")
+  tab.press("r")
+  expect verdict(tab) == one_jolt
+  tab.press("ctrl+shift+z")
+  tab.click("Roll")
+  expect verdict(tab) == "Rolling…"
+}
+
+test "a press on Skip that's given up doesn't swallow a later one of another kind" {
+  set_time_limit(2m)
+  (tab, (first, second)) = (set_off(), each((Way.mouse, Way.enter), (Way.space, Way.finger)))
+  press(tab, first)
+  if first == :mouse { tab.point_at(css("#street"), 50.0, 50.0) } else { tab.focus("Chalk hint") }
+  if first == :mouse { tab.pointer_up() } else { tab.key_up("space") }
+  wait_for_flag(tab)
+  wait(1s)
+  press(tab, second)
+  let_go(tab, second)
+  expect verdict(tab) == "Rolling…"
 }
