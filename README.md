@@ -20,6 +20,16 @@ A jolt's number keeps clear of the big wheel's arrow, the wheels' letters and th
 
 A ride thuds at its jolts, listed or not, and chimes once for a win. A replay is silent, and so is a muted page, though a thud or chime that has begun rings out. Jolts that are skipped, or that begin in the same frame, share one thud.
 
+## What counts as a roll
+A roll is counted only for a ride that you asked for, when it reaches the flag or is skipped there. A ride that's called off, by a change of wheel or road or by a reload, isn't a roll.
+
+- A press that begins while the button reads *Skip* never starts a ride.
+- For half a second after the cart has rolled up to the flag by itself, neither the button nor R rolls that same wheel again. There's no wait after a *Skip*, or for another wheel.
+
+The ticket left these open, so they were decided here.
+- A press that begins in that half second doesn't roll, however long it's held.
+- With reduced motion the result comes at once, and there's no wait.
+
 ## Which jolts are listed
 The wheel goes round about twice on its way to the flag, so only the first turn's jolts are listed. Those are the ones that begin before it has turned 360°. One that runs on past 360° is still one jolt, with all of its size and its stretch.
 

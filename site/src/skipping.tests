@@ -133,3 +133,10 @@ test "a press on Skip that's given up doesn't swallow a later one of another kin
   let_go(tab, second)
   expect verdict(tab) == "Rolling…"
 }
+
+test "a click that comes with no press, as from voice control, rolls after a key has skipped" {
+  tab = set_off()
+  tab.press_in("Skip", "enter")
+  tab.fire_event("Roll", "click")
+  expect verdict(tab) == "Rolling…"
+}

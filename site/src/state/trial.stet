@@ -6,8 +6,12 @@ import ./sound
 import ./wheelwright
 
 const longest_frame_ms = 250.0
+const rest_at_flag = 500ms
 
 var latest: Trial? = none
+
+// A ride that has only just rolled up to the flag. A press that comes now was meant for Skip.
+var resting: Trial? = none
 
 // A ride is only shown with the wheel and the road that it was made on.
 pub live playback: Playback? = match @latest {
@@ -26,8 +30,14 @@ pub live is_rolling = @playback is some(shown) and not shown.has_arrived
 pub live has_won = @playback is some(shown) and shown.has_arrived and shown.ride.is_win()
 pub live lit_jolts = @playback?.lit_jolts() else []
 
+live is_resting = @resting is some(trial)
+  and trial.number == game.number
+  and trial.slots == game.wheel.slots
+
+pub live is_ready = not @is_rolling and not @is_resting
+
 pub fn roll_or_skip() {
-  if @is_rolling { skip_to_finish() } else { roll() }
+  if @is_ready { roll() } else { skip() }
 }
 
 fn roll() {
@@ -42,8 +52,8 @@ fn roll() {
   }
 }
 
-fn skip_to_finish() {
-  if @playback is some(shown) { set_clock(F64(shown.last_step() + 1)) }
+pub fn skip() {
+  if @is_rolling and @playback is some(shown) { set_clock(F64(shown.last_step() + 1)) }
 }
 
 // Parks the cart at a step of a ride that's over.
@@ -62,10 +72,19 @@ action play() {
     shown = @playback else break
     if shown.clock >= shown.end() { return }
     set_clock(shown.clock + steps_per_second * min(now - last_frame, longest_frame_ms) / 1000.0)
+    if not shown.has_arrived and not @is_rolling { rest() }
     last_frame = now
   }
 
   cut_short()
+}
+
+action rest() {
+  restart if running
+
+  @resting = copy @latest
+  await sleep(rest_at_flag)
+  @resting = none
 }
 
 // Undo can bring a ride back, and it mustn't come back frozen in the middle. So one that had

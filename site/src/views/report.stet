@@ -31,7 +31,31 @@ pub view Report() {
 }
 
 view RollButton() {
-  <button class="roll primary" disabled={game.wheel.gap() > 0} on.click={press_roll(event)}>
+  // A click comes when its press ends, and by then Skip may have turned into Roll. So each press
+  // notes whether it began too soon to roll.
+  var is_pointer_early = false
+  var is_key_early = false
+
+  fn click(event: PointerEvent) {
+    is_early = if event.click_count == 0 {
+      replace(edit @is_key_early, false)
+    } else {
+      replace(edit @is_pointer_early, false)
+    }
+
+    // The second half of a double click would land on Skip, and the ride would never be seen.
+    if event.click_count > 1 { return }
+    if is_early { trial.skip() } else { trial.roll_or_skip() }
+  }
+
+  <button
+    class="roll primary"
+    disabled={game.wheel.gap() > 0}
+    on.pointerdown={@is_pointer_early = not trial.is_ready}
+    on.keydown={if event.key is " " | "Enter" and not event.repeat { @is_key_early = not trial.is_ready }}
+    on.blur={@is_key_early = false}
+    on.click={click(event)}
+  >
     if trial.is_rolling {
       <Icon name={icons.skip_forward}/>
       "Skip"
@@ -40,11 +64,6 @@ view RollButton() {
       "Roll"
     }
   </button>
-}
-
-// The second half of a double click would land on Skip, and the ride would never be seen.
-fn press_roll(event: PointerEvent) {
-  if event.click_count <= 1 { trial.roll_or_skip() }
 }
 
 view Jolts() {
