@@ -1,6 +1,8 @@
 // The big wheel, the cards and the pile stay where they are, whatever is said about a ride.
+import json
 import test_tabs { BoundingBox, BrowserTab, css, wait }
-import ./playing { on_bench, open_on_wheel, saved_wheel, verdict }
+import ./playing { on_bench, open_on_wheel, saved_attempt, saved_wheel, verdict }
+import ./rules/progress { Attempt }
 
 with test_tabs
 
@@ -87,4 +89,62 @@ test "a double tap after a ride flips one wedge, and flips it back" {
     tab.finger_up()
     expect saved_wheel(tab, 5) == wheel
   }
+}
+
+// These include both sides of each width at which the style sheet changes.
+const widths = [360, 375, 412, 480, 600, 704, 705, 768, 900, 1024, 1199, 1200, 1280, 1600]
+
+// Where things are at every width. At each one, nothing may be cut off or covered.
+fn survey(tab: BrowserTab) -> List<List<BoundingBox>> {
+  widths.map(width => {
+    tab.resize(width, 1100)
+    stage = tab.bounding_box(css(".stage"))
+    parts =
+      tab.bounding_boxes(css(".stage > header > *, .report :is(p, .roll, .jolts, .replay, .next)"))
+    for at, part in parts {
+      expect is_inside(part, stage) and not parts[..at].any(other => other.overlaps(part))
+    }
+
+    expect not tab.overflows_horizontally(css("html, #verdict, #tip, .score"))
+    places(tab)
+  })
+}
+
+fn is_inside(inner: BoundingBox, outer: BoundingBox) -> Bool {
+  outer.x <= inner.x
+    and outer.y <= inner.y
+    and inner.x + inner.width <= outer.x + outer.width
+    and inner.y + inner.height <= outer.y + outer.height
+}
+
+fn win_in_another_tab(tab: BrowserTab, road: Int) {
+  attempt =
+    json.encode(Attempt { ..saved_attempt(tab, road), is_won: true, rolls: 1234, tips: 567 })
+  tab.store(:local, "progress", "\{\"attempts\":[[{road},{attempt}]]}")
+  expect tab.is_visible("Won in 1,234 rolls, with 567 tips")
+}
+
+// The wheels have the longest cause and the most jolts that a search found, the longest tip, no
+// listed jolt, and a win.
+test "at no width does anything that's said about a ride or a wheel move them, or get cut off" {
+  set_time_limit(2m)
+  (road, wheel, step) = each(
+    (8, "J' B A' I' H K' G F", 675),
+    (5, "D' G' H A E' B'", 100),
+    (5, bumpy, 435),
+    (10, "C H D B' I' K J A", 409),
+    (1, "F' C E D' B", 100),
+  )
+
+  tab = open_at((1280, 800), road, wheel)
+  before = survey(tab)
+  tab.click("Roll")
+  expect survey(tab) == before
+  tab.click("Skip")
+  expect survey(tab) == before
+  tab.type("Replay", "{step}")
+  win_in_another_tab(tab, road)
+  expect survey(tab) == before
+  tab.click("Ask the wheelwright")
+  expect survey(tab) == before
 }
