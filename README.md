@@ -18,6 +18,8 @@ It's written in Stet, whose pages are experimental. It has only been tried in Ch
 
 A jolt's number keeps clear of the big wheel's arrow, the wheels' letters and the other numbers. On the street, one that would be on the cart's wheel rises above it.
 
+In any window from 360 pixels wide, the big wheel, the cards and the pile stay where they are when a ride ends, when its result goes and while you look at its jolts. Room is kept for the longest sentence and tip, the jolts' buttons scroll sideways if they don't fit, and the score hangs over the street. Adding, removing or moving a wedge can still change how the cards wrap. A narrow street follows the cart to the flag, and stays there.
+
 A ride thuds at its jolts, listed or not, and chimes once for a win. A replay is silent, and so is a muted page, though a thud or chime that has begun rings out. Jolts that are skipped, or that begin in the same frame, share one thud.
 
 ## What counts as a roll

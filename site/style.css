@@ -78,6 +78,9 @@ main > .alert {
   b { color: var(--brass); }
 }
 
+/* An unseen copy of the longest sentence keeps room for the real one, in any font and width. */
+[data-longest]::before { content: attr(data-longest); visibility: hidden; }
+
 /* The street */
 
 .stage {
@@ -86,6 +89,7 @@ main > .alert {
   background: var(--panel);
 
   > header {
+    position: relative;
     display: flex;
     flex-wrap: wrap;
     align-items: baseline;
@@ -97,33 +101,63 @@ main > .alert {
   > header p { margin: 0 auto 0 0; font-size: 0.9rem; color: var(--dim); }
   .previous { background: var(--tile); color: var(--cream); }
   > header:has(.previous) { align-items: center; }
-  .score { font-size: 0.85rem; color: var(--brass); }
   .chalk { align-self: center; margin: 0; min-height: 0; font-size: 0.85rem; }
   .band { font-size: 0.85rem; color: var(--level); }
   canvas { display: block; width: 100%; height: min(clamp(15rem, 100vh - 30.5rem, 28rem), 60vw); }
+
+  /* The score hangs over the street, where it takes up no room. */
+  .score {
+    position: absolute;
+    inset: 100% 0 auto;
+    width: fit-content;
+    margin-inline: auto;
+    padding: 0.1rem 0.7rem 0.2rem;
+    border-radius: 0 0 var(--radius) var(--radius);
+    background: var(--panel);
+    font-size: 0.85rem;
+    color: var(--brass);
+  }
 }
 
+/* This is the same height whatever is in it, so that the workshop never moves under a finger. */
 .report {
-  display: flex;
-  flex-wrap: wrap;
+  display: grid;
+  grid-template:
+    "roll verdict replay replay" minmax(1.5rem, auto)
+    "roll jolts jolts next" 2.2rem
+    / auto minmax(0, 1fr) 6rem 8.5rem;
   align-items: center;
-  gap: 0.4rem 0.9rem;
-  min-height: 4.3rem;
-  padding: 0.4rem 0.9rem;
+  gap: 0.1rem 0.9rem;
+  padding: 0.3rem 0.9rem;
 
-  .roll { width: 7.5rem; height: 2.9rem; font-size: 1.1rem; font-weight: 700; }
-  .next { height: 2.9rem; background: var(--level); color: var(--background); font-weight: 700; }
-  .findings { flex: 1 1 11rem; display: grid; gap: 0.25rem; }
-  p { margin: 0; }
+  &::before, p { grid-area: verdict; margin: 0; line-height: 1.15rem; }
+  &:not(:has(.jolts)) p { grid-row-end: -1; }
+  &:not(:has(.next)) .jolts { grid-column-end: -1; }
+  .roll { grid-area: roll; width: 7.5rem; height: 2.9rem; font-size: 1.1rem; font-weight: 700; }
   .win { font-size: 1.15rem; font-weight: 700; color: var(--level); }
-  .replay { display: flex; align-items: center; gap: 0.6rem; color: var(--dim); }
-  .replay input { width: 11rem; }
+  .replay { grid-area: replay; display: flex; align-items: center; gap: 0.6rem; color: var(--dim); }
+  .replay input { flex: 1; min-width: 0; height: 1.5rem; min-height: 0; }
+
+  .next {
+    grid-area: next;
+    height: 100%;
+    min-height: 0;
+    background: var(--level);
+    color: var(--background);
+    font-weight: 700;
+  }
 }
 
 .jolts {
+  grid-area: jolts;
   display: flex;
-  flex-wrap: wrap;
+  align-items: center;
   gap: 0.25rem;
+  height: 100%;
+  padding-inline: 1px; /* Scrolling is by whole pixels, which could clip the last button. */
+  overflow: auto hidden;
+  scrollbar-width: thin;
+  scrollbar-color: var(--dim) transparent;
 
   .bump { --lurch: var(--bump); }
   .drop { --lurch: var(--drop); }
@@ -131,10 +165,12 @@ main > .alert {
 
   button {
     display: block;
+    flex: none;
     width: auto;
-    padding: 0.15rem 0.5rem;
+    padding: 0.125rem 0.5rem;
     border: 1px solid var(--lurch);
     border-radius: 1rem;
+    outline-offset: -2px;
     font-size: 0.8rem;
   }
 
@@ -241,16 +277,17 @@ main > .alert {
 }
 
 .tip-row {
-  display: flex;
+  display: grid;
+  grid-template: "ask tip follow" / auto minmax(0, max-content) 3.5rem;
   align-items: center;
   gap: 0.6rem;
   order: 1;
   flex-basis: 100%;
   margin-block: 0.2rem 0.25rem;
 
-  button { flex: none; }
+  &::before, p { grid-area: tip; margin: 0; font-weight: 600; line-height: 1.2; }
   #ask { background: var(--tile); color: var(--cream); }
-  p { margin: 0; outline: none; font-weight: 600; line-height: 1.2; color: var(--brass); }
+  p { outline: none; color: var(--brass); }
 }
 
 .pile {
@@ -277,7 +314,9 @@ main > .alert {
 
 /* In a wide window the tip shares the axle's heading, so that the pile stays on the screen. */
 @media (min-width: 75rem) {
-  .tip-row { order: 0; flex-basis: auto; margin: 0 0.7rem 0 0; }
+  .tip-row { display: flex; order: 0; flex-basis: auto; margin: 0 0.7rem 0 0; }
+  .tip-row::before { content: none; }
+  .tip-row p { font-size: 0.875rem; }
   .tip-row #ask { order: 1; }
   .axle:has(#tip:not(:empty)) h2 small { display: none; }
 }
@@ -293,20 +332,30 @@ main > .alert {
 @media (max-width: 44rem) {
   .page { padding-inline: 0.6rem; }
   [role="tablist"] { order: 1; flex-basis: 100%; justify-content: space-between; gap: 0; }
+  [role="tabpanel"] { gap: 0.4rem; }
   .stage > header { gap: 0.15rem 0.6rem; padding-inline: 0.6rem; }
-  .report { padding: 0.6rem; gap: 0.5rem; }
-  .report .roll { width: 6rem; }
-  .report .findings { order: 1; flex-basis: 100%; }
-  .report .replay { flex: 1; }
-  .report .replay input { width: 100%; }
-  .report .next { order: 2; flex: 1; }
+
+  .report {
+    grid-template:
+      "roll replay replay" auto
+      "verdict verdict verdict" auto
+      "jolts jolts next" 2.2rem
+      / auto minmax(0, 1fr) 8.5rem;
+    gap: 0.25rem 0.5rem;
+    padding: 0.4rem 0.6rem;
+  }
+
+  .report .roll { width: 6rem; height: 2.75rem; }
+  .report .win { font-size: 1rem; }
+  .report:has(.next) p { grid-row-end: verdict; }
+  .report:not(:has(.jolts)) .next { grid-column-start: 1; }
   .workshop { grid-template-columns: minmax(0, 1fr); gap: 0.6rem; }
   .bench, .axle { order: 1; }
   .bench canvas { max-width: 15rem; }
   .shelves h2 small { display: none; }
   .wedge { zoom: 0.7; }
   .tip-row button { min-height: 2.2rem; }
-  .tip-row p { flex: 1; font-size: 0.85rem; }
+  .tip-row::before, .tip-row p { font-size: 0.85rem; }
   .axle li { height: 6.2rem; padding-inline: 0.2rem 0; }
   .pile button { min-width: 3.3rem; padding-inline: 0.25rem; }
 }

@@ -1,5 +1,7 @@
 import test_tabs { BoundingBox, BrowserTab, css, open_tab, role, wait }
-import ./playing { build, open_on_road, open_saved, order, roll, saved_attempt, saved_wheel, verdict }
+import ./playing {
+  build, open_on_road, open_saved, order, roll, saved_attempt, saved_wheel, verdict,
+}
 
 with test_tabs
 

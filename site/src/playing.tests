@@ -7,8 +7,9 @@ import test_tabs { BrowserTab, TestColor, css, open_blank_tab }
 import ./rules/progress { Attempt, Progress }
 import ./rules/samples { letters_of, slots_of }
 
-pub fn open_saved(progress: Str) -> BrowserTab {
+pub fn open_saved(progress: Str, has_touch: Bool = false) -> BrowserTab {
   tab = open_blank_tab()
+  if has_touch { tab.add_touch_screen() }
   tab.store(:local, "progress", progress)
   tab.visit("/")
   tab
@@ -17,9 +18,9 @@ pub fn open_saved(progress: Str) -> BrowserTab {
 pub fn open_on_road(number: Int) -> BrowserTab { open_saved("\{\"last_road\":{number}}") }
 
 // This is quicker than building the wheel, and leaves no undo steps.
-pub fn open_on_wheel(road: Int, wheel: Str) -> BrowserTab {
+pub fn open_on_wheel(road: Int, wheel: Str, has_touch: Bool = false) -> BrowserTab {
   attempt = json.encode(Attempt { slots: slots_of(wheel) })
-  open_saved("\{\"last_road\":{road},\"attempts\":[[{road},{attempt}]]}")
+  open_saved("\{\"last_road\":{road},\"attempts\":[[{road},{attempt}]]}", has_touch: has_touch)
 }
 
 pub fn saved_attempt(tab: BrowserTab, road: Int) -> Attempt {

@@ -125,18 +125,20 @@ fn win_in_another_tab(tab: BrowserTab, road: Int) {
 }
 
 // The wheels have the longest cause and the most jolts that a search found, the longest tip, no
-// listed jolt, and a win.
+// listed jolt, and a win. A touch screen has larger words and buttons.
 test "at no width does anything that's said about a ride or a wheel move them, or get cut off" {
   set_time_limit(2m)
-  (road, wheel, step) = each(
-    (8, "J' B A' I' H K' G F", 675),
-    (5, "D' G' H A E' B'", 100),
-    (5, bumpy, 435),
-    (10, "C H D B' I' K J A", 409),
-    (1, "F' C E D' B", 100),
+  (road, wheel, step, has_touch) = each(
+    (8, "J' B A' I' H K' G F", 675, false),
+    (5, "D' G' H A E' B'", 100, false),
+    (5, bumpy, 435, false),
+    (5, bumpy, 435, true),
+    (10, "C H D B' I' K J A", 409, false),
+    (1, "F' C E D' B", 100, false),
   )
 
-  tab = open_at((1280, 800), road, wheel)
+  tab = open_on_wheel(road, wheel, has_touch: has_touch)
+  tab.set_frame_rate(4)
   before = survey(tab)
   tab.click("Roll")
   expect survey(tab) == before
@@ -147,4 +149,35 @@ test "at no width does anything that's said about a ride or a wheel move them, o
   expect survey(tab) == before
   tab.click("Ask the wheelwright")
   expect survey(tab) == before
+}
+
+test "a mouse, a finger and the keyboard can each reach every jolt's button" {
+  set_time_limit(2m)
+  tab = open_at((each(360, 705), 900), 5, "D' G' H A E' B'")
+  tab.click("Roll")
+  tab.click("Skip")
+  win_in_another_tab(tab, 5)
+  (jolts, way) = (css(".jolts"), each("mouse", "finger", "keyboard"))
+  for number in 1..=9 {
+    button = css(".jolts button:nth-child({number})")
+    if way == "keyboard" {
+      for key in ["tab", "enter"] { tab.press(key) }
+    } else {
+      // This aims for the row's middle, since a swipe may scroll a little more or less than it
+      // moves.
+      (box, row) = (tab.bounding_box(button), tab.bounding_box(jolts))
+      shift = box.x + box.width / 2.0 - (row.x + row.width / 2.0)
+      if way == "mouse" {
+        tab.scroll_by(jolts, shift, 0.0)
+      } else if not is_inside(box, row) {
+        tab.finger_down(jolts, row.width - 10.0, 12.0)
+        tab.finger_move(jolts, row.width - 10.0 - shift, 12.0)
+        tab.finger_up()
+      }
+    }
+
+    expect is_inside(tab.bounding_box(button), tab.bounding_box(jolts))
+    if way == "mouse" { tab.click(button) } else if way == "finger" { tab.tap(button) }
+    expect verdict(tab).starts_with("Jolt {number}:")
+  }
 }

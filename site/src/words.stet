@@ -8,6 +8,12 @@ import ./rules/tips { Tip }
 import ./rules/wedge { full_turn, millimeter }
 import ./rules/wheel { Wheel }
 
+// The page keeps room for these, so that nothing moves when a verdict or a tip comes or goes.
+pub const longest_verdict = "Later jolt: parts of the rim from 300° to 300°, "
+  + "on wedges A, B, C, D, E, F, G, H, K and L, prop the cart up."
+
+pub const longest_tip = "Right wheel, wrong start. Begin at G."
+
 pub fn letter(id: Size) -> Text { "{Char(u8('A' + id))}" }
 
 // This rounds away from zero, so that a jolt never reads as though it were inside the band.

@@ -6,14 +6,12 @@ import ../words
 import ./roads { NextRoad }
 
 pub view Report() {
-  <footer class="report">
+  <footer class="report" data-longest={words.longest_verdict}>
     <RollButton/>
-    <div class="findings">
-      <p id="verdict" role="status" class.win={trial.has_won}>
-        {words.verdict(game.wheel, trial.playback)}
-      </p>
-      <Jolts/>
-    </div>
+    <p id="verdict" role="status" class.win={trial.has_won}>
+      {words.verdict(game.wheel, trial.playback)}
+    </p>
+    <Jolts/>
     if trial.playback is some(shown) and shown.has_arrived {
       <label class="replay">
         "Replay"
@@ -74,10 +72,13 @@ view Jolts() {
     for at, jolt in shown.ride.listed_jolts() key at {
       size = words.length(shown.ride.path[jolt.peak].height)
       <button
+        id="jolt-{at}"
         class="plain {jolt.lurch.name}"
         aria-label="Jolt {at + 1}, a {jolt.lurch.name} of {size}"
         aria-pressed={shown.current_jolt() == at}
         on.click={trial.inspect(jolt.peak)}
+        // The browser doesn't scroll to a button that's partly in sight.
+        on.keyup={if event.key == "Tab" { Window.scroll_into_view("jolt-{at}") }}
       >
         <b>"{at + 1} {if jolt.lurch == :bump { "▲" } else { "▼" }}"</b>
         " {size}"

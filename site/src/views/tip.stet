@@ -20,6 +20,7 @@ pub view TipRow() {
 
   <div
     class="tip-row"
+    data-longest={words.longest_tip}
     on.mount={window.on_click(click => drop_repeat(click), capture: true)}
     on.click={@had_the_first_click = true}
   >
