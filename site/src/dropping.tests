@@ -1,6 +1,7 @@
 // What a card does depends on where it's let go.
-import test_tabs { BrowserTab, css }
-import ./playing { open_on_wheel, saved_wheel }
+import random
+import test_tabs { BoundingBox, BrowserTab, css, wait }
+import ./playing { open_on_wheel, order, saved_wheel }
 
 with test_tabs
 
@@ -40,4 +41,115 @@ test "a card that's let go just after the last one goes last" {
   (row, last) = (tab.bounding_box(css(".axle ul")), tab.bounding_box(css(".axle li:last-child")))
   drop_d_on(tab, css(".axle ul"), last.x + last.width + 10.0 - row.x, 70.0)
   expect saved_wheel(tab, 5) == "A' G E B F D"
+}
+
+fn distance(box: BoundingBox, x: F64, y: F64) -> F64 {
+  (x - x.clamp(box.x, box.x + box.width)).hypot(y - y.clamp(box.y, box.y + box.height))
+}
+
+// The smallest box that holds every card but the lifted one, and the gap that it leaves.
+fn round_the_cards(tab: BrowserTab) -> BoundingBox {
+  cards = tab.bounding_boxes(css(".axle li:not(.lifted)"))
+  (first, last) = (cards[0], cards[cards.size - 1])
+  right = cards.map(card => card.x + card.width).max() else panic("there's a card")
+  BoundingBox { ..first, width: right - first.x, height: last.y + last.height - first.y }
+}
+
+// These are on both sides of each edge that matters, and then anywhere in the window.
+fn drop_points(tab: BrowserTab, edit rng: random.Rng) -> List<(F64, F64)> {
+  (page, pile) = (tab.bounding_box(css(".page")), tab.bounding_box(css(".pile")))
+  edges = [(round_the_cards(tab), 19.0), (round_the_cards(tab), 21.0), (pile, -1.0), (pile, 1.0)]
+  near = edges.flat_map(((box, out)) => [
+    (box.x - out, box.y + 40.0),
+    (box.x + box.width + out, box.y + 40.0),
+    (box.x + 200.0, box.y - out),
+    (box.x + 200.0, box.y + box.height + out),
+  ])
+
+  anywhere = List.filled_by(6, _ => (rng.float() * page.width, rng.float() * page.height))
+  (near + anywhere).filter(((x, y)) => distance(page, x, y) == 0.0)
+}
+
+test "wherever a card is let go, it's removed over the pile, moved near the cards, or left alone" {
+  set_time_limit(2m)
+  (width, is_by_finger) = each((1280, false), (390, true))
+  var rng = random.new(width)
+  tab = open_on_wheel(5, whole)
+
+  // The whole page is in this window, so no drag scrolls it.
+  tab.resize(width, 1500)
+  tab.set_reduced_motion(true)
+  tab.set_frame_rate(10)
+  for (x, y) in drop_points(tab, edit rng) {
+    at = rng.below(6)
+    (card, row) = (css(".axle li:nth-child({at + 1})"), tab.bounding_box(css(".axle ul")))
+    path = [(100.0, 3.0), (x - row.x, y - row.y)]
+    if is_by_finger {
+      tab.finger_down(card, 20.0, 70.0)
+      wait(1s)
+      for (across, down) in path { tab.finger_move(css(".axle ul"), across, down) }
+    } else {
+      tab.point_at(card, 20.0, 70.0)
+      tab.pointer_down()
+      for (across, down) in path { tab.point_at(css(".axle ul"), across, down) }
+    }
+
+    var expected = whole.split(' ').list()
+    wedge = expected.remove(at)
+    gap = tab.count(css(".axle li:not(.lifted):has(~ .sortable-gap)"))
+    if distance(tab.bounding_box(css(".pile")), x, y) > 0.0 {
+      expected.insert(if distance(round_the_cards(tab), x, y) <= 20.0 { gap } else { at }, wedge)
+    }
+
+    if is_by_finger { tab.finger_up() } else { tab.pointer_up() }
+    expect saved_wheel(tab, 5) == expected.join(" ") and order(tab).size == expected.size
+    if expected.join(" ") != whole { tab.press("ctrl+z") }
+    expect saved_wheel(tab, 5) == whole and tab.is_disabled("Undo")
+  }
+}
+
+test "a card's drag that's called off over the pile removes nothing" {
+  tab = open_on_wheel(5, whole)
+  tab.finger_down(css(d_card), 20.0, 70.0)
+  wait(1s)
+  tab.finger_move(css(".pile"), 300.0, 50.0)
+  if each(true, false) {
+    tab.press("escape")
+    tab.finger_up()
+  } else {
+    tab.cancel_touch()
+  }
+
+  expect saved_wheel(tab, 5) == whole
+}
+
+test "only the finger that holds a card lets it go" {
+  tab = open_on_wheel(5, whole)
+  tab.finger_down(css(d_card), 20.0, 70.0)
+  wait(1s)
+  tab.finger_move(css(".axle ul"), 620.0, 70.0)
+  tab.finger_down(css(".pile"), 800.0, 50.0, finger: 2)
+  tab.finger_up(finger: 2)
+  expect saved_wheel(tab, 5) == whole
+  tab.finger_up()
+  expect saved_wheel(tab, 5) == "A' G E B F D"
+}
+
+test "the keys and taps still move a card, and a card that a tap has lifted isn't dropped on the pile" {
+  tab = open_on_wheel(5, whole)
+  drop_d_on(tab, css("#street"), 800.0, 150.0)
+  tab.press_in("Move wedge D", "space")
+  for key in ["right", "space"] { tab.press(key) }
+  expect order(tab) == "AGDEBF"
+  wait(1s)
+  tab.click("Move wedge D")
+  tab.click(css(".axle .name", text: "F 50°"))
+  expect order(tab) == "AGEBFD"
+  wait(1s)
+  tab.click("Move wedge D")
+  tab.point_at(css(".axle li:first-child"), 20.0, 70.0)
+  tab.pointer_down()
+  tab.point_at(css(".pile"), 300.0, 50.0)
+  tab.pointer_up()
+  expect order(tab).has('D')
 }
