@@ -10,7 +10,7 @@ It's written in Stet, whose pages are experimental. It has only been tried in Ch
 
 ## How to play
 1. **Fill the wheel.** Click wedges in the pile, or drag them onto the wheel, until they total 360°. Some are spares.
-2. **Order and flip them.** On the big wheel, click a wedge to flip it, and drag it round to move it or away to remove it. The row of cards does the same, and works from the keyboard. The colored strips under the road show where each wedge will land, and *Chalk hint* draws the road that each would need.
+2. **Order and flip them.** On the big wheel, click a wedge to flip it, and drag it round to move it or away to remove it. In the row of cards, drag a card along to move its wedge, or onto the pile to remove it. The cards' buttons flip and remove, and they all work from the keyboard. The colored strips under the road show where each wedge will land, and *Chalk hint* draws the road that each would need.
 3. **Roll.** The page traces the axle's path. Rim that props the cart up turns red, and rim that falls short turns blue. Pick a jolt, or drag *Replay*, to see it happen.
 4. **Stuck?** *Ask the wheelwright*, or press W, for one tip about your wheel. *Do it* makes that change.
 
@@ -77,7 +77,13 @@ Saving has two limits, which aren't worth moving players' saves for:
 ## Where a dragged wedge goes
 - A wedge from the big wheel follows the point that was grabbed. Its middle moves round by as many degrees as the pointer has since the press, to the nearest degree. That holds even if the pointer has been off the dial, or if Undo or another tab has changed the wheel meanwhile.
 - It takes the place that brings its middle nearest to there. On a tie it keeps its own place if that's among the nearest, and else takes the earliest. So a wedge that's moved 10° or less keeps its place.
-- A wedge from the pile goes by its middle.
+- A swipe or a pinch that begins on a wedge of the big wheel drags it, and doesn't scroll or zoom the page.
+- A wedge from the pile goes by its middle. One that's dropped on the cards goes last.
+- A card that's let go over the pile removes its wedge, in one undo step. Among the cards, or within 20 pixels of them, it moves to the gap that's shown. Anywhere else, it changes nothing and adds no undo step.
+
+The ticket left these open, so they were decided here.
+- It's the pointer's place that counts, and not the card's.
+- "Among the cards" is the smallest box that holds them all, so it takes in the blank end of a second row. The pile is the full width of its rows, without its heading.
 
 ## How a wheel rolls
 The spec leaves these open, so they were decided here.
@@ -118,4 +124,4 @@ A saved wheel names its wedges by their places in the pile. So changing a road's
 ## The code
 In site/src, rules/ is the game, with no vars or views, state/ has the vars, paint/ draws on the canvases, views/ has the markup, and words.stet has the sentences.
 
-The page uses Stet's look, icons, tabs, dialog, toasts, tooltips, shortcuts, extra/undo and extra/sortable. `Sortable` orders the cards. It can't order slices of a canvas, so the wheel and the pile use just its `dragging` helper. extra/zoomable was left out, since the street's view follows the cart by itself. The message about an unreadable save is the look's alert, since a toast that stays would cover the pile on a short phone. A tip isn't a toast either, since it has to stay beside the cards.
+The page uses Stet's look, icons, tabs, dialog, toasts, tooltips, shortcuts, extra/undo and extra/sortable. A sortable board orders the cards, and views/axle.stet decides which drops count. A board can't order slices of a canvas, so the wheel and the pile use just its `dragging` helper. extra/zoomable was left out, since the street's view follows the cart by itself. The message about an unreadable save is the look's alert, since a toast that stays would cover the pile on a short phone. A tip isn't a toast either, since it has to stay beside the cards.

@@ -33,6 +33,7 @@ test "a card that's let go on the street or the big wheel changes nothing" {
   for (target, x) in [("#street", 800.0), ("#bench", 180.0)] {
     drop_d_on(tab, css(target), x, 150.0)
     expect saved_wheel(tab, 5) == whole and tab.is_disabled("Undo")
+    expect not tab.has_text(css(".axle"), "Dropped wedge D")
   }
 }
 
@@ -40,7 +41,7 @@ test "a card that's let go just after the last one goes last" {
   tab = open_on_wheel(5, whole)
   (row, last) = (tab.bounding_box(css(".axle ul")), tab.bounding_box(css(".axle li:last-child")))
   drop_d_on(tab, css(".axle ul"), last.x + last.width + 10.0 - row.x, 70.0)
-  expect saved_wheel(tab, 5) == "A' G E B F D"
+  expect saved_wheel(tab, 5) == "A' G E B F D" and tab.has_text(css(".axle"), "Dropped wedge D")
 }
 
 fn distance(box: BoundingBox, x: F64, y: F64) -> F64 {
@@ -151,5 +152,5 @@ test "the keys and taps still move a card, and a card that a tap has lifted isn'
   tab.pointer_down()
   tab.point_at(css(".pile"), 300.0, 50.0)
   tab.pointer_up()
-  expect order(tab).has('D')
+  expect order(tab) == "AGEBFD"
 }

@@ -1,6 +1,7 @@
 // The wheel's wedges in a row, in the order that they meet the road.
+import browser
 import icons { Icon }
-import extra/sortable { Sortable }
+import extra/sortable
 import ../rules/blame { blamed_wedges }
 import ../rules/wedge { Wedge }
 import ../state/game
@@ -10,7 +11,12 @@ import ../words { letter }
 import ./tip { TipRow }
 import ./wedge_picture { WedgePicture }
 
+// A card that's let go within this many pixels of the others moves.
+const drop_margin = 20.0
+
 pub view Axle() {
+  var stray_drops = 0
+
   <section id="axle" class="axle" tabindex="-1">
     <header>
       <h2>"On the axle " <small>"In the order that they meet the road."</small></h2>
@@ -36,18 +42,58 @@ pub view Axle() {
     if game.wheel.slots.is_empty() {
       <p class="bare">"The axle is bare. Add wedges from the pile until they total 360°."</p>
     } else {
-      <Sortable
-        items={game.wheel.mounted()}
-        id={mounted => mounted.id}
-        name={mounted => "wedge {letter(mounted.id)}"}
-        label="Wedges on the axle"
-        flow={:across}
-        on.move={game.place(value.id, value.to.index)}
-      >
-        view row(mounted) { <Card id={mounted.id} wedge={mounted.wedge}/> }
-      </Sortable>
+      // A board can't be told to call off a drag, and would announce a move. So it starts over.
+      <Cards key={@stray_drops} on.stray={@stray_drops += 1}/>
     }
   </section>
+}
+
+// A board drops a card in the nearest place, however far off the pointer is. So this hears the
+// pointer first, and decides what the drop means.
+view Cards(on.stray) {
+  var pointer_id = 0
+  var is_astray = false
+  live board = sortable.board(
+    [game.wheel.mounted()],
+    mounted => mounted.id,
+    mounted => "wedge {letter(mounted.id)}",
+    flow: :across,
+    on.move: if not @is_astray { game.place(value.id, value.to.index) },
+  )
+
+  fn listen() {
+    window.on_pointerdown(
+      event => if not @board.is_pressed { @pointer_id = event.pointer_id },
+      capture: true,
+    )
+
+    window.on_pointerup(event => let_go(event), capture: true)
+  }
+
+  fn let_go(event: browser.PointerEvent) {
+    if not @board.is_pressed or event.pointer_id != @pointer_id { return }
+    id = @board.planned?.id else return
+    is_over_pile = distance_from(".pile", event) == 0.0
+    @is_astray = is_over_pile or distance_from(".axle li:not(.lifted)", event) > drop_margin
+    if is_over_pile { game.remove(id) }
+    if @is_astray { on.stray() }
+  }
+
+  <sortable.Column board={@board} index={0} label="Wedges on the axle" on.mount={listen()}>
+    view row(mounted) { <Card id={mounted.id} wedge={mounted.wedge}/> }
+  </sortable.Column>
+}
+
+// How many pixels the pointer is from the smallest box that holds all of a selector's elements.
+fn distance_from(selector: Str, pointer: browser.PointerEvent) -> F64 {
+  boxes = document.query_selector_all(selector).map(it => it.get_bounding_client_rect())
+  across = beyond(pointer.client_x, boxes.flat_map(box => [box.left, box.right]))
+  across.hypot(beyond(pointer.client_y, boxes.flat_map(box => [box.top, box.bottom])))
+}
+
+fn beyond(at: F64, edges: [F64]) -> F64 {
+  (some(low), some(high)) = (edges.min(), edges.max()) else panic("there's a pile, and a card")
+  at - at.clamp(low, high)
 }
 
 view Card(id: Size, wedge: Wedge) {

@@ -35,7 +35,8 @@ pub view Help(on.close) {
       <li>
         <b>"Order and flip them. "</b>
         "On the big wheel, click a wedge to flip it, and drag it round to move it or away to "
-        "remove it. The first wedge starts at the arrow, and meets the road first."
+        "remove it. The first wedge starts at the arrow, and meets the road first. You can also "
+        "drag a card along its row, or back to the pile."
       </li>
       <li><b>"Roll. "</b>"You win if the axle stays in the green band all the way to the flag."</li>
       <li>
