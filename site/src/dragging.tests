@@ -1,7 +1,9 @@
 import random
 import test_tabs { BrowserTab, css, open_tab }
 import ./paint/colors
-import ./playing { add, bench_color, build, on_bench, open_on_road, order }
+import ./playing {
+  add, bench_color, build, on_bench, open_on_road, open_on_wheel, order, saved_wheel,
+}
 import ./rules/routes { route }
 import ./words { letter }
 
@@ -21,6 +23,23 @@ test "a click on the wheel flips the wedge there, and a click beside it does not
     tab.pointer_up()
     expect bench_color(tab, 4.0, 520.0) == colors.of_wedge(1)
   }
+}
+
+test "a drag that begins on no wedge flips none, and a click where it ended does" {
+  (road, wheel, from, to, flipped) = each(
+    (5, "A' D G E B F", (25.0, 700.0), (90.0, 350.0), "A' D' G E B F"),
+    (1, "A C E F", (135.0, 520.0), (135.0, 380.0), "A C' E F"),
+  )
+
+  tab = open_on_wheel(road, wheel)
+  point_at_bench(tab, from.0, radius: from.1)
+  tab.pointer_down()
+  point_at_bench(tab, to.0, radius: to.1)
+  tab.pointer_up()
+  expect saved_wheel(tab, road) == wheel and tab.is_disabled("Undo")
+  tab.pointer_down()
+  tab.pointer_up()
+  expect saved_wheel(tab, road) == flipped
 }
 
 test "a drag round the axle shows where the wedge will go, and moves it in one step unflipped" {
