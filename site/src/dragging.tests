@@ -2,17 +2,13 @@ import random
 import test_tabs { BrowserTab, css, open_tab }
 import ./paint/colors
 import ./playing {
-  add, bench_color, build, on_bench, open_on_road, open_on_wheel, order, saved_wheel,
+  add, bench_color, build, on_bench, open_on_road, open_on_wheel, order, point_at_bench,
+  saved_wheel,
 }
 import ./rules/routes { route }
 import ./words { letter }
 
 with test_tabs
-
-fn point_at_bench(tab: BrowserTab, degrees: F64, radius: F64 = 300.0) {
-  (x, y) = on_bench(tab, degrees, radius)
-  tab.point_at(css("#bench"), x, y)
-}
 
 test "a click on the wheel flips the wedge there, and a click beside it does nothing" {
   tab = open_tab("/")

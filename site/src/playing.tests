@@ -29,7 +29,9 @@ pub fn saved_attempt(tab: BrowserTab, road: Int) -> Attempt {
 }
 
 // The cards don't spell out their flips, so this reads them from the save.
-pub fn saved_wheel(tab: BrowserTab, road: Int) -> Text { letters_of(saved_attempt(tab, road).slots) }
+pub fn saved_wheel(tab: BrowserTab, road: Int) -> Text {
+  letters_of(saved_attempt(tab, road).slots)
+}
 
 pub fn add(tab: BrowserTab, letters: Str) {
   for letter in letters.chars { tab.click("Add {letter}") }
@@ -64,6 +66,11 @@ pub fn on_bench(tab: BrowserTab, degrees: F64, radius: F64) -> (F64, F64) {
   half = tab.bounding_box(css("#bench")).width / 2.0
   (angle, reach) = (degrees.to_radians(), half * radius / 800.0)
   (half + reach * angle.sin(), half + reach * angle.cos())
+}
+
+pub fn point_at_bench(tab: BrowserTab, degrees: F64, radius: F64 = 300.0) {
+  (x, y) = on_bench(tab, degrees, radius)
+  tab.point_at(css("#bench"), x, y)
 }
 
 pub fn bench_color(tab: BrowserTab, degrees: F64, radius: F64) -> Text {

@@ -30,9 +30,8 @@ pub live is_rolling = @playback is some(shown) and not shown.has_arrived
 pub live has_won = @playback is some(shown) and shown.has_arrived and shown.ride.is_win()
 pub live lit_jolts = @playback?.lit_jolts() else []
 
-live is_resting = @resting is some(trial)
-  and trial.number == game.number
-  and trial.slots == game.wheel.slots
+live is_resting =
+  @resting is some(trial) and trial.number == game.number and trial.slots == game.wheel.slots
 
 pub live is_ready = not @is_rolling and not @is_resting
 

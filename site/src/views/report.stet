@@ -50,7 +50,9 @@ view RollButton() {
     class="roll primary"
     disabled={game.wheel.gap() > 0}
     on.pointerdown={@is_pointer_early = not trial.is_ready}
-    on.keydown={if event.key is " " | "Enter" and not event.repeat { @is_key_early = not trial.is_ready }}
+    on.keydown={
+      if event.key is " " | "Enter" and not event.repeat { @is_key_early = not trial.is_ready }
+    }
     on.blur={@is_key_early = false}
     on.click={click(event)}
   >
