@@ -75,6 +75,8 @@ Saving has two limits, which aren't worth moving players' saves for:
 - If two tabs save within a few milliseconds, one change may be lost.
 
 ## Where a dragged wedge goes
+A click or a drag changes only the wedge that was pressed. A click on the big wheel flips that wedge, even if it slips over an edge, and a press on the dial that's on no wedge changes nothing.
+
 - A wedge from the big wheel follows the point that was grabbed. Its middle moves round by as many degrees as the pointer has since the press, to the nearest degree. That holds even if the pointer has been off the dial, or if Undo or another tab has changed the wheel meanwhile.
 - It takes the place that brings its middle nearest to there. On a tie it keeps its own place if that's among the nearest, and else takes the earliest. So a wedge that's moved 10° or less keeps its place.
 - A swipe or a pinch that begins on a wedge of the big wheel drags it, and doesn't scroll or zoom the page.

@@ -26,6 +26,9 @@ pub live held: Held? = if @grip is some((press, it)) and press.road == game.numb
   none
 }
 
+// The latest press on the bench, if it was on a wedge. Its click may come anywhere on the canvas.
+var bench_press: Press? = none
+
 // The browser sends a click after a drag too, and that one mustn't flip or add anything.
 var has_dragged = false
 
@@ -73,14 +76,17 @@ pub fn click_pile(id: Size, event: PointerEvent) {
 
 pub fn press_bench(event: PointerEvent) {
   if @held is none { @has_dragged = false }
+  @bench_press = none
   id = wedge_under(event) else return
   angle = angle_on_bench(event.x / event.width, event.y / event.height)
   press = Press { road: game.number, id, grab: grab(game.wheel, id, angle) }
+  @bench_press = press
   @drag.begin(press, event.handle, on_handle: true)
 }
 
-pub fn click_bench(event: PointerEvent) {
-  if not @has_dragged and wedge_under(event) is some(id) { game.flip(id) }
+pub fn click_bench() {
+  press = @bench_press.take() else return
+  if not @has_dragged and press.road == game.number { game.flip(press.id) }
 }
 
 fn wedge_under(event: PointerEvent) -> Size? {

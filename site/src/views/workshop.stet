@@ -37,7 +37,7 @@ view Bench() {
       role="presentation"
       on.mount={@canvas.watch(element)}
       on.pointerdown={hand.press_bench(event)}
-      on.click={hand.click_bench(event)}
+      on.click={hand.click_bench()}
     ></canvas>
     <figcaption class.whole={game.wheel.gap() == 0}>{words.fullness(game.wheel)}</figcaption>
   </figure>
