@@ -1,5 +1,5 @@
 import random
-import test_tabs { BrowserTab, css, open_tab }
+import test_tabs { BrowserTab, css, open_tab, wait }
 import ./paint/colors
 import ./playing {
   add, bench_color, build, on_bench, open_on_road, open_on_wheel, order, point_at_bench,
@@ -190,6 +190,23 @@ test "a click on the pile that wobbles still adds its wedge" {
   tab.point_at("Add B", 30.0, 30.0)
   tab.pointer_up()
   expect order(tab) == "B"
+}
+
+test "a wedge's empty place in the pile can't be dragged or held, wherever that ends" {
+  set_time_limit(2m)
+  tab = open_on_wheel(1, "A C E")
+  for (target, x, y) in [("#street", 50.0, 50.0), ("#bench", 100.0, 100.0), (".pile", 40.0, 60.0)] {
+    tab.point_at(css(".pile"), 20.0, 20.0)
+    tab.pointer_down()
+    tab.point_at(css(target), x, y)
+    tab.pointer_up()
+    expect saved_wheel(tab, 1) == "A C E"
+  }
+
+  tab.finger_down(css(".pile"), 20.0, 20.0)
+  wait(1s)
+  tab.finger_up()
+  expect saved_wheel(tab, 1) == "A C E"
 }
 
 // D covers 0° to 110°, E to 180°, A to 240° and C to 360°.
