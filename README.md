@@ -75,12 +75,12 @@ Saving has two limits, which aren't worth moving players' saves for:
 - If two tabs save within a few milliseconds, one change may be lost.
 
 ## Where a dragged wedge goes
-A click or a drag changes only the wedge that was pressed. A click on the big wheel flips that wedge, even if it slips over an edge, and a press on the dial that's on no wedge changes nothing.
+A click or a drag changes only the wedge that was pressed. A click on the big wheel flips that wedge, even if it slips over an edge, and a press on the dial that's on no wedge changes nothing. Nor does one on a wedge's empty place in the pile.
 
 - A wedge from the big wheel follows the point that was grabbed. Its middle moves round by as many degrees as the pointer has since the press, to the nearest degree. That holds even if the pointer has been off the dial, or if Undo or another tab has changed the wheel meanwhile.
 - It takes the place that brings its middle nearest to there. On a tie it keeps its own place if that's among the nearest, and else takes the earliest. So a wedge that's moved 10° or less keeps its place.
 - A swipe or a pinch that begins on a wedge of the big wheel drags it, and doesn't scroll or zoom the page.
-- A wedge from the pile goes by its middle. One that's dropped on the cards goes last.
+- A wedge from the pile goes by its middle. One that's dropped on the cards goes last, and a wedge from the big wheel that's dropped there stays where it was.
 - A card that's let go over the pile removes its wedge, in one undo step. Among the cards, or within 20 pixels of them, it moves to the gap that's shown. Anywhere else, it changes nothing and adds no undo step.
 
 The ticket left these open, so they were decided here.

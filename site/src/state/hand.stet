@@ -66,7 +66,9 @@ fn after_drop(take wheel: Wheel, in_hand: Held?) -> Wheel {
 
 pub fn press_pile(id: Size, event: PointerEvent) {
   if @held is none { @has_dragged = false }
-  @drag.begin(Press { road: game.number, id }, event.handle)
+
+  // A wedge that's on the wheel leaves a disabled button here, and that still hears a press.
+  if not game.wheel.has(id) { @drag.begin(Press { road: game.number, id }, event.handle) }
 }
 
 pub fn click_pile(id: Size, event: PointerEvent) {
