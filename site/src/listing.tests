@@ -3,7 +3,7 @@ import test_tabs { BrowserTab, css }
 import ./paint/bench { numbers_on_bench }
 import ./paint/camera { Camera }
 import ./paint/colors
-import ./paint/shapes { Point, axle_point, point }
+import ./paint/shapes { Point, around, axle_point, point }
 import ./paint/trace { axle_now, numbers_on_street }
 import ./playing { bench_color, build, hex, open_on_road, ramps_color, roll, verdict }
 import ./rules/routes { route }
@@ -13,6 +13,7 @@ import ./rules/trials { Trial }
 with test_tabs
 
 const pick_one = "off level. Pick one to see its cause."
+const none_listed = "0 jolts in the first turn, but the axle leaves the band later."
 
 fn ride(road: Int, wheel: Str) -> BrowserTab {
   tab = open_on_road(road)
@@ -105,8 +106,10 @@ fn color_through(tab: BrowserTab, camera: Camera, spot: Point) -> Text {
 test "mending the one jolt wins, and leaves no buttons" {
   tab = ride(1, "F' C E D B")
   expect verdict(tab) == "1 jolt in the first turn, up to 177 mm {pick_one}"
+  expect not tab.is_visible("Show me")
   tab.click("Flip D")
   roll(tab)
+  expect not tab.is_visible("Show me")
   expect verdict(tab) == "Perfectly level! The axle stayed within 1 mm."
   expect buttons(tab).is_empty() and tab.texts(css(".score")) == ["Won in 2 rolls"]
 }
@@ -120,13 +123,44 @@ test "the summary's size is the largest button's, though a later jolt is larger"
 
 test "a wheel that only jolts in its second turn loses, and says where to look" {
   tab = ride(49, "F' I' E' B' J' A D H")
-  expect verdict(tab)
-    == "0 jolts in the first turn, but the axle leaves the band later. Drag Replay to see why."
+  expect verdict(tab) == none_listed
   expect tab.count(css(".jolts, .win, .score")) == 0 and not tab.is_visible("Next road")
-  expect tab.count(css(".blamed")) > 0
-  tab.type("Replay", "508")
+  expect tab.texts(css(".axle .name.blamed b")) == ["F", "B", "J", "D"]
+  tab.click("Show me")
+  expect tab.value("Replay") == "508"
   expect verdict(tab)
     == "Later jolt: parts of the rim from 134° to 150°, on wedges B and J, prop the cart up."
+}
+
+test "past the flag, every later jolt's rim is lit, on the big wheel and on the cart" {
+  (tab, slots) = (ride(49, "F' I' E' B' J' A D H"), slots_of("F' I' E' B' J' A D H"))
+  tab.resize(1280, 800, pixel_ratio: 3.0)
+  trial = Trial.start(route(49), slots) else panic("the wheel is whole")
+  rim = route(49).puzzle.wheel(slots).rim() else panic("the wheel is whole")
+  (ended, box) = (trial.playback.moved_to(trial.playback.end()), tab.bounding_box(css("#street")))
+  camera = Camera(box.width, box.height, route(49).puzzle.road, axle_now(ended).x)
+  for (degree, is_lit) in [(4, true), (149, true), (259, true), (60, false)] {
+    radius = F64(rim.radius(degree)) / 1000.0
+    on_cart = axle_now(ended).plus(around(F64(degree - ended.last_step()), radius))
+    expect (bench_color(tab, F64(degree) + 0.5, radius) == colors.bump) == is_lit
+    expect (color_through(tab, camera, on_cart) == colors.bump) == is_lit
+  }
+}
+
+test "Show me finds a jolt that's one step long, and comes and goes with its result" {
+  tab = open_on_road(10)
+  build(tab, "C H D B' I' K J A")
+  tab.click("Roll")
+  expect not tab.is_visible("Show me")
+  tab.click("Skip")
+  expect verdict(tab) == none_listed
+  tab.click("Show me")
+  expect tab.value("Replay") == "409" and tab.is_visible("Show me")
+  expect verdict(tab) == "Later jolt: the rim from 49° to 50°, on wedge H, falls short of the road."
+  tab.click("Flip K")
+  expect not tab.is_visible("Show me")
+  tab.click("Undo")
+  expect tab.is_visible("Show me")
 }
 
 test "a later jolt's rim and cards are lit when Replay stops in it, but it has no number" {
