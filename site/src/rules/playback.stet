@@ -1,6 +1,8 @@
 // A moment in the showing of a ride.
 import ./jolts { Jolt }
-import ./ride { Ride }
+import ./ride { Ride, roll }
+import ./rim { Rim }
+import ./road { Road }
 
 pub const steps_per_second = 130.0
 const settling_steps = 3.0 * steps_per_second
@@ -56,4 +58,18 @@ pub fn Playback.lit_jolts(self) -> List<Jolt> {
   }
 
   if @current_jolt() is some(current) { [@ride.jolts[current]] } else { @seen_jolts() }
+}
+
+// Every lost ride has a button, and no win has. With the cart parked at the worst step of a
+// button's jolt, that jolt alone is lit, and it has some rim to light.
+pub proof fn a_loss_can_be_seen(rim: Rim, road: Road, band: Size, parked: Playback) {
+  require parked.ride == Frozen.of(roll(rim, road, band))
+
+  spec is_lost = any pose in parked.ride.path { pose.height.abs() > band }
+  claim if parked.ride.offered_jolts() returns offered { is_lost == (offered.size > 0) }
+  claim every jolt in parked.ride.offered_jolts() {
+    if parked.step() == jolt.peak and parked.clock <= F64(parked.last_step()) {
+      parked.lit_jolts() == [jolt] and jolt.rim.size > 0
+    }
+  }
 }

@@ -30,6 +30,9 @@ pub fn Ride.listed_jolts(self) -> [Jolt] {
   @jolts[..@jolts.find_where(jolt => jolt.steps.first >= full_turn) else @jolts.size]
 }
 
+// The jolts that have a button.
+pub fn Ride.offered_jolts(self) -> [Jolt] { @listed_jolts() }
+
 // The farthest that a listed jolt takes the axle from the level line, up or down.
 pub fn Ride.worst_listed_height(self) -> Int? {
   claim (result is none) == @listed_jolts().is_empty()

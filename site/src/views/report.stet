@@ -68,10 +68,11 @@ view RollButton() {
 
 view Jolts() {
   shown = trial.playback else return
+  offered = shown.ride.offered_jolts()
 
-  if not shown.has_arrived or shown.ride.listed_jolts().is_empty() { return }
+  if not shown.has_arrived or offered.is_empty() { return }
   <div class="jolts" role="group" aria-label="Jolts">
-    for at, jolt in shown.ride.listed_jolts() key at {
+    for at, jolt in offered key at {
       size = words.length(shown.ride.path[jolt.peak].height)
       <button
         id="jolt-{at}"
