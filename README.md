@@ -36,12 +36,10 @@ The ticket left these open, so they were decided here.
 The wheel goes round about twice on its way to the flag, so only the first turn's jolts are listed. Those are the ones that begin before it has turned 360°. One that runs on past 360° is still one jolt, with all of its size and its stretch.
 
 - A listed jolt has a button, and a number on the street and on the big wheel. The buttons are numbered from 1 with no gap, and a jolt has the same number wherever it's shown.
-- The summary's count is the number of buttons, and its size is the largest of theirs, as in "7 jolts in the first turn, up to 256 mm off level."
-- A later jolt has no button and no number. If *Replay* stops in one, no button is pressed, and the sentence begins "Later jolt:". It's still traced, thuds and spills oranges.
-
-The ticket left these open, so they were decided here.
-- A wheel that's nearly right can drift out of step, and first jolt in its second turn. It still loses. There are no buttons, and the summary is "0 jolts in the first turn, but the axle leaves the band later. Drag Replay to see why."
-- A later jolt's stretch of rim is still highlighted, and its wedges' cards still show a "!", since the spec asks for each jolt's.
+- The summary's count is the number of those buttons, and its size is the largest of theirs, as in "7 jolts in the first turn, up to 256 mm off level."
+- A later jolt has no numbered button, and no number on the street or the big wheel. If *Replay* stops in one, no button is pressed, and the sentence begins "Later jolt:". It's still traced, thuds and spills oranges.
+- A later jolt's stretch of rim stays lit, and its wedges' cards show a "!". A short later jolt may need *Replay*'s arrow keys, since a drag can pass over it.
+- A wheel that's nearly right can drift out of step, and first jolt in its second turn. It still loses, and the summary is "0 jolts in the first turn, but the axle leaves the band later." A *Show me* button comes and goes with that result, and parks the cart at the worst step of the ride's first jolt. It has no number, and no other ride has it. So every lost ride offers a button that shows a jolt and its stretch of rim.
 
 ## The wheelwright
 A *true* wheel is a winning one from the pile whose rim is within 1 mm, at every degree, of the wheel that the road was derived from. The *good run* is the longest start of your wheel, flips included, that also starts some true wheel. The tip is the first of these that applies.
@@ -114,7 +112,8 @@ The game's rules are in site/src/rules, and each is listed here with the part of
 | The tips lead to a win | Following the tips brings any wheel to one that wins, in no more changes than the pile has wedges. A wheel is called sound if and only if it would win. A wrong start is pointed out before any other tip. A tip to flip or put a wedge comes just after the good run and lengthens it, and a put names the earliest letter that could. | It's only tested that a tip names the right wedge to begin at, that it says "and flip it" only when that's needed, and that *Do it* makes just the change that the tip describes. |
 | A tip is only for the wheel that was asked about | A tip is given only for the road and the wheel that it was worked out for. Asking changes no wheel, and neither asking nor following a tip starts a ride. | That a tip which has gone doesn't come back with its wheel is only tested. |
 | Each jolt's stretch of rim is highlighted | Every step outside the band is in just one jolt, and no other step is in any. A bump is blamed on just the degrees that the wheel rests on, and a drop on just those under the axle. None of those degrees could touch the road at that step with the axle in the band, and each is found on the right wedge. While the cart is in a jolt, only that one is picked to be lit, and past the flag they all are. | Where the cart is at each moment is only tested. |
-| The first turn's jolts are listed | A jolt is listed, whole and in order, if and only if it begins before 360°. Every step of the first turn that's outside the band is in a listed jolt. The summary's size is the largest listed jolt's. | A later jolt may be larger than the summary says, and a short one can be out of reach of dragging *Replay* (see REVIEWS.md). |
+| The first turn's jolts are listed | A jolt is listed, whole and in order, if and only if it begins before 360°. Every step of the first turn that's outside the band is in a listed jolt. The summary's size is the largest listed jolt's. | A later jolt may be larger than the summary says. |
+| Every lost ride can show a jolt | A ride has a jolt to offer if and only if its axle leaves the band. Those are the listed ones, or else just the ride's first. With the cart at such a jolt's worst step, that jolt alone is picked to be lit, and it has some rim to light. | That each has a button, which parks the cart there, is only tested. |
 | A saved wheel keeps its meaning | A road's number decides its pile, and a wheel that's rebuilt from its list of wedges is the same wheel. Any other list still gives a legal wheel. A change is kept if it was made to the saved wheel, and otherwise the saved one stays. | That the piles and roads stay the same from one version to the next is tested, to the millimeter, for the festival and 150 miles. |
 
 Page tests cover building, dragging, undo, rolling, interruptions, changing road, asking for tips, saving, several tabs at once and a phone's screen, and read back words and pixels. They win each of the first ten roads from a saved wheel. Rolling, dragging and the tips are also compared with plain models. Which jolts get numbers, and where those go, is tested on generated wheels. On a canvas, the tests read the color of a number's badge, but not its digits. test/late_second_tap.py double-taps the built page as a slow phone would. No screen reader has been tried: the tests check that the tip is a status message, and that it gets the focus.

@@ -131,12 +131,14 @@ main > .alert {
   padding: 0.3rem 0.9rem;
 
   &::before, p { grid-area: verdict; margin: 0; line-height: 1.15rem; }
-  &:not(:has(.jolts)) p { grid-row-end: -1; }
+  &:not(:has(.jolts, .show-me)) p { grid-row-end: -1; }
   &:not(:has(.next)) .jolts { grid-column-end: -1; }
   .roll { grid-area: roll; width: 7.5rem; height: 2.9rem; font-size: 1.1rem; font-weight: 700; }
   .win { font-size: 1.15rem; font-weight: 700; color: var(--level); }
   .replay { grid-area: replay; display: flex; align-items: center; gap: 0.6rem; color: var(--dim); }
   .replay input { flex: 1; min-width: 0; height: 1.5rem; min-height: 0; }
+  .show-me { grid-area: jolts; justify-self: start; height: 1.9rem; min-height: 0; }
+  .show-me { background: var(--tile); color: var(--cream); }
 
   .next {
     grid-area: next;
@@ -348,7 +350,7 @@ main > .alert {
   .report .roll { width: 6rem; height: 2.75rem; }
   .report .win { font-size: 1rem; }
   .report:has(.next) p { grid-row-end: verdict; }
-  .report:not(:has(.jolts)) .next { grid-column-start: 1; }
+  .report:not(:has(.jolts, .show-me)) .next { grid-column-start: 1; }
   .workshop { grid-template-columns: minmax(0, 1fr); gap: 0.6rem; }
   .bench, .axle { order: 1; }
   .bench canvas { max-width: 15rem; }

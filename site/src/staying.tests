@@ -99,8 +99,9 @@ fn survey(tab: BrowserTab) -> List<List<BoundingBox>> {
   widths.map(width => {
     tab.resize(width, 1100)
     stage = tab.bounding_box(css(".stage"))
-    parts =
-      tab.bounding_boxes(css(".stage > header > *, .report :is(p, .roll, .jolts, .replay, .next)"))
+    parts = tab.bounding_boxes(
+      css(".stage > header > *, .report :is(p, .roll, .jolts, .show-me, .replay, .next)")
+    )
     for at, part in parts {
       expect is_inside(part, stage) and not parts[..at].any(other => other.overlaps(part))
     }

@@ -79,7 +79,7 @@ fn summary(ride: Ride) -> Text {
   count = "{ride.listed_jolts().size.with_noun("jolt", "jolts")} in the first turn"
   match ride.worst_listed_height() {
     some(worst) => "{count}, up to {length(worst)} off level. Pick one to see its cause."
-    none => "{count}, but the axle leaves the band later. Drag Replay to see why."
+    none => "{count}, but the axle leaves the band later."
   }
 }
 

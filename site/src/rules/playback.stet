@@ -1,5 +1,5 @@
 // A moment in the showing of a ride.
-import ./jolts { Jolt }
+import ./jolts { Jolt, describes, find_jolts }
 import ./ride { Ride, roll }
 import ./rim { Rim }
 import ./road { Road }
@@ -69,7 +69,38 @@ pub proof fn a_loss_can_be_seen(rim: Rim, road: Road, band: Size, parked: Playba
   claim if parked.ride.offered_jolts() returns offered { is_lost == (offered.size > 0) }
   claim every jolt in parked.ride.offered_jolts() {
     if parked.step() == jolt.peak and parked.clock <= F64(parked.last_step()) {
-      parked.lit_jolts() == [jolt] and jolt.rim.size > 0
+      if parked.lit_jolts() returns lit { lit == [jolt] and jolt.rim.size > 0 }
     }
   }
+
+  spec offered = parked.ride.offered_jolts()
+  prove every at in 0..offered.size { offered[at] == parked.ride.jolts[at] }
+  prove every at in 0..offered.size {
+    if parked.step() == offered[at].peak and parked.clock <= F64(parked.last_step()) {
+      if parked.lit_jolts() returns lit { lit == [offered[at]] and offered[at].rim.size > 0 }
+    }
+  } by {
+    a_peak_lights_its_jolt(parked, band, at)
+  }
+}
+
+proof fn a_peak_lights_its_jolt(parked: Playback, band: Size, at: Size) {
+  require parked.ride.jolts == find_jolts(parked.ride.path, band) and at < parked.ride.jolts.size
+
+  spec jolt = parked.ride.jolts[at]
+  claim if parked.step() == jolt.peak and parked.clock <= F64(parked.last_step()) {
+    if parked.lit_jolts() returns lit { lit == [jolt] and jolt.rim.size > 0 }
+  }
+
+  prove describes(jolt, parked.ride.path, band)
+  earlier_jolts_end_first(parked.ride.jolts, at)
+}
+
+proof fn earlier_jolts_end_first(jolts: [Jolt], at: Size) {
+  require at < jolts.size
+  require every jolt in jolts { jolt.steps.first <= jolt.steps.last }
+  require every next in 1..jolts.size { jolts[next - 1].steps.last < jolts[next].steps.first }
+  claim every earlier in 0..at { jolts[earlier].steps.last < jolts[at].steps.first }
+
+  if at > 0 { earlier_jolts_end_first(jolts, at - 1) }
 }

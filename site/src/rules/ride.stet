@@ -30,8 +30,14 @@ pub fn Ride.listed_jolts(self) -> [Jolt] {
   @jolts[..@jolts.find_where(jolt => jolt.steps.first >= full_turn) else @jolts.size]
 }
 
-// The jolts that have a button.
-pub fn Ride.offered_jolts(self) -> [Jolt] { @listed_jolts() }
+// The jolts that have a button. If none is listed, that's the ride's first.
+pub fn Ride.offered_jolts(self) -> [Jolt] {
+  claim if @listed_jolts().size > 0 { result == @listed_jolts() }
+  claim if @listed_jolts().size == 0 and @jolts.size > 0 { result == [@jolts[0]] }
+
+  listed = @listed_jolts()
+  if listed.is_empty() and not @is_win() { @jolts[..1] } else { listed }
+}
 
 // The farthest that a listed jolt takes the axle from the level line, up or down.
 pub fn Ride.worst_listed_height(self) -> Int? {

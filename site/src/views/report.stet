@@ -71,6 +71,11 @@ view Jolts() {
   offered = shown.ride.offered_jolts()
 
   if not shown.has_arrived or offered.is_empty() { return }
+  if shown.ride.listed_jolts().is_empty() {
+    <button class="show-me small" on.click={trial.inspect(offered[0].peak)}>"Show me"</button>
+    return
+  }
+
   <div class="jolts" role="group" aria-label="Jolts">
     for at, jolt in offered key at {
       size = words.length(shown.ride.path[jolt.peak].height)
