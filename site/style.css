@@ -280,7 +280,7 @@ main > .alert {
 
 .tip-row {
   display: grid;
-  grid-template: "ask tip follow" / auto minmax(0, max-content) 3.5rem;
+  grid-template: "ask tip follow" / max-content minmax(0, max-content) 3.5rem;
   align-items: center;
   gap: 0.6rem;
   order: 1;
