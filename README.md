@@ -14,7 +14,7 @@ It's written in Stet, whose pages are experimental. It has only been tried in Ch
 3. **Roll.** The page traces the axle's path. Rim that props the cart up turns red, and rim that falls short turns blue. Pick a jolt, or drag *Replay*, to see it happen.
 4. **Stuck?** *Ask the wheelwright*, or press W, for one tip about your wheel. *Do it* makes that change.
 
-*Next road* goes on from a road that's won. On the open road, *Previous mile* goes back one mile, as far as mile 1. Going from one road to another never changes a wheel, a win or a score.
+*Next road* is offered on a road that's won, and each click on it goes on one road. On the open road, *Previous mile* goes back one mile, as far as mile 1. Going from one road to another never changes a wheel, a win or a score.
 
 A jolt's number keeps clear of the big wheel's arrow, the wheels' letters and the other numbers. On the street, one that would be on the cart's wheel rises above it.
 
@@ -116,7 +116,7 @@ The game's rules are in site/src/rules, and each is listed here with the part of
 | Every lost ride can show a jolt | A ride has a jolt to offer if and only if its axle leaves the band. Those are the listed ones, or else just the ride's first. With the cart at such a jolt's worst step, that jolt alone is picked to be lit, and it has some rim to light. | That each has a button, which parks the cart there, is only tested. |
 | A saved wheel keeps its meaning | A road's number decides its pile, and a wheel that's rebuilt from its list of wedges is the same wheel. Any other list still gives a legal wheel. A change is kept if it was made to the saved wheel, and otherwise the saved one stays. | That the piles and roads stay the same from one version to the next is tested, to the millimeter, for the festival and 150 miles. |
 
-Page tests cover building, dragging, undo, rolling, interruptions, changing road, asking for tips, saving, several tabs at once and a phone's screen, and read back words and pixels. They win each of the first ten roads from a saved wheel. Rolling, dragging and the tips are also compared with plain models. Which jolts get numbers, and where those go, is tested on generated wheels. On a canvas, the tests read the color of a number's badge, but not its digits. test/late_second_tap.py double-taps the built page as a slow phone would. No screen reader has been tried: the tests check that the tip is a status message, and that it gets the focus.
+Which presses roll, where a card may be dropped, which wedge a click flips and that the workshop stays put are only tested, the last at 14 widths from 360 to 1600 pixels. Page tests also cover building, dragging, undo, rolling, interruptions, changing road, asking for tips, saving, several tabs at once and a phone's screen, and read back words and pixels. They win each of the first ten roads from a saved wheel. Rolling, dragging and the tips are also compared with plain models. Which jolts get numbers, and where those go, is tested on generated wheels. On a canvas, the tests read the color of a number's badge, but not its digits. test/late_second_tap.py double-taps the built page as a slow phone would. No screen reader has been tried: the tests check that the tip is a status message, and that it gets the focus.
 
 The sound is tested through a fake speaker, which hears every note that the page plays, and the compiler checks that each goes through the one function that looks at Mute. No test hears state/speaker.stet, which turns a note into Web Audio. After changing that, check by hand on road 1 that A C E F thuds, that F' C E D' B chimes, and that both sound right (' marks a flipped wedge).
 

@@ -1,4 +1,5 @@
 # Reviews
+All five bugs below have since been fixed, and the owner has decided the questions. README.md has the rules.
 
 ## 2027-01-08, of a09cecf
 Two small bugs were found. Neither loses a save, or gives a wrong win or score. In a wheel, ' marks a flipped wedge.

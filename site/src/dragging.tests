@@ -68,6 +68,24 @@ test "wedges can be dragged from the pile, and back to it" {
   expect order(tab) == "BCE"
 }
 
+test "a wedge from the pile goes last, even if it's dropped on the first card" {
+  tab = open_on_wheel(5, "A' D")
+  tab.drag("Add G", css(".axle li:first-child"))
+  expect saved_wheel(tab, 5) == "A' D G"
+}
+
+test "a swipe that begins on a wedge of the big wheel drags it, and doesn't scroll" {
+  tab = open_on_wheel(5, "A' D G E B F", has_touch: true)
+  tab.resize(390, 844)
+  (x, y) = on_bench(tab, 90.0, 300.0)
+  tab.finger_down(css("#bench"), x, y)
+  before = tab.bounding_box(css("#street"))
+  tab.finger_move(css("#bench"), x + 100.0, y + 100.0)
+  expect tab.bounding_box(css("#street")) == before
+  tab.finger_up()
+  expect saved_wheel(tab, 5) == "A' G E B F"
+}
+
 test "a drag that's interrupted changes nothing" {
   tab = open_tab("/")
   add(tab, "BAC")

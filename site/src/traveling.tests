@@ -1,6 +1,6 @@
 import json
 import test_tabs { BrowserTab, css, open_blank_tab, wait }
-import ./playing { add, build, on_bench, open_on_road, order, roll, verdict }
+import ./playing { add, build, on_bench, open_on_road, open_saved, order, roll, verdict }
 import ./rules/progress { Attempt, Progress }
 
 with test_tabs
@@ -63,6 +63,12 @@ test "on a phone, Previous mile is on the first screen, and stays put from mile 
   expect title(tab) == "Open Road, mile 2" and tab.is_visible("Won in 12 rolls")
   expect tab.bounding_box("Previous mile") == button
   expect not tab.overflows_horizontally(css("html"))
+}
+
+test "each click of a double click on Next road goes on one road" {
+  tab = open_saved(`{"attempts":[[1,{"rolls":1,"is_won":true}],[2,{"rolls":1,"is_won":true}]]}`)
+  tab.double_click("Next road")
+  expect title(tab) == "Clover Dips"
 }
 
 fn saved_attempts(tab: BrowserTab) -> List<Attempt> {
