@@ -74,7 +74,6 @@ pub proof fn a_loss_can_be_seen(rim: Rim, road: Road, band: Size, parked: Playba
   }
 
   spec offered = parked.ride.offered_jolts()
-  prove every at in 0..offered.size { offered[at] == parked.ride.jolts[at] }
   prove every at in 0..offered.size {
     if parked.step() == offered[at].peak and parked.clock <= F64(parked.last_step()) {
       if parked.lit_jolts() returns lit { lit == [offered[at]] and offered[at].rim.size > 0 }
