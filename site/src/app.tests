@@ -3,6 +3,22 @@ import ./playing { add, order, roll, verdict }
 
 with test_tabs
 
+test "a first game goes as README.md shows it" {
+  tab = open_tab("/")
+  add(tab, "CBDEF")
+  roll(tab)
+  expect verdict(tab)
+    == "1 jolt in the first turn, up to 177 mm off level. Pick one to see its cause."
+  tab.click(css(".jolts button"))
+  expect verdict(tab) == "Jolt 1: the rim from 133° to 135°, on wedge B, props the cart up."
+  tab.click("Ask the wheelwright")
+  expect tab.texts(css("#tip")) == ["Flip B."]
+  tab.click("Do it")
+  roll(tab)
+  expect verdict(tab) == "Perfectly level! The axle stayed within 1 mm."
+  expect tab.texts(css(".score")) == ["Won in 2 rolls, with 1 tip"]
+}
+
 test "the keys that the help lists roll, undo and redo" {
   tab = open_tab("/")
   tab.click("How to play")

@@ -74,6 +74,25 @@ test "a wedge from the pile goes last, even if it's dropped on the first card" {
   expect saved_wheel(tab, 5) == "A' D G"
 }
 
+test "a wedge from the big wheel that's let go on a card stays where it was, with no undo step" {
+  tab = open_on_wheel(5, "A' D G E B F")
+  hold_and_turn(tab, [90.0, 170.0, 250.0])
+  tab.point_at(css(".axle li:last-child"), 30.0, 70.0)
+  expect tab.count(css(".held")) == 1
+  tab.pointer_up()
+  expect saved_wheel(tab, 5) == "A' D G E B F" and tab.is_disabled("Undo")
+}
+
+test "a wedge from the pile that's too wide is refused at its drop, with no undo step" {
+  tab = open_on_wheel(1, "A B C E")
+  tab.hover("Add F")
+  tab.pointer_down()
+  point_at_bench(tab, 100.0)
+  tab.pointer_up()
+  expect tab.is_visible("Wedge F spans 90°, and the gap is only 45°.")
+  expect saved_wheel(tab, 1) == "A B C E" and tab.is_disabled("Undo")
+}
+
 test "a swipe that begins on a wedge of the big wheel drags it, and doesn't scroll" {
   tab = open_on_wheel(5, "A' D G E B F", has_touch: true)
   tab.resize(390, 844)

@@ -1,7 +1,7 @@
 // What a card does depends on where it's let go.
 import random
 import test_tabs { BoundingBox, BrowserTab, css, wait }
-import ./playing { open_on_wheel, order, saved_wheel }
+import ./playing { fullness, open_on_wheel, order, saved_wheel }
 
 with test_tabs
 
@@ -26,6 +26,21 @@ test "a card that's let go on any place in the pile removes its wedge, in one un
     tab.click("Undo")
     expect saved_wheel(tab, 5) == whole and tab.is_disabled("Undo")
   }
+}
+
+test "the only card can be dropped on the pile, where its wedge lies unflipped" {
+  tab = open_on_wheel(1, "B'")
+  tab.point_at(css(".axle li"), 20.0, 70.0)
+  tab.pointer_down()
+  tab.point_at(css(".pile"), 300.0, 50.0)
+  tab.pointer_up()
+  expect tab.is_visible("The axle is bare. Add wedges from the pile until they total 360°.")
+  expect fullness(tab) == "0° of 360°"
+  tab.click("Undo")
+  expect saved_wheel(tab, 1) == "B'" and tab.is_disabled("Undo")
+  tab.click("Redo")
+  tab.click("Add B")
+  expect saved_wheel(tab, 1) == "B"
 }
 
 test "a card that's let go on the street or the big wheel changes nothing" {

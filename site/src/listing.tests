@@ -163,6 +163,17 @@ test "Show me finds a jolt that's one step long, and comes and goes with its res
   expect tab.is_visible("Show me")
 }
 
+test "the keyboard goes from Skip to Show me, which lights only that jolt's card" {
+  tab = ride(160, "E C D H' I G")
+  expect tab.is_visible("Open Road, mile 152")
+  tab.press("tab")
+  expect tab.is_focused("Show me")
+  tab.press("enter")
+  expect tab.value("Replay") == "498"
+  expect verdict(tab) == "Later jolt: the rim from 138° to 144°, on wedge H, props the cart up."
+  expect tab.texts(css(".axle .name.blamed b")) == ["H"]
+}
+
 test "a later jolt's rim and cards are lit when Replay stops in it, but it has no number" {
   tab = ride(1, "C B D' E F")
 

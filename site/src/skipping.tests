@@ -1,6 +1,6 @@
 // A press that was meant for Skip doesn't roll.
 import test_tabs { BrowserTab, becomes_true, css, wait }
-import ./playing { open_on_wheel, roll, saved_attempt, verdict }
+import ./playing { build, open_on_wheel, roll, saved_attempt, verdict }
 
 with test_tabs
 
@@ -119,6 +119,42 @@ test "there's no wait after a Skip, or for a wheel that has been changed" {
   tab.press("ctrl+shift+z")
   tab.click("Roll")
   expect verdict(tab) == "Rolling…"
+}
+
+test "the wait at the flag doesn't hold up another road, even if its wheel has the same letters" {
+  tab = open_on_wheel(3, "C' F' A E'")
+  tab.set_frame_rate(5)
+  tab.click("Road 1")
+  build(tab, "C' F' A E'")
+  tab.click("Roll")
+  expect becomes_true(9s, () => verdict(tab).ends_with("Pick one to see its cause."))
+  lost = verdict(tab)
+  tab.press("r")
+  expect verdict(tab) == lost
+  tab.click("Road 3")
+  tab.press("r")
+  expect verdict(tab) == "Rolling…"
+  wait(9s)
+  expect tab.texts(css(".score")) == ["Won in 1 roll"] and saved_attempt(tab, 1).rolls == 1
+}
+
+test "with reduced motion there's no wait, so two quick presses are two rolls" {
+  tab = open_on_wheel(1, "F' C E D B")
+  tab.set_reduced_motion(true)
+  tab.press("r")
+  wait(100ms)
+  tab.press("r")
+  tab.click("Flip D")
+  tab.press("r")
+  expect tab.texts(css(".score")) == ["Won in 3 rolls"]
+}
+
+test "a double click on Skip shows the result, and doesn't roll again" {
+  tab = set_off()
+  wait(2s)
+  tab.double_click("Skip")
+  expect verdict(tab) == one_jolt and not tab.is_visible("Skip")
+  expect score_once_mended(tab) == ["Won in 2 rolls"]
 }
 
 test "a press on Skip that's given up doesn't swallow a later one of another kind" {
