@@ -1,17 +1,17 @@
 // Clicking and dragging wedges, in the pile and on the bench. A drag changes nothing until its
 // drop.
-import page
 import extra/sortable/dragging
 import widgets/toasts
 import ../paint/bench { angle_on_bench, spot_on_bench }
-import ../rules/aiming { Grab, grab, position_near, wedge_at }
+import ../rules/aiming { Grab, grab, wedge_at }
 import ../rules/routes { RoadNumber }
 import ../rules/wheel { Wheel }
 import ../words
+import ./drops { WedgeDrop }
 import ./game
 
-// `position` is where the wedge would go on the axle, or none if it would go to the pile.
-pub data Held { id: Size, position: Size? }
+// `drop` is what letting go would do now.
+pub data Held { id: Size, drop: WedgeDrop }
 
 // A wedge from the pile has no `grab`, and goes by its middle.
 data Press { road: RoadNumber, id: Size, grab: Grab? = none }
@@ -54,11 +54,10 @@ task let_go_on_escape {
 }
 
 fn after_drop(take wheel: Wheel, in_hand: Held?) -> Wheel {
-  Held { id, position } = in_hand else return wheel
-  if position is some(at) {
-    wheel.place(id, at)
-  } else if wheel.position(id) is some(at) {
-    wheel.remove(at)
+  Held { id, drop } = in_hand else return wheel
+  match drop {
+    :to_axle(at) => wheel.place(id, at)
+    :to_pile => if wheel.position(id) is some(at) { wheel.remove(at) }
   }
 
   wheel
@@ -97,38 +96,25 @@ fn wedge_under(event: PointerEvent) -> Size? {
 
 fn carry(press: Press) {
   if press.road != game.number { return }
-  position = aim(press.id, press.grab)
-  @grip = (press, Held { id: press.id, position })
+  drop = drops.of_wedge(game.wheel, press.id, press.grab, @pointer)
+  @grip = (press, Held { id: press.id, drop })
 
   // Until a wedge from the pile has been to the axle, this may be only a click that wobbled.
-  if position is not none or game.wheel.has(press.id) { @has_dragged = true }
+  if drop != :to_pile or game.wheel.has(press.id) { @has_dragged = true }
 }
 
 fn follow() {
   if @grip is some((press, _)) { carry(press) }
 }
 
-fn aim(id: Size, grabbed: Grab?) -> Size? {
-  // The row of cards stands for the axle too, so a wedge that's dropped there goes on or stays on.
-  if pointer_in(".axle") is not none { return game.wheel.position(id) else game.wheel.slots.size }
-  (across, down) = try pointer_in("#bench")
-  spot = try spot_on_bench(across, down)
-  middle = grabbed?.middle_at(angle_on_bench(across, down)) else spot.degree
-  position_near(game.wheel, id, middle)
-}
-
-// How far the pointer is across and down an element, from 0 to 1, if it's over it.
-fn pointer_in(selector: Str) -> (F64, F64)? {
-  box = try page.rect(selector)
-  (across, down) = ((@pointer.x - box.x) / box.width, (@pointer.y - box.y) / box.height)
-  if 0.0 <= across <= 1.0 and 0.0 <= down <= 1.0 { (across, down) } else { none }
-}
-
 fn put_down() {
   dropped = copy @held
   @grip = none
-  Held { id, position } = dropped else return
-  if position is some(at) { place(id, at) } else { game.remove(id) }
+  Held { id, drop } = dropped else return
+  match drop {
+    :to_axle(at) => place(id, at)
+    :to_pile => game.remove(id)
+  }
 }
 
 fn place(id: Size, at: Size) {

@@ -2,22 +2,22 @@
 import browser
 import icons { Icon }
 import extra/sortable
+import extra/sortable/dragging { Point }
 import ../rules/blame { blamed_wedges }
 import ../rules/wedge { Wedge }
+import ../state/drops
 import ../state/game
 import ../state/trial
 import ../state/wheelwright
+import ../state/zones { Zone }
 import ../words { letter }
 import ./tip { TipRow }
 import ./wedge_picture { WedgePicture }
 
-// A card that's let go within this many pixels of the others moves.
-const drop_margin = 20.0
-
 pub view Axle() {
   var stray_drops = 0
 
-  <section id="axle" class="axle" tabindex="-1">
+  <section id="axle" class="axle" data-zone={Zone.axle.name} tabindex="-1">
     <header>
       <h2>"On the axle " <small>"In the order that they meet the road."</small></h2>
       <TipRow/>
@@ -73,27 +73,21 @@ view Cards(on.stray) {
   fn let_go(event: browser.PointerEvent) {
     if not @board.is_pressed or event.pointer_id != @pointer_id { return }
     id = @board.planned?.id else return
-    is_over_pile = distance_from(".pile", event) == 0.0
-    @is_astray = is_over_pile or distance_from(".axle li:not(.lifted)", event) > drop_margin
-    if is_over_pile { game.remove(id) }
+    drop = drops.of_card(Point { x: event.client_x, y: event.client_y })
+    @is_astray = drop != :to_gap
+    if drop == :to_pile { game.remove(id) }
     if @is_astray { on.stray() }
   }
 
-  <sortable.Column board={@board} index={0} label="Wedges on the axle" on.mount={listen()}>
+  <sortable.Column
+    board={@board}
+    index={0}
+    label="Wedges on the axle"
+    data-zone={Zone.cards.name}
+    on.mount={listen()}
+  >
     view row(mounted) { <Card id={mounted.id} wedge={mounted.wedge}/> }
   </sortable.Column>
-}
-
-// How many pixels the pointer is from the smallest box that holds all of a selector's elements.
-fn distance_from(selector: Str, pointer: browser.PointerEvent) -> F64 {
-  boxes = document.query_selector_all(selector).map(it => it.get_bounding_client_rect())
-  across = beyond(pointer.client_x, boxes.flat_map(box => [box.left, box.right]))
-  across.hypot(beyond(pointer.client_y, boxes.flat_map(box => [box.top, box.bottom])))
-}
-
-fn beyond(at: F64, edges: [F64]) -> F64 {
-  (some(low), some(high)) = (edges.min(), edges.max()) else panic("there's a pile, and a card")
-  at - at.clamp(low, high)
 }
 
 view Card(id: Size, wedge: Wedge) {

@@ -4,6 +4,7 @@ import ../paint/bench { paint_bench }
 import ../state/game
 import ../state/hand
 import ../state/trial
+import ../state/zones { Zone }
 import ../words { letter }
 import ./axle { Axle }
 import ./easel
@@ -35,6 +36,7 @@ view Bench() {
     <canvas
       id="bench"
       role="presentation"
+      data-zone={Zone.bench.name}
       on.mount={@canvas.watch(element)}
       on.pointerdown={hand.press_bench(event)}
       on.click={hand.click_bench()}
@@ -47,7 +49,7 @@ view Bench() {
 view Pile() {
   <section>
     <h2>"The pile " <small>"Click a wedge to add it, or drag it onto the wheel."</small></h2>
-    <div class="pile">
+    <div class="pile" data-zone={Zone.pile.name}>
       for id, wedge in game.wheel.wedges key id {
         <button
           class="plain"
