@@ -1,11 +1,9 @@
 // The wheel's wedges in a row, in the order that they meet the road.
-import browser
 import icons { Icon }
 import extra/sortable
-import extra/sortable/dragging { Point }
 import ../rules/blame { blamed_wedges }
 import ../rules/wedge { Wedge }
-import ../state/drops
+import ../state/card_hand
 import ../state/game
 import ../state/trial
 import ../state/wheelwright
@@ -15,8 +13,6 @@ import ./tip { TipRow }
 import ./wedge_picture { WedgePicture }
 
 pub view Axle() {
-  var stray_drops = 0
-
   <section id="axle" class="axle" data-zone={Zone.axle.name} tabindex="-1">
     <header>
       <h2>"On the axle " <small>"In the order that they meet the road."</small></h2>
@@ -42,49 +38,20 @@ pub view Axle() {
     if game.wheel.slots.is_empty() {
       <p class="bare">"The axle is bare. Add wedges from the pile until they total 360°."</p>
     } else {
-      // A board can't be told to call off a drag, and would announce a move. So it starts over.
-      <Cards key={@stray_drops} on.stray={@stray_drops += 1}/>
+      <Cards key={card_hand.board_number}/>
     }
   </section>
 }
 
-// A board drops a card in the nearest place, however far off the pointer is. So this hears the
-// pointer first, and decides what the drop means.
-view Cards(on.stray) {
-  var pointer_id = 0
-  var is_astray = false
-  live board = sortable.board(
-    [game.wheel.mounted()],
-    mounted => mounted.id,
-    mounted => "wedge {letter(mounted.id)}",
-    flow: :across,
-    on.move: if not @is_astray { game.place(value.id, value.to.index) },
-  )
-
-  fn listen() {
-    window.on_pointerdown(
-      event => if not @board.is_pressed { @pointer_id = event.pointer_id },
-      capture: true,
-    )
-
-    window.on_pointerup(event => let_go(event), capture: true)
-  }
-
-  fn let_go(event: browser.PointerEvent) {
-    if not @board.is_pressed or event.pointer_id != @pointer_id { return }
-    id = @board.planned?.id else return
-    drop = drops.of_card(Point { x: event.client_x, y: event.client_y })
-    @is_astray = drop != :to_gap
-    if drop == :to_pile { game.remove(id) }
-    if @is_astray { on.stray() }
-  }
+view Cards() {
+  live hand = card_hand.card_hand()
 
   <sortable.Column
-    board={@board}
+    board={@hand.board}
     index={0}
     label="Wedges on the axle"
     data-zone={Zone.cards.name}
-    on.mount={listen()}
+    on.mount={@hand.listen()}
   >
     view row(mounted) { <Card id={mounted.id} wedge={mounted.wedge}/> }
   </sortable.Column>
