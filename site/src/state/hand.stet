@@ -1,5 +1,5 @@
-// Clicking and dragging wedges, in the pile and on the bench. A drag changes nothing until its
-// drop.
+// Clicking and dragging the wedges in the pile and on the big wheel. A drag changes nothing until
+// its drop, and drops.stet says what that does. For the cards, see card_hand.stet.
 import extra/sortable/dragging
 import widgets/toasts
 import ../paint/bench { angle_on_bench, spot_on_bench }
@@ -10,36 +10,37 @@ import ../words
 import ./drops { WedgeDrop }
 import ./game
 
-// `drop` is what letting go would do now.
-pub data Held { id: Size, drop: WedgeDrop }
-
-// A wedge from the pile has no `grab`, and goes by its middle.
-data Press { road: RoadNumber, id: Size, grab: Grab? = none }
-
 // The keyboard can change the road at any time after a press, and the wedge doesn't belong to the
-// new one.
-var grip: (Press, Held)? = none
+// new one. Only a wedge from the big wheel has a `grab`. `drop` is what letting go would do now.
+pub data Grip { road: RoadNumber, id: Size, grab: Grab? = none, drop: WedgeDrop = :to_pile }
 
-pub live held: Held? = if @grip is some((press, it)) and press.road == game.number {
-  it
-} else {
-  none
-}
+// The browser sends a click after a drag too, so this says whether the next one counts.
+type Stage =
+  | clicking        // Nothing is lifted, and a click counts.
+  | wobbling(Grip)  // A wedge is lifted, but hasn't been to the axle. That may still be a click.
+  | dragging(Grip)
+  | dragged  // The drag is over, and no click counts until there's another press.
 
-// The latest press on the bench, if it was on a wedge. Its click may come anywhere on the canvas.
-var bench_press: Press? = none
+var stage: Stage = :clicking
 
-// The browser sends a click after a drag too, and that one mustn't flip or add anything.
-var has_dragged = false
+// The road and the wedge that a click on the big wheel is for. It may come anywhere on the canvas.
+var to_flip: (RoadNumber, Size)? = none
 
-live drag = dragging.drag<Press>(
+live drag = dragging.drag<Grip>(
   on.lift: carry(value),
-  on.follow: follow(),
+  on.follow: if @held is some(grip) { carry(grip) },
   on.drop: put_down(),
-  on.cancel: @grip = none,
+  on.cancel: let_go(),
 )
 
 pub live pointer = @drag.pointer
+
+pub live held: Grip? = match @stage {
+  :wobbling(grip) | :dragging(grip) if grip.road == game.number => grip
+  else => none
+}
+
+live is_drag = @stage is :dragged or (@stage is :dragging(_) and @held is not none)
 
 // The wheel as it would be if the held wedge were dropped now.
 pub live preview = after_drop(game.wheel, @held)
@@ -49,68 +50,61 @@ task let_go_on_escape {
 
   await Window.wait_for_key("Escape")
   @drag.stop()
-  @grip = none
-  @has_dragged = true
-}
-
-fn after_drop(take wheel: Wheel, in_hand: Held?) -> Wheel {
-  Held { id, drop } = in_hand else return wheel
-  match drop {
-    :to_axle(at) => wheel.place(id, at)
-    :to_pile => if wheel.position(id) is some(at) { wheel.remove(at) }
-  }
-
-  wheel
+  @stage = :dragged
 }
 
 pub fn press_pile(id: Size, event: PointerEvent) {
-  if @held is none { @has_dragged = false }
+  start_afresh()
 
   // A wedge that's on the wheel leaves a disabled button here, and that still hears a press.
-  if not game.wheel.has(id) { @drag.begin(Press { road: game.number, id }, event.handle) }
+  if not game.wheel.has(id) { @drag.begin(Grip { road: game.number, id }, event.handle) }
 }
 
 pub fn click_pile(id: Size, event: PointerEvent) {
   is_from_keyboard = event.click_count == 0
-  if is_from_keyboard or not @has_dragged { place(id, game.wheel.slots.size) }
+  if is_from_keyboard or not @is_drag { place(id, game.wheel.slots.size) }
 }
 
 pub fn press_bench(event: PointerEvent) {
-  if @held is none { @has_dragged = false }
-  @bench_press = none
-  id = wedge_under(event) else return
-  angle = angle_on_bench(event.x / event.width, event.y / event.height)
-  press = Press { road: game.number, id, grab: grab(game.wheel, id, angle) }
-  @bench_press = press
-  @drag.begin(press, event.handle, on_handle: true)
+  start_afresh()
+  (across, down) = (event.x / event.width, event.y / event.height)
+  pressed = wedge_under(across, down)
+  @to_flip = pressed.map(id => (game.number, id))
+  if pressed is some(id) {
+    grabbed = grab(game.wheel, id, angle_on_bench(across, down))
+    @drag.begin(Grip { road: game.number, id, grab: grabbed }, event.handle, on_handle: true)
+  }
 }
 
 pub fn click_bench() {
-  press = @bench_press.take() else return
-  if not @has_dragged and press.road == game.number { game.flip(press.id) }
+  (road, id) = @to_flip.take() else return
+  if not @is_drag and road == game.number { game.flip(id) }
 }
 
-fn wedge_under(event: PointerEvent) -> Size? {
-  wedge_at(game.wheel, try spot_on_bench(event.x / event.width, event.y / event.height))
+// A second pointer's press leaves the first one's drag alone.
+fn start_afresh() {
+  if @stage is :dragged { @stage = :clicking }
 }
 
-fn carry(press: Press) {
-  if press.road != game.number { return }
-  drop = drops.of_wedge(game.wheel, press.id, press.grab, @pointer)
-  @grip = (press, Held { id: press.id, drop })
-
-  // Until a wedge from the pile has been to the axle, this may be only a click that wobbled.
-  if drop != :to_pile or game.wheel.has(press.id) { @has_dragged = true }
+fn wedge_under(across: F64, down: F64) -> Size? {
+  wedge_at(game.wheel, try spot_on_bench(across, down))
 }
 
-fn follow() {
-  if @grip is some((press, _)) { carry(press) }
+fn carry(grip: Grip) {
+  if grip.road != game.number { return }
+  moved = Grip { ..grip, drop: drops.of_wedge(game.wheel, grip.id, grip.grab, @pointer) }
+  has_been_to_axle = @is_drag or moved.drop != :to_pile or game.wheel.has(grip.id)
+  @stage = if has_been_to_axle { :dragging(moved) } else { :wobbling(moved) }
+}
+
+fn let_go() {
+  @stage = if @is_drag { :dragged } else { :clicking }
 }
 
 fn put_down() {
   dropped = copy @held
-  @grip = none
-  Held { id, drop } = dropped else return
+  let_go()
+  Grip { id, drop, .. } = dropped else return
   match drop {
     :to_axle(at) => place(id, at)
     :to_pile => game.remove(id)
@@ -123,4 +117,14 @@ fn place(id: Size, at: Size) {
   } else {
     toasts.show(words.too_wide(game.wheel, id))
   }
+}
+
+fn after_drop(take wheel: Wheel, grip: Grip?) -> Wheel {
+  Grip { id, drop, .. } = grip else return wheel
+  match drop {
+    :to_axle(at) => wheel.place(id, at)
+    :to_pile => if wheel.position(id) is some(at) { wheel.remove(at) }
+  }
+
+  wheel
 }
