@@ -5,7 +5,7 @@ import ../rules/blame { blamed_wedges }
 import ../rules/wedge { Wedge }
 import ../state/card_hand
 import ../state/game
-import ../state/trial
+import ../state/showing
 import ../state/wheelwright
 import ../state/zones { Zone }
 import ../words { letter }
@@ -60,7 +60,7 @@ view Cards() {
 view Card(id: Size, wedge: Wedge) {
   live is_ticked = wheelwright.ticked.has(id)
   live is_blamed = not @is_ticked
-    and trial.lit_jolts.any(jolt => blamed_wedges(game.wheel.mounted(), jolt.rim).has(id))
+    and showing.lit_jolts.any(jolt => blamed_wedges(game.wheel.mounted(), jolt.rim).has(id))
   name = letter(id)
 
   <span class="name" class.blamed={@is_blamed}><b>{name}</b>" {wedge.span()}°"</span>

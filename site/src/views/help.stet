@@ -2,7 +2,7 @@
 import widgets/dialog
 import widgets/shortcuts { Command }
 import ../state/game
-import ../state/trial
+import ../state/showing
 import ./tip
 
 pub type Shortcut = roll | ask | undo | redo
@@ -17,7 +17,7 @@ pub live commands = [
 pub fn run(shortcut: Shortcut, event: KeyEvent) {
   match shortcut {
     // A key that's held would roll and skip by turns, and each of those rides would count.
-    :roll => if not event.repeat { trial.roll_or_skip() }
+    :roll => if not event.repeat { showing.roll_or_skip() }
     :ask => if not event.repeat { tip.ask() }
     :undo => game.undo_step()
     :redo => game.redo_step()

@@ -1,18 +1,18 @@
 // The Roll button, and what came of the ride.
 import icons { Icon }
 import ../state/game
-import ../state/trial
+import ../state/showing
 import ../words
 import ./roads { NextRoad }
 
 pub view Report() {
   <footer class="report" data-longest={words.longest_verdict}>
     <RollButton/>
-    <p id="verdict" role="status" class.win={trial.has_won}>
-      {words.verdict(game.wheel, trial.playback)}
+    <p id="verdict" role="status" class.win={showing.has_won}>
+      {words.verdict(game.wheel, showing.playback)}
     </p>
     <Jolts/>
-    if trial.playback is some(shown) and shown.has_arrived {
+    if showing.playback is some(shown) and shown.has_arrived {
       <label class="replay">
         "Replay"
         <input
@@ -20,7 +20,7 @@ pub view Report() {
           min="0"
           max={shown.last_step()}
           value={shown.step()}
-          on.input={trial.inspect(value)}
+          on.input={showing.inspect(value)}
         />
       </label>
     }
@@ -43,20 +43,20 @@ view RollButton() {
 
     // The second half of a double click would land on Skip, and the ride would never be seen.
     if event.click_count > 1 { return }
-    if is_early { trial.skip() } else { trial.roll_or_skip() }
+    if is_early { showing.skip() } else { showing.roll_or_skip() }
   }
 
   <button
     class="roll primary"
     disabled={game.wheel.gap() > 0}
-    on.pointerdown={@is_pointer_early = not trial.is_ready}
+    on.pointerdown={@is_pointer_early = not showing.is_ready}
     on.keydown={
-      if event.key is " " | "Enter" and not event.repeat { @is_key_early = not trial.is_ready }
+      if event.key is " " | "Enter" and not event.repeat { @is_key_early = not showing.is_ready }
     }
     on.blur={@is_key_early = false}
     on.click={click(event)}
   >
-    if trial.is_rolling {
+    if showing.is_rolling {
       <Icon name={icons.skip_forward}/>
       "Skip"
     } else {
@@ -67,12 +67,12 @@ view RollButton() {
 }
 
 view Jolts() {
-  shown = trial.playback else return
+  shown = showing.playback else return
   offered = shown.ride.offered_jolts()
 
   if not shown.has_arrived or offered.is_empty() { return }
   if shown.ride.listed_jolts().is_empty() {
-    <button class="show-me small" on.click={trial.inspect(offered[0].peak)}>"Show me"</button>
+    <button class="show-me small" on.click={showing.inspect(offered[0].peak)}>"Show me"</button>
     return
   }
 
@@ -84,7 +84,7 @@ view Jolts() {
         class="plain {jolt.lurch.name}"
         aria-label="Jolt {at + 1}, a {jolt.lurch.name} of {size}"
         aria-pressed={shown.current_jolt() == at}
-        on.click={trial.inspect(jolt.peak)}
+        on.click={showing.inspect(jolt.peak)}
         // The browser doesn't scroll to a button that's partly in sight.
         on.keyup={if event.key == "Tab" { Window.scroll_into_view("jolt-{at}") }}
       >

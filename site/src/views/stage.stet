@@ -2,7 +2,7 @@
 import browser
 import ../paint/street { Scene }
 import ../state/game
-import ../state/trial
+import ../state/showing
 import ../words
 import ./easel
 import ./report { Report }
@@ -17,8 +17,8 @@ pub view Stage() {
   live scene = Scene {
     puzzle: game.route.puzzle,
     wheel: game.wheel,
-    playback: trial.playback,
-    outdated: trial.outdated,
+    playback: showing.playback,
+    outdated: showing.outdated,
     shows_chalk: @shows_chalk,
   }
 

@@ -3,7 +3,7 @@ import browser
 import ../paint/bench { paint_bench }
 import ../state/game
 import ../state/hand
-import ../state/trial
+import ../state/showing
 import ../state/zones { Zone }
 import ../words { letter }
 import ./axle { Axle }
@@ -26,9 +26,9 @@ view Bench() {
   live canvas = easel.easel()
 
   task paint {
-    restart on @canvas.resizes, hand.preview, hand.held, trial.lit_jolts
+    restart on @canvas.resizes, hand.preview, hand.held, showing.lit_jolts
 
-    playback = if hand.held is none { trial.playback } else { none }
+    playback = if hand.held is none { showing.playback } else { none }
     if @canvas.fresh_pen() is some(pen) { paint_bench(pen, hand.preview, playback) }
   }
 
