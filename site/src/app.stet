@@ -4,6 +4,8 @@ import widgets/tabs
 import widgets/toasts
 import widgets/tooltips
 import ./state/game
+import ./state/roll_control
+import ./state/showing
 import ./state/sound
 import ./state/speaker { Speaker, WebAudio }
 import ./views/help { Help }
@@ -20,6 +22,9 @@ claim never uses Storage.set except [
   game.count_tip,
   sound.toggle,
 ]
+
+// Every ride is started by the function that checks whether its press may roll.
+claim never uses showing.roll except [roll_control.act]
 
 // Every note goes through the function that checks whether the page is muted.
 claim never uses Speaker.play except [sound.play_note]

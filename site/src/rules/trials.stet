@@ -4,6 +4,9 @@ import ./ride { roll }
 import ./routes { RoadNumber, Route, puzzle_for }
 import ./wheel { Slot }
 
+// A road, and the wheel that's on it.
+pub data Setup { number: RoadNumber, slots: List<Slot> }
+
 pub type Trial {
   pub readonly number: RoadNumber,
   pub readonly slots: List<Slot>,
@@ -29,6 +32,8 @@ pub fn Trial.start(route: Route, slots: [Slot]) -> Trial? {
   ride = roll(try puzzle.wheel(slots).rim(), puzzle.road, puzzle.band)
   Trial { number: route.number, slots, playback: Playback { ride: Frozen.of(ride) } }
 }
+
+pub fn Trial.setup(self) -> Setup { Setup { number: @number, slots: @slots } }
 
 pub fn Trial.moved_to(self, clock: F64) -> Trial {
   claim result.number == @number and result.slots == @slots

@@ -4,7 +4,7 @@ import extra/undo
 import ../rules/progress { Progress }
 import ../rules/routes { RoadNumber }
 import ../rules/tips { Tip, followed }
-import ../rules/trials { Trial }
+import ../rules/trials { Setup, Trial }
 import ../rules/wheel { Slot, Wheel }
 
 live saved = storage.slot("progress", Progress())
@@ -17,6 +17,7 @@ pub live progress = @saved.value
 pub live attempt = @progress.attempt(@number)
 pub live route = routes.route(@number)
 pub live wheel = @route.puzzle.wheel(@attempt.slots)
+pub live setup = Setup { number: @number, slots: @wheel.slots }
 
 type History = undo.History<List<Slot>>
 

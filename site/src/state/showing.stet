@@ -2,26 +2,23 @@
 import ../rules/playback { Playback, steps_per_second }
 import ../rules/trials { Trial }
 import ./game
+import ./roll_control
 import ./sound
 import ./wheelwright
 
 const longest_frame_ms = 250.0
-const rest_at_flag = 500ms
 
 var latest: Trial? = none
 
-// A ride that has only just rolled up to the flag. A press that comes now was meant for Skip.
-var resting: Trial? = none
-
 // A ride is only shown with the wheel and the road that it was made on.
 pub live playback: Playback? = match @latest {
-  some(trial) if trial.number == game.number and trial.slots == game.wheel.slots => trial.playback
+  some(trial) if trial.setup() == game.setup => trial.playback
   else => none
 }
 
 // Once the wheel has been changed, its last trace stays as a reminder.
 pub live outdated: Playback? = match @latest {
-  some(trial) if trial.number == game.number and trial.slots != game.wheel.slots => trial.playback
+  some(trial) if trial.number == game.number and @playback is none => trial.playback
   else => none
 }
 
@@ -30,16 +27,8 @@ pub live is_rolling = @playback is some(shown) and not shown.has_arrived
 pub live has_won = @playback is some(shown) and shown.has_arrived and shown.ride.is_win()
 pub live lit_jolts = @playback?.lit_jolts() else []
 
-live is_resting =
-  @resting is some(trial) and trial.number == game.number and trial.slots == game.wheel.slots
-
-pub live is_ready = not @is_rolling and not @is_resting
-
-pub fn roll_or_skip() {
-  if @is_ready { roll() } else { skip() }
-}
-
-fn roll() {
+// Only roll_control.stet calls this, since it decides which presses roll.
+pub fn roll() {
   fresh = Trial.start(game.route, game.wheel.slots) else return
   sound.wake()
   wheelwright.dismiss()
@@ -71,19 +60,12 @@ action play() {
     shown = @playback else break
     if shown.clock >= shown.end() { return }
     set_clock(shown.clock + steps_per_second * min(now - last_frame, longest_frame_ms) / 1000.0)
-    if not shown.has_arrived and not @is_rolling { rest() }
+    has_just_arrived = not shown.has_arrived and not @is_rolling
+    if has_just_arrived and @latest is some(trial) { roll_control.rest(trial.setup()) }
     last_frame = now
   }
 
   cut_short()
-}
-
-action rest() {
-  restart if running
-
-  @resting = copy @latest
-  await sleep(rest_at_flag)
-  @resting = none
 }
 
 // Undo can bring a ride back, and it mustn't come back frozen in the middle. So one that had

@@ -21,13 +21,15 @@ task forget {
 pub fn ask() {
   // Asking changes no wheel, and doesn't roll it.
   claim never uses Progress.keep_wheel
-  claim never uses showing.roll_or_skip
+  claim never uses showing.roll
+  claim never uses showing.skip
 
   if @can_ask and game.count_tip() { @latest = Advice(game.route, game.wheel.slots) }
 }
 
 pub fn follow() {
-  claim never uses showing.roll_or_skip
+  claim never uses showing.roll
+  claim never uses showing.skip
 
   if @tip is some(tip) { game.follow(tip) }
 }

@@ -2,7 +2,7 @@
 import widgets/dialog
 import widgets/shortcuts { Command }
 import ../state/game
-import ../state/showing
+import ../state/roll_control
 import ./tip
 
 pub type Shortcut = roll | ask | undo | redo
@@ -16,8 +16,7 @@ pub live commands = [
 
 pub fn run(shortcut: Shortcut, event: KeyEvent) {
   match shortcut {
-    // A key that's held would roll and skip by turns, and each of those rides would count.
-    :roll => if not event.repeat { showing.roll_or_skip() }
+    :roll => roll_control.press_shortcut(event)
     :ask => if not event.repeat { tip.ask() }
     :undo => game.undo_step()
     :redo => game.redo_step()

@@ -1,6 +1,7 @@
 // The Roll button, and what came of the ride.
 import icons { Icon }
 import ../state/game
+import ../state/roll_control
 import ../state/showing
 import ../words
 import ./roads { NextRoad }
@@ -29,32 +30,13 @@ pub view Report() {
 }
 
 view RollButton() {
-  // A click comes when its press ends, and by then Skip may have turned into Roll. So each press
-  // notes whether it began too soon to roll.
-  var is_pointer_early = false
-  var is_key_early = false
-
-  fn click(event: PointerEvent) {
-    is_early = if event.click_count == 0 {
-      replace(edit @is_key_early, false)
-    } else {
-      replace(edit @is_pointer_early, false)
-    }
-
-    // The second half of a double click would land on Skip, and the ride would never be seen.
-    if event.click_count > 1 { return }
-    if is_early { showing.skip() } else { showing.roll_or_skip() }
-  }
-
   <button
     class="roll primary"
     disabled={game.wheel.gap() > 0}
-    on.pointerdown={@is_pointer_early = not showing.is_ready}
-    on.keydown={
-      if event.key is " " | "Enter" and not event.repeat { @is_key_early = not showing.is_ready }
-    }
-    on.blur={@is_key_early = false}
-    on.click={click(event)}
+    on.pointerdown={roll_control.begin(:pointer)}
+    on.keydown={roll_control.press_key(event)}
+    on.blur={roll_control.forget(:key)}
+    on.click={roll_control.click(event)}
   >
     if showing.is_rolling {
       <Icon name={icons.skip_forward}/>
