@@ -1,5 +1,5 @@
 import test_tabs { css, open_tab, role, wait }
-import ./playing { add, order, roll, verdict }
+import ./helpers/playing { add, order, roll, verdict }
 
 with test_tabs
 

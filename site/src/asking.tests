@@ -1,7 +1,7 @@
 import test_tabs { BoundingBox, BrowserTab, css, open_tab, role, wait }
-import ./playing {
-  build, open_on_road, open_saved, order, roll, saved_attempt, saved_wheel, verdict,
-}
+import ./helpers/opening { open_and_build, open_build_and_roll, open_on_road, open_saved }
+import ./helpers/playing { build, order, roll, verdict }
+import ./helpers/saves { saved_attempt, saved_wheel }
 
 with test_tabs
 
@@ -13,12 +13,6 @@ fn ticks(tab: BrowserTab) -> Text { tab.texts(css(".axle li:has(.tick) .name b")
 fn score(tab: BrowserTab) -> Text { tab.texts(css(".score")).join("") }
 fn blamed(tab: BrowserTab) -> Text { tab.texts(css(".axle .blamed b")).join("") }
 
-fn open_with(road: Int, wheel: Str) -> BrowserTab {
-  tab = open_on_road(road)
-  build(tab, wheel)
-  tab
-}
-
 test "a tip ticks the good run, and changes nothing" {
   (road, wheel, said, ticked) = each(
     (8, "G D A F H B E' L", "Flip F.", "GDA"),
@@ -28,7 +22,7 @@ test "a tip ticks the good run, and changes nothing" {
     (10, "H' C' D B' I' K J A", sound, "HCDBIKJA"),
   )
 
-  tab = open_with(road, wheel)
+  tab = open_and_build(road, wheel)
   (cards, before) = (order(tab), verdict(tab))
   expect (tip(tab), ticks(tab)) == ("", "")
   tab.click(ask)
@@ -38,8 +32,7 @@ test "a tip ticks the good run, and changes nothing" {
 }
 
 test "a ticked card shows no blame, and the others keep theirs" {
-  tab = open_with(2, "D B A' C")
-  roll(tab)
+  tab = open_build_and_roll(2, "D B A' C")
   expect blamed(tab) == "DBAC"
   tab.click(ask)
   expect (ticks(tab), blamed(tab)) == ("D", "BAC")
@@ -49,7 +42,7 @@ type Event = roll | instant_roll | reload | other_road | flip | clear | other_ta
 
 test "a tip goes at a roll, a reload or a change of road or wheel, and doesn't come back" {
   set_time_limit(2m)
-  tab = open_with(2, "D A' E C")
+  tab = open_and_build(2, "D A' E C")
   tab.press("w")
   expect (tip(tab), ticks(tab)) == ("Put E after D.", "D")
   match each(Event.all) {
@@ -80,7 +73,7 @@ fn remove_and_put_back(tab: BrowserTab) {
 }
 
 test "a tip stays through whatever leaves its wheel alone" {
-  (tab, other) = (open_with(2, "D A' E C"), open_tab("/"))
+  (tab, other) = (open_and_build(2, "D A' E C"), open_tab("/"))
   roll(tab)
   tab.click(ask)
   tab.type("Replay", "100")
@@ -93,7 +86,7 @@ test "a tip stays through whatever leaves its wheel alone" {
 }
 
 test "nobody can ask while the cart rolls, nor by a key that's been held since then" {
-  tab = open_with(2, "D A' E C")
+  tab = open_and_build(2, "D A' E C")
   tab.set_frame_rate(4)
   tab.click("Roll")
   tab.key_down("w")
@@ -121,7 +114,7 @@ test "Do it makes just that change, doesn't roll, and is one undo step" {
     (5, "D G E B F A'", "A' D G E B F"),
   )
 
-  tab = open_with(road, before)
+  tab = open_and_build(road, before)
   tab.click(ask)
   tab.click("Do it")
   expect saved_wheel(tab, road) == after and order(tab) == after.replace("'", "").replace(" ", "")
@@ -131,7 +124,7 @@ test "Do it makes just that change, doesn't roll, and is one undo step" {
 }
 
 test "the tips lead to a true wheel that isn't the one that the road was derived from" {
-  tab = open_with(1, "A C E F")
+  tab = open_and_build(1, "A C E F")
   for (said, wheel) in [
     ("Put B first, and flip it.", "B' C E F"),
     ("Put D after B.", "B' D C E F"),
@@ -147,7 +140,7 @@ test "the tips lead to a true wheel that isn't the one that the road was derived
 }
 
 test "a tab that missed another's wheel doesn't do its tip to that wheel" {
-  tab = open_with(2, "D A' E C")
+  tab = open_and_build(2, "D A' E C")
   tab.click(ask)
   tab.store(:local, "progress", `{"attempts":[[2,{"slots":[{"id":1}]}]]}`, is_heard: false)
   tab.click("Do it")
@@ -176,8 +169,7 @@ fn hold(tab: BrowserTab, key: Str) {
 
 test "one tip mends a wheel with one wrong wedge, and a tip after the win is free" {
   set_time_limit(2m)
-  tab = open_with(8, "J' D A F' H B E' L")
-  roll(tab)
+  tab = open_build_and_roll(8, "J' D A F' H B E' L")
   tab.click(ask)
   expect (tip(tab), ticks(tab), saved_wheel(tab, 8)) == ("Put G first.", "", "J' D A F' H B E' L")
   tab.click("Do it")
@@ -207,7 +199,7 @@ test "tips build a whole wheel from a bare axle, and their count outlasts a relo
 
 test "a tip that isn't followed counts once, and neither Undo nor Clear takes it back" {
   set_time_limit(2m)
-  tab = open_with(2, "D A' E C")
+  tab = open_and_build(2, "D A' E C")
   for _ in 0..2 { tab.press("w") }
   expect (tip(tab), ticks(tab)) == ("Put E after D.", "D")
   for road in ["Road 1", "Road 2"] { tab.click(road) }
@@ -229,7 +221,7 @@ test "a save from before the wheelwright opens with no tips counted" {
 
 test "tabs that ask at once each count, and one's Do it clears the others' tips" {
   set_time_limit(2m)
-  tabs = [open_with(2, "D E A'"), open_tab("/"), open_tab("/")]
+  tabs = [open_and_build(2, "D E A'"), open_tab("/"), open_tab("/")]
   for tab in tabs { tab.press("w") }
   expect tabs.all(tab => tip(tab) == "Put C after A.")
   tabs[1].click("Do it")
@@ -250,7 +242,7 @@ test "a tab that missed another's wheel gives no tip, and one that missed a win 
 }
 
 test "tips are given and counted while storage is full" {
-  tab = open_with(2, "D E")
+  tab = open_and_build(2, "D E")
   tab.set_storage_full(true)
   for _ in 0..2 {
     tab.press("w")
@@ -270,7 +262,7 @@ test "a double click on either button acts once, whatever comes under the pointe
     (1280, "D G E B F A'", "A' D G E B F"),
   )
 
-  tab = open_with(5, before)
+  tab = open_and_build(5, before)
   tab.resize(width, 800)
   roll(tab)
   for at, across in [0.1, 0.3, 0.5, 0.7, 0.9] {
@@ -285,7 +277,7 @@ test "a double click on either button acts once, whatever comes under the pointe
 }
 
 test "that holds when asking scrolls a card under the pointer" {
-  tab = open_with(5, "D G E B F A'")
+  tab = open_and_build(5, "D G E B F A'")
   tab.resize(390, 810)
   tab.point_at(ask, 60.0, 3.0)
   button = tab.bounding_box(ask)
@@ -303,7 +295,7 @@ fn double_click_at(tab: BrowserTab, button: Str, across: F64) {
 
 test "on a phone, asking brings the tip, Do it and all the cards onto the screen" {
   set_time_limit(2m)
-  tab = open_with(8, "L J' D A F' H B E'")
+  tab = open_and_build(8, "L J' D A F' H B E'")
   tab.resize(390, 800)
   roll(tab)
   if each(false, true) { tab.press("w") } else { tab.click(ask) }
@@ -314,7 +306,7 @@ test "on a phone, asking brings the tip, Do it and all the cards onto the screen
 }
 
 test "in a wide window, the longest tip moves nothing, and the pile stays on the screen" {
-  tab = open_with(5, "D G E B F A'")
+  tab = open_and_build(5, "D G E B F A'")
   tab.resize(each(1200, 1280), 800)
   roll(tab)
   (button, pile) = (tab.bounding_box(ask), tab.bounding_box(css(".pile")))

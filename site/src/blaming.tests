@@ -1,10 +1,11 @@
-import test_tabs { BrowserTab, css, open_tab }
+import test_tabs { css }
+import ./helpers/opening { open_build_and_roll, open_on_road }
+import ./helpers/playing { bench_color, build, ramps_color, roll, street_color, verdict }
 import ./paint/camera { Camera }
 import ./paint/colors
 import ./paint/shapes { around }
 import ./paint/trace { axle_now }
 import ./paint/wheels { letter_disc }
-import ./playing { add, bench_color, build, open_on_road, ramps_color, roll, street_color, verdict }
 import ./rules/routes { route }
 import ./rules/samples { letters_of, slots_of }
 import ./rules/trials { Trial }
@@ -13,16 +14,10 @@ with test_tabs
 
 // Both halves of the second side are the wrong way round, so they make a point where the road has
 // a crown. The other three sides are right.
-fn ride_with_a_point() -> BrowserTab {
-  tab = open_tab("/")
-  add(tab, "CBDEF")
-  tab.click("Flip D")
-  roll(tab)
-  tab
-}
+const pointed = "C B D' E F"
 
 test "a point on a crown makes one bump in a turn, and only its wedges are blamed" {
-  tab = ride_with_a_point()
+  tab = open_build_and_roll(1, pointed)
 
   // The point's longest radius is 614.7 mm, and the crown is 438 mm down.
   expect verdict(tab)
@@ -34,7 +29,7 @@ test "a point on a crown makes one bump in a turn, and only its wedges are blame
 }
 
 test "picking a jolt takes the cart there, and explains it" {
-  tab = ride_with_a_point()
+  tab = open_build_and_roll(1, pointed)
   tab.click("Jolt 1, a bump of 177 mm")
   expect tab.has_text(css("#verdict"), "on wedges B and D, props the cart up.")
 
@@ -48,7 +43,7 @@ test "picking a jolt takes the cart there, and explains it" {
 }
 
 test "the slider moves the cart, and keeps the whole trace" {
-  tab = ride_with_a_point()
+  tab = open_build_and_roll(1, pointed)
   tab.type("Replay", "45")
   expect street_color(tab, 381.0, 390.0) == colors.of_wedge(2)
   expect street_color(tab, 5800.0, 0.0) == colors.level
@@ -57,7 +52,7 @@ test "the slider moves the cart, and keeps the whole trace" {
 }
 
 test "the blame goes when the wheel changes, and comes back with Undo" {
-  tab = ride_with_a_point()
+  tab = open_build_and_roll(1, pointed)
   tab.click("Flip C")
   expect tab.count(css(".jolts button")) == 0 and tab.count(css(".blamed")) == 0
   expect bench_color(tab, 135.0, 610.0) != colors.bump
@@ -65,14 +60,11 @@ test "the blame goes when the wheel changes, and comes back with Undo" {
   expect tab.count(css(".jolts button")) == 1
 }
 
-test "a wedge that's too short is blamed in blue for a drop" {
-  tab = open_tab("/")
-  tab.click("Road 2")
+// On the second road, B is a spare whose radius is 510 mm, in the place of one whose radius is 640.
+const with_a_short_wedge = "D B A' C"
 
-  // B is a spare whose radius is 510 mm, in the place of one whose radius is 640.
-  add(tab, "DBAC")
-  tab.click("Flip A")
-  roll(tab)
+test "a wedge that's too short is blamed in blue for a drop" {
+  tab = open_build_and_roll(2, with_a_short_wedge)
   tab.type("Replay", "145")
 
   // The wheel tips over D's last degree, 109, which slips back up the ramp to a depth of 627 mm.
@@ -83,15 +75,8 @@ test "a wedge that's too short is blamed in blue for a drop" {
   expect bench_color(tab, 140.0, 510.0) == colors.drop
 }
 
-fn ride_with_a_short_wedge() -> BrowserTab {
-  tab = open_on_road(2)
-  build(tab, "D B A' C")
-  roll(tab)
-  tab
-}
-
 test "the lit rim is the stretch that's named, and no more of its wedge" {
-  tab = ride_with_a_short_wedge()
+  tab = open_build_and_roll(2, with_a_short_wedge)
   tab.click("Jolt 1, a drop of 112 mm")
   expect verdict(tab) == "Jolt 1: the rim from 130° to 164°, on wedge B, falls short of the road."
   for degrees in 130..=164 by 2 { expect bench_color(tab, F64(degrees), 510.0) == colors.drop }
@@ -103,7 +88,7 @@ test "the lit rim is the stretch that's named, and no more of its wedge" {
 }
 
 test "drops are traced in blue below the band, and bumps in red above it" {
-  tab = ride_with_a_short_wedge()
+  tab = open_build_and_roll(2, with_a_short_wedge)
   expect tab.texts(css(".jolts button b")) == ["1 ▼", "2 ▼"]
 
   // The second jolt is worst 1,893 mm along, and the third 3,875 mm along.

@@ -1,6 +1,6 @@
 import test_tabs { css, open_tab }
+import ./helpers/playing { add, bench_color, fullness, order }
 import ./paint/colors
-import ./playing { add, bench_color, fullness, order }
 
 with test_tabs
 

@@ -1,10 +1,9 @@
 import random
 import test_tabs { BrowserTab, css, open_tab, wait }
+import ./helpers/opening { open_and_build, open_on_road, open_saved_wheel }
+import ./helpers/playing { add, bench_color, on_bench, order, point_at_bench }
+import ./helpers/saves { saved_wheel }
 import ./paint/colors
-import ./playing {
-  add, bench_color, build, on_bench, open_on_road, open_on_wheel, order, point_at_bench,
-  saved_wheel,
-}
 import ./rules/routes { route }
 import ./words { letter }
 
@@ -27,7 +26,7 @@ test "a drag that begins on no wedge flips none, and a click where it ended does
     (1, "A C E F", (135.0, 520.0), (135.0, 380.0), "A C' E F"),
   )
 
-  tab = open_on_wheel(road, wheel)
+  tab = open_saved_wheel(road, wheel)
   point_at_bench(tab, from.0, radius: from.1)
   tab.pointer_down()
   point_at_bench(tab, to.0, radius: to.1)
@@ -69,13 +68,13 @@ test "wedges can be dragged from the pile, and back to it" {
 }
 
 test "a wedge from the pile goes last, even if it's dropped on the first card" {
-  tab = open_on_wheel(5, "A' D")
+  tab = open_saved_wheel(5, "A' D")
   tab.drag("Add G", css(".axle li:first-child"))
   expect saved_wheel(tab, 5) == "A' D G"
 }
 
 test "a wedge from the big wheel that's let go on a card stays where it was, with no undo step" {
-  tab = open_on_wheel(5, "A' D G E B F")
+  tab = open_saved_wheel(5, "A' D G E B F")
   hold_and_turn(tab, [90.0, 170.0, 250.0])
   tab.point_at(css(".axle li:last-child"), 30.0, 70.0)
   expect tab.count(css(".held")) == 1
@@ -84,7 +83,7 @@ test "a wedge from the big wheel that's let go on a card stays where it was, wit
 }
 
 test "a wedge from the pile that's too wide is refused at its drop, with no undo step" {
-  tab = open_on_wheel(1, "A B C E")
+  tab = open_saved_wheel(1, "A B C E")
   tab.hover("Add F")
   tab.pointer_down()
   point_at_bench(tab, 100.0)
@@ -94,7 +93,7 @@ test "a wedge from the pile that's too wide is refused at its drop, with no undo
 }
 
 test "a swipe that begins on a wedge of the big wheel drags it, and doesn't scroll" {
-  tab = open_on_wheel(5, "A' D G E B F", has_touch: true)
+  tab = open_saved_wheel(5, "A' D G E B F", has_touch: true)
   tab.resize(390, 844)
   (x, y) = on_bench(tab, 90.0, 300.0)
   tab.finger_down(css("#bench"), x, y)
@@ -231,7 +230,7 @@ test "a click on the pile that wobbles still adds its wedge" {
 
 test "a wedge's empty place in the pile can't be dragged or held, wherever that ends" {
   set_time_limit(2m)
-  tab = open_on_wheel(1, "A C E")
+  tab = open_saved_wheel(1, "A C E")
   for (target, x, y) in [("#street", 50.0, 50.0), ("#bench", 100.0, 100.0), (".pile", 40.0, 60.0)] {
     tab.point_at(css(".pile"), 20.0, 20.0)
     tab.pointer_down()
@@ -247,11 +246,7 @@ test "a wedge's empty place in the pile can't be dragged or held, wherever that 
 }
 
 // D covers 0° to 110°, E to 180°, A to 240° and C to 360°.
-fn open_ramps() -> BrowserTab {
-  tab = open_on_road(2)
-  build(tab, "D E A' C'")
-  tab
-}
+const ramps = "D E A' C'"
 
 // Presses at the first angle, and moves through the others without letting go.
 fn hold_and_turn(tab: BrowserTab, angles: [F64]) {
@@ -281,7 +276,7 @@ fn drag_round(tab: BrowserTab, from: F64, to: F64, leaves_dial: Bool, is_by_fing
 test "a nudge near a wedge's edge leaves the wheel as it was, with no undo step" {
   set_time_limit(2m)
   (from, to) = each((250.0, 258.0), (105.0, 97.0), (350.0, 10.0))
-  tab = open_ramps()
+  tab = open_and_build(2, ramps)
   tab.reload()
   saved = tab.stored(:local, "progress")
   hold_and_turn(tab, [from, to])
@@ -294,7 +289,7 @@ test "a nudge near a wedge's edge leaves the wheel as it was, with no undo step"
 test "a wedge that's dragged its neighbor's width passes it, wherever it was grabbed" {
   set_time_limit(2m)
   from = each(10.0, 100.0)
-  tab = open_ramps()
+  tab = open_and_build(2, ramps)
   saved = tab.stored(:local, "progress")
   hold_and_turn(tab, [from, from + 70.0])
   expect order(tab) == "DEAC"
@@ -307,14 +302,14 @@ test "a wedge that's dragged its neighbor's width passes it, wherever it was gra
 }
 
 test "the last wedge comes first once its middle is well past the arrow" {
-  tab = open_ramps()
+  tab = open_and_build(2, ramps)
   hold_and_turn(tab, [245.0, 355.0])
   tab.pointer_up()
   expect order(tab) == "CDEA"
 }
 
 test "a wedge that leaves the dial and comes back is still held by the same point" {
-  tab = open_ramps()
+  tab = open_and_build(2, ramps)
   hold_and_turn(tab, [250.0])
   tab.point_at(css(".pile"), 200.0, 50.0)
   expect bench_color(tab, 300.0, 340.0) != colors.of_wedge(2)
@@ -327,7 +322,7 @@ test "a wedge that leaves the dial and comes back is still held by the same poin
 test "a wedge that's dragged just half way past its neighbor keeps its place, by mouse or finger" {
   set_time_limit(2m)
   is_by_finger = each(false, true)
-  tab = open_ramps()
+  tab = open_and_build(2, ramps)
   for (from, to, expected) in [(10.0, 45.0, "DEAC"), (250.0, 220.0, "DEAC"), (10.0, 46.0, "EDAC")] {
     drag_round(tab, from, to, false, is_by_finger)
     expect order(tab) == expected
@@ -335,7 +330,7 @@ test "a wedge that's dragged just half way past its neighbor keeps its place, by
 }
 
 test "a second finger doesn't shift the first one's hold" {
-  tab = open_ramps()
+  tab = open_and_build(2, ramps)
   (bench, other) = (css("#bench"), on_bench(tab, 350.0, 300.0))
   (from, to) = (on_bench(tab, 250.0, 300.0), on_bench(tab, 258.0, 300.0))
   tab.finger_down(bench, from.0, from.1)

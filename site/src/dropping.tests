@@ -1,7 +1,9 @@
 // What a card does depends on where it's let go.
 import random
 import test_tabs { BoundingBox, BrowserTab, css, wait }
-import ./playing { fullness, open_on_wheel, order, saved_wheel }
+import ./helpers/opening { open_saved_wheel }
+import ./helpers/playing { fullness, order }
+import ./helpers/saves { saved_wheel }
 
 with test_tabs
 
@@ -18,7 +20,7 @@ fn drop_d_on(tab: BrowserTab, target: Str, x: F64, y: F64) {
 
 test "a card that's let go on any place in the pile removes its wedge, in one undo step" {
   set_time_limit(2m)
-  tab = open_on_wheel(5, whole)
+  tab = open_saved_wheel(5, whole)
   pile = tab.bounding_box(css(".pile"))
   for place in tab.bounding_boxes(css(".pile button")) {
     drop_d_on(tab, css(".pile"), place.x + 30.0 - pile.x, 50.0)
@@ -29,7 +31,7 @@ test "a card that's let go on any place in the pile removes its wedge, in one un
 }
 
 test "the only card can be dropped on the pile, where its wedge lies unflipped" {
-  tab = open_on_wheel(1, "B'")
+  tab = open_saved_wheel(1, "B'")
   tab.point_at(css(".axle li"), 20.0, 70.0)
   tab.pointer_down()
   tab.point_at(css(".pile"), 300.0, 50.0)
@@ -44,7 +46,7 @@ test "the only card can be dropped on the pile, where its wedge lies unflipped" 
 }
 
 test "a card that's let go on the street or the big wheel changes nothing" {
-  tab = open_on_wheel(5, whole)
+  tab = open_saved_wheel(5, whole)
   for (target, x) in [("#street", 800.0), ("#bench", 180.0)] {
     drop_d_on(tab, css(target), x, 150.0)
     expect saved_wheel(tab, 5) == whole and tab.is_disabled("Undo")
@@ -53,7 +55,7 @@ test "a card that's let go on the street or the big wheel changes nothing" {
 }
 
 test "a card that's let go just after the last one goes last" {
-  tab = open_on_wheel(5, whole)
+  tab = open_saved_wheel(5, whole)
   (row, last) = (tab.bounding_box(css(".axle ul")), tab.bounding_box(css(".axle li:last-child")))
   drop_d_on(tab, css(".axle ul"), last.x + last.width + 10.0 - row.x, 70.0)
   expect saved_wheel(tab, 5) == "A' G E B F D" and tab.has_text(css(".axle"), "Dropped wedge D")
@@ -90,7 +92,7 @@ test "wherever a card is let go, it's removed over the pile, moved near the card
   set_time_limit(2m)
   (width, is_by_finger) = each((1280, false), (390, true))
   var rng = random.new(width)
-  tab = open_on_wheel(5, whole)
+  tab = open_saved_wheel(5, whole)
 
   // The whole page is in this window, so no drag scrolls it.
   tab.resize(width, 1500)
@@ -125,7 +127,7 @@ test "wherever a card is let go, it's removed over the pile, moved near the card
 }
 
 test "a card's drag that's called off over the pile removes nothing" {
-  tab = open_on_wheel(5, whole)
+  tab = open_saved_wheel(5, whole)
   tab.finger_down(css(d_card), 20.0, 70.0)
   wait(1s)
   tab.finger_move(css(".pile"), 300.0, 50.0)
@@ -140,7 +142,7 @@ test "a card's drag that's called off over the pile removes nothing" {
 }
 
 test "only the finger that holds a card lets it go" {
-  tab = open_on_wheel(5, whole)
+  tab = open_saved_wheel(5, whole)
   tab.finger_down(css(d_card), 20.0, 70.0)
   wait(1s)
   tab.finger_move(css(".axle ul"), 620.0, 70.0)
@@ -152,7 +154,7 @@ test "only the finger that holds a card lets it go" {
 }
 
 test "the keys and taps still move a card, and a card that a tap has lifted isn't dropped on the pile" {
-  tab = open_on_wheel(5, whole)
+  tab = open_saved_wheel(5, whole)
   drop_d_on(tab, css("#street"), 800.0, 150.0)
   tab.press_in("Move wedge D", "space")
   for key in ["right", "space"] { tab.press(key) }

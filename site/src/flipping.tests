@@ -1,6 +1,8 @@
 // A click on the big wheel flips the wedge that was pressed, and no other.
 import test_tabs { css }
-import ./playing { on_bench, open_on_wheel, point_at_bench, saved_wheel }
+import ./helpers/opening { open_saved_wheel }
+import ./helpers/playing { on_bench, point_at_bench }
+import ./helpers/saves { saved_wheel }
 
 with test_tabs
 
@@ -10,7 +12,7 @@ const wheel = "A C E"
 
 test "a click that slips over an edge flips the wedge that was pressed, if there was one" {
   set_time_limit(2m)
-  tab = open_on_wheel(1, wheel)
+  tab = open_saved_wheel(1, wheel)
 
   // Each pair is two pixels apart, which is too little for a drag.
   for (one, other) in [
@@ -32,7 +34,7 @@ test "a click that slips over an edge flips the wedge that was pressed, if there
 
 test "a press on no wedge changes nothing, wherever it ends and whatever was pressed before" {
   set_time_limit(2m)
-  tab = open_on_wheel(1, wheel)
+  tab = open_saved_wheel(1, wheel)
   misses = [(45.0, 700.0), (135.0, 520.0), (315.0, 300.0), (45.0, 1000.0)]
   hits = [(45.0, 300.0), (135.0, 300.0), (225.0, 300.0)]
   (x, y) = on_bench(tab, 45.0, 300.0)
@@ -55,7 +57,7 @@ test "a wedge that comes under a pointer that's already down isn't flipped" {
   (button, degrees, expected) =
     each(("Remove A", 45.0, "A C' E"), ("Remove A", 225.0, wheel), ("Add F", 315.0, wheel))
 
-  tab = open_on_wheel(1, wheel)
+  tab = open_saved_wheel(1, wheel)
   tab.click(button)
   point_at_bench(tab, degrees)
   tab.pointer_down()

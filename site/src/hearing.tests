@@ -1,5 +1,6 @@
 import test_tabs { BrowserTab, css, open_tab, wait }
-import ./playing { build, open_on_road, roll }
+import ./helpers/opening { open_and_build }
+import ./helpers/playing { build, roll }
 import ./state/speaker { Speaker }
 
 with test_tabs, Speaker = FakeSpeaker {}
@@ -66,8 +67,7 @@ test "every jolt thuds once, listed or not, and whichever wedge the wheel starts
     ("D A' E C", 2, 4),
   )
 
-  tab = open_on_road(2)
-  build(tab, wheel)
+  tab = open_and_build(2, wheel)
   tab.set_frame_rate(10)
   tab.click("Roll")
   wait(7s)

@@ -1,11 +1,12 @@
 // Only the first turn's jolts are listed.
 import test_tabs { BrowserTab, css }
+import ./helpers/opening { open_and_build, open_build_and_roll, open_on_road }
+import ./helpers/playing { bench_color, hex, ramps_color, roll, verdict }
 import ./paint/bench { numbers_on_bench }
 import ./paint/camera { Camera }
 import ./paint/colors
 import ./paint/shapes { Point, around, axle_point, point }
 import ./paint/trace { axle_now, numbers_on_street }
-import ./playing { bench_color, build, hex, open_on_road, ramps_color, roll, verdict }
 import ./rules/routes { route }
 import ./rules/samples { slots_of }
 import ./rules/trials { Trial }
@@ -15,25 +16,18 @@ with test_tabs
 const pick_one = "off level. Pick one to see its cause."
 const none_listed = "0 jolts in the first turn, but the axle leaves the band later."
 
-fn ride(road: Int, wheel: Str) -> BrowserTab {
-  tab = open_on_road(road)
-  build(tab, wheel)
-  roll(tab)
-  tab
-}
-
 fn buttons(tab: BrowserTab) -> List<Text> { tab.texts(css(".jolts button")) }
 fn pressed(tab: BrowserTab) -> List<Text> { tab.texts(css(".jolts [aria-pressed=true]")) }
 
 test "a wheel that jolts 13 times on its way to the flag lists its first turn's 7" {
-  tab = ride(5, "D G E B F A'")
+  tab = open_build_and_roll(5, "D G E B F A'")
   expect verdict(tab) == "7 jolts in the first turn, up to 256 mm {pick_one}"
   expect buttons(tab).join(", ")
     == "1 ▲ 256 mm, 2 ▼ 89 mm, 3 ▲ 172 mm, 4 ▼ 40 mm, 5 ▲ 90 mm, 6 ▼ 34 mm, 7 ▲ 256 mm"
 }
 
 test "a jolt that runs on past 360° keeps its button, and the next is a later jolt" {
-  tab = ride(5, "D G E B F A'")
+  tab = open_build_and_roll(5, "D G E B F A'")
   for step in ["307", "380", "408"] {
     tab.type("Replay", step)
     expect pressed(tab) == ["7 ▲ 256 mm"]
@@ -49,7 +43,7 @@ test "a jolt that runs on past 360° keeps its button, and the next is a later j
 }
 
 test "one wrong flip reads as one jolt" {
-  tab = ride(8, "G D A F H B E' L")
+  tab = open_build_and_roll(8, "G D A F H B E' L")
   expect verdict(tab) == "1 jolt in the first turn, up to 234 mm {pick_one}"
   expect buttons(tab) == ["1 ▲ 234 mm"]
   tab.click(css(".jolts button"))
@@ -57,11 +51,11 @@ test "one wrong flip reads as one jolt" {
 }
 
 test "two wedges that are swapped read as a drop and a bump" {
-  expect buttons(ride(2, "D A' E C")) == ["1 ▼ 83 mm", "2 ▲ 258 mm"]
+  expect buttons(open_build_and_roll(2, "D A' E C")) == ["1 ▼ 83 mm", "2 ▲ 258 mm"]
 }
 
 test "both turns' jolts are traced, and only the first turn's are numbered" {
-  tab = ride(2, "D A' E C")
+  tab = open_build_and_roll(2, "D A' E C")
 
   // Each turn is 3,057 mm long. The second points are on the badges, beside the numbers.
   for (start, is_numbered) in [(0.0, true), (3057.0, false)] {
@@ -74,7 +68,8 @@ test "both turns' jolts are traced, and only the first turn's are numbered" {
 
 test "the street and the big wheel each show the numbers 1 to 7 once" {
   set_time_limit(2m)
-  (tab, slots, puzzle) = (ride(5, "D G E B F A'"), slots_of("D G E B F A'"), route(5).puzzle)
+  (tab, slots, puzzle) =
+    (open_build_and_roll(5, "D G E B F A'"), slots_of("D G E B F A'"), route(5).puzzle)
   tab.resize(1280, 800, pixel_ratio: 3.0)
   trial = Trial.start(route(5), slots) else panic("the wheel is whole")
   ended = trial.playback.moved_to(trial.playback.end())
@@ -104,7 +99,7 @@ fn color_through(tab: BrowserTab, camera: Camera, spot: Point) -> Text {
 }
 
 test "mending the one jolt wins, and leaves no buttons" {
-  tab = ride(1, "F' C E D B")
+  tab = open_build_and_roll(1, "F' C E D B")
   expect verdict(tab) == "1 jolt in the first turn, up to 177 mm {pick_one}"
   expect not tab.is_visible("Show me")
   tab.click("Flip D")
@@ -116,13 +111,13 @@ test "mending the one jolt wins, and leaves no buttons" {
 
 test "the summary's size is the largest button's, though a later jolt is larger" {
   // The second turn has a drop of 159 mm.
-  tab = ride(2, "D B A' C")
+  tab = open_build_and_roll(2, "D B A' C")
   expect verdict(tab) == "2 jolts in the first turn, up to 112 mm {pick_one}"
   expect buttons(tab) == ["1 ▼ 112 mm", "2 ▼ 80 mm"]
 }
 
 test "a wheel that only jolts in its second turn loses, and says where to look" {
-  tab = ride(49, "F' I' E' B' J' A D H")
+  tab = open_build_and_roll(49, "F' I' E' B' J' A D H")
   expect verdict(tab) == none_listed
   expect tab.count(css(".jolts, .win, .score")) == 0 and not tab.is_visible("Next road")
   expect tab.texts(css(".axle .name.blamed b")) == ["F", "B", "J", "D"]
@@ -133,7 +128,7 @@ test "a wheel that only jolts in its second turn loses, and says where to look" 
 }
 
 test "past the flag, every later jolt's rim is lit, on the big wheel and on the cart" {
-  (tab, slots) = (ride(49, "F' I' E' B' J' A D H"), slots_of("F' I' E' B' J' A D H"))
+  (tab, slots) = (open_build_and_roll(49, "F' I' E' B' J' A D H"), slots_of("F' I' E' B' J' A D H"))
   tab.resize(1280, 800, pixel_ratio: 3.0)
   trial = Trial.start(route(49), slots) else panic("the wheel is whole")
   rim = route(49).puzzle.wheel(slots).rim() else panic("the wheel is whole")
@@ -148,8 +143,7 @@ test "past the flag, every later jolt's rim is lit, on the big wheel and on the 
 }
 
 test "Show me finds a jolt that's one step long, and comes and goes with its result" {
-  tab = open_on_road(10)
-  build(tab, "C H D B' I' K J A")
+  tab = open_and_build(10, "C H D B' I' K J A")
   tab.click("Roll")
   expect not tab.is_visible("Show me")
   tab.click("Skip")
@@ -164,7 +158,7 @@ test "Show me finds a jolt that's one step long, and comes and goes with its res
 }
 
 test "the keyboard goes from Skip to Show me, which lights only that jolt's card" {
-  tab = ride(160, "E C D H' I G")
+  tab = open_build_and_roll(160, "E C D H' I G")
   expect tab.is_visible("Open Road, mile 152")
   tab.press("tab")
   expect tab.is_focused("Show me")
@@ -175,7 +169,7 @@ test "the keyboard goes from Skip to Show me, which lights only that jolt's card
 }
 
 test "a later jolt's rim and cards are lit when Replay stops in it, but it has no number" {
-  tab = ride(1, "C B D' E F")
+  tab = open_build_and_roll(1, "C B D' E F")
 
   // This is on the number's badge, which is 95 mm beyond the point.
   tab.type("Replay", "135")

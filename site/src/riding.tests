@@ -1,6 +1,6 @@
 import test_tabs { BrowserTab, css, open_tab, wait }
+import ./helpers/playing { add, build, build_square, roll, street_color, verdict }
 import ./paint/colors
-import ./playing { add, build, build_square, roll, street_color, verdict }
 
 with test_tabs
 

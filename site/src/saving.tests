@@ -1,5 +1,6 @@
 import test_tabs { css, open_blank_tab, open_tab, role, wait }
-import ./playing { add, build, build_square, open_saved, order, roll, verdict }
+import ./helpers/opening { open_saved }
+import ./helpers/playing { add, build, build_square, order, roll, verdict }
 import ./rules/samples { slots_of }
 
 with test_tabs
@@ -60,7 +61,7 @@ test "a ride and its undo steps don't follow the player to another road" {
 }
 
 // This spells out the text that players already have in their browsers.
-fn saved_attempt(road: Int, wheel: Str) -> Text {
+fn hand_written_attempt(road: Int, wheel: Str) -> Text {
   slots = slots_of(wheel).map(slot => "\{\"id\":{slot.id},\"is_flipped\":{slot.is_flipped}}")
   "[{road},\{\"slots\":[{slots.join(",")}],\"rolls\":2,\"is_won\":false}]"
 }
@@ -72,7 +73,7 @@ test "a winning wheel that was saved for each road still wins it" {
     "E A D B' J' C I'", "G' D A F' H B E' L", "C A' F B D E'", "H' E' D B' I' K J A",
   ]
 
-  attempts = List.filled_by(wheels.size, at => saved_attempt(at + 1, wheels[at]))
+  attempts = List.filled_by(wheels.size, at => hand_written_attempt(at + 1, wheels[at]))
   tab = open_saved(`{"last_road":1,"attempts":[` + attempts.join(",") + "]}")
   for _ in wheels {
     roll(tab)
@@ -174,7 +175,12 @@ test "a tab that missed another's win doesn't erase it" {
 test "a tab that missed another's wheel shows it, and doesn't save over it" {
   tab = open_tab("/")
   add(tab, "A")
-  tab.store(:local, "progress", `{"attempts":[` + saved_attempt(1, "C D E") + "]}", is_heard: false)
+  tab.store(
+    :local,
+    "progress",
+    `{"attempts":[` + hand_written_attempt(1, "C D E") + "]}",
+    is_heard: false,
+  )
   add(tab, "B")
   expect order(tab) == "CDE" and tab.is_disabled("Undo")
   expect not tab.screen().contains("the gap is only")

@@ -1,6 +1,8 @@
 // A press that was meant for Skip doesn't roll.
 import test_tabs { BrowserTab, becomes_true, css, wait }
-import ./playing { build, open_on_wheel, roll, saved_attempt, verdict }
+import ./helpers/opening { open_saved_wheel }
+import ./helpers/playing { build, roll, verdict }
+import ./helpers/saves { saved_attempt }
 
 with test_tabs
 
@@ -8,7 +10,7 @@ const one_jolt = "1 jolt in the first turn, up to 177 mm off level. Pick one to 
 
 // The cart takes a little over 5.5 seconds to reach the flag.
 fn set_off() -> BrowserTab {
-  tab = open_on_wheel(1, "F' C E D B")
+  tab = open_saved_wheel(1, "F' C E D B")
   tab.set_frame_rate(5)
   tab.click("Roll")
   tab
@@ -122,7 +124,7 @@ test "there's no wait after a Skip, or for a wheel that has been changed" {
 }
 
 test "the wait at the flag doesn't hold up another road, even if its wheel has the same letters" {
-  tab = open_on_wheel(3, "C' F' A E'")
+  tab = open_saved_wheel(3, "C' F' A E'")
   tab.set_frame_rate(5)
   tab.click("Road 1")
   build(tab, "C' F' A E'")
@@ -139,7 +141,7 @@ test "the wait at the flag doesn't hold up another road, even if its wheel has t
 }
 
 test "with reduced motion there's no wait, so two quick presses are two rolls" {
-  tab = open_on_wheel(1, "F' C E D B")
+  tab = open_saved_wheel(1, "F' C E D B")
   tab.set_reduced_motion(true)
   tab.press("r")
   wait(100ms)

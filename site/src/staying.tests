@@ -1,7 +1,8 @@
 // The big wheel, the cards and the pile stay where they are, whatever is said about a ride.
-import json
 import test_tabs { BoundingBox, BrowserTab, css, wait }
-import ./playing { on_bench, open_on_wheel, saved_attempt, saved_wheel, verdict }
+import ./helpers/opening { open_saved_wheel }
+import ./helpers/playing { on_bench, verdict }
+import ./helpers/saves { save_with, saved_attempt, saved_wheel }
 import ./rules/progress { Attempt }
 
 with test_tabs
@@ -9,11 +10,10 @@ with test_tabs
 const bumpy = "D G E B F A'"
 const windows = [(1024, 768), (820, 1180), (390, 844), (360, 740)]
 
-fn open_at(window: (Int, Int), road: Int, wheel: Str) -> BrowserTab {
-  tab = open_on_wheel(road, wheel)
-  tab.resize(window.0, window.1)
+// A low frame rate makes a whole ride quick to watch.
+fn use_window(tab: BrowserTab, size: (Int, Int)) {
+  tab.resize(size.0, size.1)
   tab.set_frame_rate(4)
-  tab
 }
 
 // These are measured from the top of the page, since a step scrolls to its target.
@@ -25,7 +25,8 @@ fn places(tab: BrowserTab) -> List<BoundingBox> {
 
 test "nothing moves when a lost ride ends, when its jolts are picked, or when its result goes" {
   set_time_limit(2m)
-  tab = open_at(each(windows), 5, bumpy)
+  tab = open_saved_wheel(5, bumpy)
+  use_window(tab, each(windows))
   before = places(tab)
   tab.click("Roll")
   expect places(tab) == before
@@ -42,7 +43,8 @@ test "nothing moves when a lost ride ends, when its jolts are picked, or when it
 
 test "nothing moves when a win brings its score and Next road" {
   set_time_limit(2m)
-  tab = open_at(each(windows), 5, "A' D G E B F")
+  tab = open_saved_wheel(5, "A' D G E B F")
+  use_window(tab, each(windows))
   before = places(tab)
   tab.click("Roll")
   wait(7s)
@@ -51,7 +53,8 @@ test "nothing moves when a win brings its score and Next road" {
 
 test "the street, Roll and the pile are on the first screen, or on a phone the pile's first row" {
   (window, pile) = each(((390, 844), ".pile button:first-child"), ((1280, 800), ".pile"))
-  tab = open_at(window, 5, bumpy)
+  tab = open_saved_wheel(5, bumpy)
+  use_window(tab, window)
   tab.click("Roll")
   tab.click("Skip")
   expect tab.bounding_box(css(".page")).y == 0.0
@@ -60,7 +63,8 @@ test "the street, Roll and the pile are on the first screen, or on a phone the p
 }
 
 test "a nudge that spans the end of a ride leaves the wheel as it was" {
-  tab = open_at((1024, 768), 5, bumpy)
+  tab = open_saved_wheel(5, bumpy)
+  use_window(tab, (1024, 768))
   tab.click("Roll")
   (from, to) = (on_bench(tab, 105.0, 300.0), on_bench(tab, 114.0, 300.0))
   tab.point_at(css("#bench"), from.0, from.1)
@@ -78,7 +82,8 @@ test "a nudge that spans the end of a ride leaves the wheel as it was" {
 }
 
 test "a double tap after a ride flips one wedge, and flips it back" {
-  tab = open_at((390, 844), 5, bumpy)
+  tab = open_saved_wheel(5, bumpy)
+  use_window(tab, (390, 844))
   tab.click("Roll")
   tab.click("Skip")
   (x, y) = on_bench(tab, 105.0, 300.0)
@@ -119,9 +124,8 @@ fn is_inside(inner: BoundingBox, outer: BoundingBox) -> Bool {
 }
 
 fn win_in_another_tab(tab: BrowserTab, road: Int) {
-  attempt =
-    json.encode(Attempt { ..saved_attempt(tab, road), is_won: true, rolls: 1234, tips: 567 })
-  tab.store(:local, "progress", "\{\"attempts\":[[{road},{attempt}]]}")
+  attempt = Attempt { ..saved_attempt(tab, road), is_won: true, rolls: 1234, tips: 567 }
+  tab.store(:local, "progress", save_with(road, attempt))
   expect tab.is_visible("Won in 1,234 rolls, with 567 tips")
 }
 
@@ -138,7 +142,7 @@ test "at no width does anything that's said about a ride or a wheel move them, o
     (1, "F' C E D' B", 100, false),
   )
 
-  tab = open_on_wheel(road, wheel, has_touch: has_touch)
+  tab = open_saved_wheel(road, wheel, has_touch: has_touch)
   tab.set_frame_rate(4)
   before = survey(tab)
   tab.click("Roll")
@@ -154,7 +158,8 @@ test "at no width does anything that's said about a ride or a wheel move them, o
 
 test "a mouse, a finger and the keyboard can each reach every jolt's button" {
   set_time_limit(2m)
-  tab = open_at((each(360, 705), 900), 5, "D' G' H A E' B'")
+  tab = open_saved_wheel(5, "D' G' H A E' B'")
+  use_window(tab, (each(360, 705), 900))
   tab.click("Roll")
   tab.click("Skip")
   win_in_another_tab(tab, 5)

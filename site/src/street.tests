@@ -1,6 +1,7 @@
 import test_tabs { css, open_tab, wait }
+import ./helpers/opening { open_on_road }
+import ./helpers/playing { add, build_square, hex, ramps_color, roll, street_color }
 import ./paint/colors
-import ./playing { add, build_square, hex, open_on_road, ramps_color, roll, street_color }
 
 with test_tabs
 

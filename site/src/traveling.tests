@@ -1,7 +1,8 @@
-import json
 import test_tabs { BrowserTab, css, open_blank_tab, wait }
-import ./playing { add, build, on_bench, open_on_road, open_saved, order, roll, verdict }
-import ./rules/progress { Attempt, Progress }
+import ./helpers/opening { open_build_and_roll, open_on_road, open_saved }
+import ./helpers/playing { add, build, on_bench, order, roll, verdict }
+import ./helpers/saves { saved_attempt }
+import ./rules/progress { Attempt }
 
 with test_tabs
 
@@ -42,9 +43,7 @@ test "the keyboard goes back a mile at a time, and still works once it's at the 
 }
 
 test "the shortcuts are heard after Previous mile has disabled itself" {
-  tab = open_on_road(9)
-  build(tab, first_mile)
-  roll(tab)
+  tab = open_build_and_roll(9, first_mile)
   tab.click("Next road")
   tab.press_in("Previous mile", "enter")
   tab.press("r")
@@ -72,8 +71,7 @@ test "each click of a double click on Next road goes on one road" {
 }
 
 fn saved_attempts(tab: BrowserTab) -> List<Attempt> {
-  progress = json.decode<Progress>(tab.stored(:local, "progress") else panic("there's a save"))
-  List.filled_by(12, at => progress.attempt(at + 1))
+  List.filled_by(12, at => saved_attempt(tab, at + 1))
 }
 
 type Doing = nothing | rolling | dragging

@@ -1,37 +1,5 @@
 // Steps that the page tests share.
-//
-// On the first road, A is a round quarter, and C, E and F are sides of the square. B and D are half
-// sides, which both run from a side's middle out to a corner until they're flipped.
-import json
-import test_tabs { BrowserTab, TestColor, css, open_blank_tab }
-import ./rules/progress { Attempt, Progress }
-import ./rules/samples { letters_of, slots_of }
-
-pub fn open_saved(progress: Str, has_touch: Bool = false) -> BrowserTab {
-  tab = open_blank_tab()
-  if has_touch { tab.add_touch_screen() }
-  tab.store(:local, "progress", progress)
-  tab.visit("/")
-  tab
-}
-
-pub fn open_on_road(number: Int) -> BrowserTab { open_saved("\{\"last_road\":{number}}") }
-
-// This is quicker than building the wheel, and leaves no undo steps.
-pub fn open_on_wheel(road: Int, wheel: Str, has_touch: Bool = false) -> BrowserTab {
-  attempt = json.encode(Attempt { slots: slots_of(wheel) })
-  open_saved("\{\"last_road\":{road},\"attempts\":[[{road},{attempt}]]}", has_touch: has_touch)
-}
-
-pub fn saved_attempt(tab: BrowserTab, road: Int) -> Attempt {
-  progress = json.decode<Progress>(tab.stored(:local, "progress") else panic("there's a save"))
-  progress.attempt(road)
-}
-
-// The cards don't spell out their flips, so this reads them from the save.
-pub fn saved_wheel(tab: BrowserTab, road: Int) -> Text {
-  letters_of(saved_attempt(tab, road).slots)
-}
+import test_tabs { BrowserTab, TestColor, css }
 
 pub fn add(tab: BrowserTab, letters: Str) {
   for letter in letters.chars { tab.click("Add {letter}") }
