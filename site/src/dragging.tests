@@ -1,7 +1,8 @@
 import random
 import test_tabs { BrowserTab, css, open_tab, wait }
 import ./helpers/opening { open_and_build, open_on_road, open_saved_wheel }
-import ./helpers/playing { add, bench_color, on_bench, order, point_at_bench }
+import ./helpers/playing { add, bench_color, order }
+import ./helpers/pointing { Pointer, drag_on_bench, hold_and_turn, on_bench, point_at_bench }
 import ./helpers/saves { saved_wheel }
 import ./paint/colors
 import ./rules/routes { route }
@@ -13,9 +14,7 @@ test "a click on the wheel flips the wedge there, and a click beside it does not
   tab = open_tab("/")
   add(tab, "B")
   for radius in [300.0, 680.0] {
-    point_at_bench(tab, 22.0, radius: radius)
-    tab.pointer_down()
-    tab.pointer_up()
+    drag_on_bench(tab, [(22.0, radius)])
     expect bench_color(tab, 4.0, 520.0) == colors.of_wedge(1)
   }
 }
@@ -27,10 +26,7 @@ test "a drag that begins on no wedge flips none, and a click where it ended does
   )
 
   tab = open_saved_wheel(road, wheel)
-  point_at_bench(tab, from.0, radius: from.1)
-  tab.pointer_down()
-  point_at_bench(tab, to.0, radius: to.1)
-  tab.pointer_up()
+  drag_on_bench(tab, [from, to])
   expect saved_wheel(tab, road) == wheel and tab.is_disabled("Undo")
   tab.pointer_down()
   tab.pointer_up()
@@ -40,9 +36,7 @@ test "a drag that begins on no wedge flips none, and a click where it ended does
 test "a drag round the axle shows where the wedge will go, and moves it in one step unflipped" {
   tab = open_tab("/")
   add(tab, "BAC")
-  point_at_bench(tab, 20.0)
-  tab.pointer_down()
-  for degrees in [110.0, 200.0] { point_at_bench(tab, degrees) }
+  hold_and_turn(tab, [20.0, 110.0, 200.0])
   expect order(tab) == "BAC" and bench_color(tab, 20.0, 550.0) == colors.of_wedge(0)
   tab.pointer_up()
   expect order(tab) == "ACB" and bench_color(tab, 221.0, 520.0) == colors.of_wedge(1)
@@ -60,8 +54,7 @@ test "wedges can be dragged from the pile, and back to it" {
   expect order(tab) == "ABC"
   tab.drag("Add E", css(".axle h2"))
   expect order(tab) == "ABCE"
-  point_at_bench(tab, 45.0)
-  tab.pointer_down()
+  hold_and_turn(tab, [45.0])
   tab.point_at(css(".pile"), 200.0, 50.0)
   tab.pointer_up()
   expect order(tab) == "BCE"
@@ -95,7 +88,7 @@ test "a wedge from the pile that's too wide is refused at its drop, with no undo
 test "a swipe that begins on a wedge of the big wheel drags it, and doesn't scroll" {
   tab = open_saved_wheel(5, "A' D G E B F", has_touch: true)
   tab.resize(390, 844)
-  (x, y) = on_bench(tab, 90.0, 300.0)
+  (x, y) = on_bench(tab, 90.0)
   tab.finger_down(css("#bench"), x, y)
   before = tab.bounding_box(css("#street"))
   tab.finger_move(css("#bench"), x + 100.0, y + 100.0)
@@ -107,16 +100,13 @@ test "a swipe that begins on a wedge of the big wheel drags it, and doesn't scro
 test "a drag that's interrupted changes nothing" {
   tab = open_tab("/")
   add(tab, "BAC")
-  (from, to) = (on_bench(tab, 20.0, 300.0), on_bench(tab, 200.0, 300.0))
-  tab.finger_down(css("#bench"), from.0, from.1)
-  tab.finger_move(css("#bench"), to.0, to.1)
+  Pointer.finger.press(tab, css("#bench"), on_bench(tab, 20.0))
+  Pointer.finger.move_to(tab, css("#bench"), on_bench(tab, 200.0))
   expect tab.count(css(".held")) == 1
   tab.cancel_touch()
   expect order(tab) == "BAC" and tab.count(css(".held")) == 0
 
-  point_at_bench(tab, 180.0)
-  tab.pointer_down()
-  point_at_bench(tab, 20.0)
+  hold_and_turn(tab, [180.0, 20.0])
   tab.press("escape")
   tab.pointer_up()
   expect order(tab) == "BAC" and bench_color(tab, 41.0, 520.0) == colors.of_wedge(1)
@@ -125,9 +115,7 @@ test "a drag that's interrupted changes nothing" {
 test "a wedge that's in hand doesn't go with the player to another road" {
   tab = open_tab("/")
   add(tab, "BAC")
-  point_at_bench(tab, 20.0)
-  tab.pointer_down()
-  point_at_bench(tab, 200.0)
+  hold_and_turn(tab, [20.0, 200.0])
   tab.press_in("Road 1", "right")
   tab.pointer_up()
   expect tab.is_visible("The Ramps") and order(tab) == ""
@@ -221,10 +209,7 @@ test "a wedge that's tried on the wheel and put back in its place stays in the p
 
 test "a click on the pile that wobbles still adds its wedge" {
   tab = open_tab("/")
-  tab.point_at("Add B", 20.0, 20.0)
-  tab.pointer_down()
-  tab.point_at("Add B", 30.0, 30.0)
-  tab.pointer_up()
+  Pointer.mouse.drag(tab, "Add B", [(20.0, 20.0), (30.0, 30.0)])
   expect order(tab) == "B"
 }
 
@@ -248,29 +233,11 @@ test "a wedge's empty place in the pile can't be dragged or held, wherever that 
 // D covers 0° to 110°, E to 180°, A to 240° and C to 360°.
 const ramps = "D E A' C'"
 
-// Presses at the first angle, and moves through the others without letting go.
-fn hold_and_turn(tab: BrowserTab, angles: [F64]) {
-  point_at_bench(tab, angles[0])
-  tab.pointer_down()
-  for degrees in angles[1..] { point_at_bench(tab, degrees) }
-}
-
 // The pointer goes by way of the far side, or of a corner that's off the dial, so it's never a
 // click.
-fn drag_round(tab: BrowserTab, from: F64, to: F64, leaves_dial: Bool, is_by_finger: Bool) {
-  (bench, start) = (css("#bench"), on_bench(tab, from, 300.0))
-  detour = if leaves_dial { (2.0, 2.0) } else { on_bench(tab, from + 180.0, 300.0) }
-  path = [detour, on_bench(tab, to, 300.0)]
-  if is_by_finger {
-    tab.finger_down(bench, start.0, start.1)
-    for (x, y) in path { tab.finger_move(bench, x, y) }
-    tab.finger_up()
-  } else {
-    tab.point_at(bench, start.0, start.1)
-    tab.pointer_down()
-    for (x, y) in path { tab.point_at(bench, x, y) }
-    tab.pointer_up()
-  }
+fn drag_round(tab: BrowserTab, pointer: Pointer, from: F64, to: F64, leaves_dial: Bool = false) {
+  detour = if leaves_dial { (2.0, 2.0) } else { on_bench(tab, from + 180.0) }
+  pointer.drag(tab, css("#bench"), [on_bench(tab, from), detour, on_bench(tab, to)])
 }
 
 test "a nudge near a wedge's edge leaves the wheel as it was, with no undo step" {
@@ -321,18 +288,18 @@ test "a wedge that leaves the dial and comes back is still held by the same poin
 
 test "a wedge that's dragged just half way past its neighbor keeps its place, by mouse or finger" {
   set_time_limit(2m)
-  is_by_finger = each(false, true)
+  pointer = each(Pointer.all)
   tab = open_and_build(2, ramps)
   for (from, to, expected) in [(10.0, 45.0, "DEAC"), (250.0, 220.0, "DEAC"), (10.0, 46.0, "EDAC")] {
-    drag_round(tab, from, to, false, is_by_finger)
+    drag_round(tab, pointer, from, to)
     expect order(tab) == expected
   }
 }
 
 test "a second finger doesn't shift the first one's hold" {
   tab = open_and_build(2, ramps)
-  (bench, other) = (css("#bench"), on_bench(tab, 350.0, 300.0))
-  (from, to) = (on_bench(tab, 250.0, 300.0), on_bench(tab, 258.0, 300.0))
+  (bench, other) = (css("#bench"), on_bench(tab, 350.0))
+  (from, to) = (on_bench(tab, 250.0), on_bench(tab, 258.0))
   tab.finger_down(bench, from.0, from.1)
   tab.finger_down(bench, other.0, other.1, finger: 2)
   tab.finger_move(bench, to.0, to.1)
@@ -353,7 +320,7 @@ test "a wedge still follows the grabbed point if Undo takes it off or moves it i
     tab.pointer_up()
     expect order(tab) == "ABC"
   } else {
-    drag_round(tab, 140.0, 5.0, false, false)
+    drag_round(tab, :mouse, 140.0, 5.0)
     hold_and_turn(tab, [85.0, 75.0])
     tab.press("ctrl+z")
     expect order(tab) == "ABC"
@@ -402,7 +369,9 @@ test "a wedge goes as far round as the pointer, wherever it's grabbed" {
     // This is a degree's middle, so that it's never on the line between two wedges.
     from = F64(rng.below(360)) + 0.5
     before = cards(tab)
-    drag_round(tab, from, from + turn, rng.below(2) == 0, rng.below(2) == 0)
+    leaves_dial = rng.below(2) == 0
+    pointer: Pointer = if rng.below(2) == 0 { :finger } else { :mouse }
+    drag_round(tab, pointer, from, from + turn, leaves_dial: leaves_dial)
     expect cards(tab) == after_turning(before, from, turn)
     if is_nudge { expect cards(tab) == before }
   }

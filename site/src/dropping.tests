@@ -3,6 +3,7 @@ import random
 import test_tabs { BoundingBox, BrowserTab, css, wait }
 import ./helpers/opening { open_saved_wheel }
 import ./helpers/playing { fullness, order }
+import ./helpers/pointing { Pointer }
 import ./helpers/saves { saved_wheel }
 
 with test_tabs
@@ -10,9 +11,14 @@ with test_tabs
 const whole = "A' D G E B F"
 const d_card = ".axle li:nth-child(2)"
 
+// A finger has to rest on a card to lift it.
+fn pick_up(tab: BrowserTab, pointer: Pointer, card: Str, x: F64 = 20.0) {
+  pointer.press(tab, card, (x, 70.0))
+  if pointer == :finger { wait(1s) }
+}
+
 fn drop_d_on(tab: BrowserTab, target: Str, x: F64, y: F64) {
-  tab.point_at(css(d_card), 40.0, 70.0)
-  tab.pointer_down()
+  pick_up(tab, :mouse, css(d_card), x: 40.0)
   tab.point_at(css(".axle ul"), 150.0, 70.0)
   tab.point_at(target, x, y)
   tab.pointer_up()
@@ -32,8 +38,7 @@ test "a card that's let go on any place in the pile removes its wedge, in one un
 
 test "the only card can be dropped on the pile, where its wedge lies unflipped" {
   tab = open_saved_wheel(1, "B'")
-  tab.point_at(css(".axle li"), 20.0, 70.0)
-  tab.pointer_down()
+  pick_up(tab, :mouse, css(".axle li"))
   tab.point_at(css(".pile"), 300.0, 50.0)
   tab.pointer_up()
   expect tab.is_visible("The axle is bare. Add wedges from the pile until they total 360°.")
@@ -90,7 +95,7 @@ fn drop_points(tab: BrowserTab, edit rng: random.Rng) -> List<(F64, F64)> {
 
 test "wherever a card is let go, it's removed over the pile, moved near the cards, or left alone" {
   set_time_limit(2m)
-  (width, is_by_finger) = each((1280, false), (390, true))
+  (width, pointer) = each((1280, Pointer.mouse), (390, Pointer.finger))
   var rng = random.new(width)
   tab = open_saved_wheel(5, whole)
 
@@ -101,15 +106,9 @@ test "wherever a card is let go, it's removed over the pile, moved near the card
   for (x, y) in drop_points(tab, edit rng) {
     at = rng.below(6)
     (card, row) = (css(".axle li:nth-child({at + 1})"), tab.bounding_box(css(".axle ul")))
-    path = [(100.0, 3.0), (x - row.x, y - row.y)]
-    if is_by_finger {
-      tab.finger_down(card, 20.0, 70.0)
-      wait(1s)
-      for (across, down) in path { tab.finger_move(css(".axle ul"), across, down) }
-    } else {
-      tab.point_at(card, 20.0, 70.0)
-      tab.pointer_down()
-      for (across, down) in path { tab.point_at(css(".axle ul"), across, down) }
+    pick_up(tab, pointer, card)
+    for spot in [(100.0, 3.0), (x - row.x, y - row.y)] {
+      pointer.move_to(tab, css(".axle ul"), spot)
     }
 
     var expected = whole.split(' ').list()
@@ -119,7 +118,7 @@ test "wherever a card is let go, it's removed over the pile, moved near the card
       expected.insert(if distance(round_the_cards(tab), x, y) <= 20.0 { gap } else { at }, wedge)
     }
 
-    if is_by_finger { tab.finger_up() } else { tab.pointer_up() }
+    pointer.let_go(tab)
     expect saved_wheel(tab, 5) == expected.join(" ") and order(tab).size == expected.size
     if expected.join(" ") != whole { tab.press("ctrl+z") }
     expect saved_wheel(tab, 5) == whole and tab.is_disabled("Undo")
@@ -128,8 +127,7 @@ test "wherever a card is let go, it's removed over the pile, moved near the card
 
 test "a card's drag that's called off over the pile removes nothing" {
   tab = open_saved_wheel(5, whole)
-  tab.finger_down(css(d_card), 20.0, 70.0)
-  wait(1s)
+  pick_up(tab, :finger, css(d_card))
   tab.finger_move(css(".pile"), 300.0, 50.0)
   if each(true, false) {
     tab.press("escape")
@@ -143,8 +141,7 @@ test "a card's drag that's called off over the pile removes nothing" {
 
 test "only the finger that holds a card lets it go" {
   tab = open_saved_wheel(5, whole)
-  tab.finger_down(css(d_card), 20.0, 70.0)
-  wait(1s)
+  pick_up(tab, :finger, css(d_card))
   tab.finger_move(css(".axle ul"), 620.0, 70.0)
   tab.finger_down(css(".pile"), 800.0, 50.0, finger: 2)
   tab.finger_up(finger: 2)
@@ -165,8 +162,7 @@ test "the keys and taps still move a card, and a card that a tap has lifted isn'
   expect order(tab) == "AGEBFD"
   wait(1s)
   tab.click("Move wedge D")
-  tab.point_at(css(".axle li:first-child"), 20.0, 70.0)
-  tab.pointer_down()
+  pick_up(tab, :mouse, css(".axle li:first-child"))
   tab.point_at(css(".pile"), 300.0, 50.0)
   tab.pointer_up()
   expect order(tab) == "AGEBFD"

@@ -1,7 +1,7 @@
 // A click on the big wheel flips the wedge that was pressed, and no other.
 import test_tabs { css }
 import ./helpers/opening { open_saved_wheel }
-import ./helpers/playing { on_bench, point_at_bench }
+import ./helpers/pointing { Pointer, drag_on_bench, hold_and_turn, on_bench }
 import ./helpers/saves { saved_wheel }
 
 with test_tabs
@@ -22,10 +22,7 @@ test "a click that slips over an edge flips the wedge that was pressed, if there
     (((135.0, 432.0), "A C' E"), ((135.0, 444.0), wheel)),
   ] {
     for ((from, expected), (to, _)) in [(one, other), (other, one)] {
-      point_at_bench(tab, from.0, radius: from.1)
-      tab.pointer_down()
-      point_at_bench(tab, to.0, radius: to.1)
-      tab.pointer_up()
+      drag_on_bench(tab, [from, to])
       expect saved_wheel(tab, 1) == expected
       tab.press("ctrl+z")
     }
@@ -37,16 +34,12 @@ test "a press on no wedge changes nothing, wherever it ends and whatever was pre
   tab = open_saved_wheel(1, wheel)
   misses = [(45.0, 700.0), (135.0, 520.0), (315.0, 300.0), (45.0, 1000.0)]
   hits = [(45.0, 300.0), (135.0, 300.0), (225.0, 300.0)]
-  (x, y) = on_bench(tab, 45.0, 300.0)
   for from in misses {
     // This press on a wedge ends with no click.
-    tab.finger_down(css("#bench"), x, y)
+    Pointer.finger.press(tab, css("#bench"), on_bench(tab, 45.0))
     tab.cancel_touch()
     for to in hits[..] + misses {
-      point_at_bench(tab, from.0, radius: from.1)
-      tab.pointer_down()
-      point_at_bench(tab, to.0, radius: to.1)
-      tab.pointer_up()
+      drag_on_bench(tab, [from, to])
       expect saved_wheel(tab, 1) == wheel
     }
   }
@@ -59,8 +52,7 @@ test "a wedge that comes under a pointer that's already down isn't flipped" {
 
   tab = open_saved_wheel(1, wheel)
   tab.click(button)
-  point_at_bench(tab, degrees)
-  tab.pointer_down()
+  hold_and_turn(tab, [degrees])
   tab.press("ctrl+z")
   tab.pointer_up()
   expect saved_wheel(tab, 1) == expected

@@ -2,6 +2,7 @@
 import test_tabs { BrowserTab, becomes_true, css, wait }
 import ./helpers/opening { open_saved_wheel }
 import ./helpers/playing { build, roll, verdict }
+import ./helpers/pointing { Pointer }
 import ./helpers/saves { saved_attempt }
 
 with test_tabs
@@ -49,29 +50,30 @@ test "Roll and R do nothing just after the flag, and roll a second later" {
   expect score_once_mended(tab) == ["Won in 3 rolls"]
 }
 
-type Way = mouse | finger | space | enter | r
+type Way = pointer(Pointer) | key(Text)
+
+const ways: List<Way> = [
+  :pointer(:mouse), :pointer(:finger), :key("space"), :key("enter"), :key("r"),
+]
 
 fn press(tab: BrowserTab, way: Way) {
   match way {
-    :mouse => {
-      tab.hover(css(".roll"))
-      tab.pointer_down()
-    }
-    :finger => tab.finger_down(css(".roll"), 8.0, 20.0)
-    else => {
+    // The mouse is in the button's middle, and the finger is near its edge.
+    :pointer(pointer) =>
+      pointer.press(tab, css(".roll"), if pointer == :mouse { (60.0, 23.0) } else { (8.0, 20.0) })
+    :key(key) => {
       tab.focus(css(".roll"))
-      tab.key_down(way.name)
+      tab.key_down(key)
     }
   }
 }
 
 fn let_go(tab: BrowserTab, way: Way) {
   match way {
-    :mouse => tab.pointer_up()
-    :finger => tab.finger_up()
-    else => {
-      tab.key_repeat(way.name)
-      tab.key_up(way.name)
+    :pointer(pointer) => pointer.let_go(tab)
+    :key(key) => {
+      tab.key_repeat(key)
+      tab.key_up(key)
     }
   }
 }
@@ -81,7 +83,7 @@ const beginnings: List<Duration?> = [none, 0ms, 450ms, 550ms]
 
 test "a press rolls, and is counted, only if it begins half a second or more after the flag" {
   set_time_limit(2m)
-  (tab, way, hold) = (set_off(), each(Way.all), each(100ms, 2s))
+  (tab, way, hold) = (set_off(), each(ways), each(100ms, 2s))
   for rides, beginning in beginnings {
     if beginning is some(pause) {
       wait_for_flag(tab)
@@ -161,10 +163,19 @@ test "a double click on Skip shows the result, and doesn't roll again" {
 
 test "a press on Skip that's given up doesn't swallow a later one of another kind" {
   set_time_limit(2m)
-  (tab, (first, second)) = (set_off(), each((Way.mouse, Way.enter), (Way.space, Way.finger)))
+  (first, second) =
+    each((Way.pointer(:mouse), Way.key("enter")), (Way.key("space"), Way.pointer(:finger)))
+
+  tab = set_off()
   press(tab, first)
-  if first == :mouse { tab.point_at(css("#street"), 50.0, 50.0) } else { tab.focus("Chalk hint") }
-  if first == :mouse { tab.pointer_up() } else { tab.key_up("space") }
+  if first is :key(key) {
+    tab.focus("Chalk hint")
+    tab.key_up(key)
+  } else {
+    tab.point_at(css("#street"), 50.0, 50.0)
+    tab.pointer_up()
+  }
+
   wait_for_flag(tab)
   wait(1s)
   press(tab, second)

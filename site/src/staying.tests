@@ -1,7 +1,8 @@
 // The big wheel, the cards and the pile stay where they are, whatever is said about a ride.
 import test_tabs { BoundingBox, BrowserTab, css, wait }
 import ./helpers/opening { open_saved_wheel }
-import ./helpers/playing { on_bench, verdict }
+import ./helpers/playing { verdict }
+import ./helpers/pointing { Pointer, hold_and_turn, on_bench }
 import ./helpers/saves { save_with, saved_attempt, saved_wheel }
 import ./rules/progress { Attempt }
 
@@ -66,11 +67,8 @@ test "a nudge that spans the end of a ride leaves the wheel as it was" {
   tab = open_saved_wheel(5, bumpy)
   use_window(tab, (1024, 768))
   tab.click("Roll")
-  (from, to) = (on_bench(tab, 105.0, 300.0), on_bench(tab, 114.0, 300.0))
-  tab.point_at(css("#bench"), from.0, from.1)
-  tab.pointer_down()
-  tab.point_at(css("#bench"), to.0, to.1)
-  pressed = tab.bounding_box(css("#bench"))
+  hold_and_turn(tab, [105.0, 114.0])
+  (to, pressed) = (on_bench(tab, 114.0), tab.bounding_box(css("#bench")))
   wait(7s)
   expect verdict(tab).starts_with("7 jolts")
 
@@ -86,7 +84,7 @@ test "a double tap after a ride flips one wedge, and flips it back" {
   use_window(tab, (390, 844))
   tab.click("Roll")
   tab.click("Skip")
-  (x, y) = on_bench(tab, 105.0, 300.0)
+  (x, y) = on_bench(tab, 105.0)
   tab.point_at(css("#bench"), x, y)
   tapped = tab.bounding_box(css("#bench"))
   for wheel in ["D G' E B F A'", bumpy] {
@@ -176,9 +174,10 @@ test "a mouse, a finger and the keyboard can each reach every jolt's button" {
       if way == "mouse" {
         tab.scroll_by(jolts, shift, 0.0)
       } else if not is_inside(box, row) {
-        tab.finger_down(jolts, row.width - 10.0, 12.0)
-        tab.finger_move(jolts, row.width - 10.0 - shift, 12.0)
-        tab.finger_up()
+        Pointer.finger.drag(tab, jolts, [
+          (row.width - 10.0, 12.0),
+          (row.width - 10.0 - shift, 12.0),
+        ])
       }
     }
 

@@ -1,6 +1,7 @@
 import test_tabs { BrowserTab, css, open_blank_tab, wait }
 import ./helpers/opening { open_build_and_roll, open_on_road, open_saved }
-import ./helpers/playing { add, build, on_bench, order, roll, verdict }
+import ./helpers/playing { add, build, order, roll, verdict }
+import ./helpers/pointing { hold_and_turn }
 import ./helpers/saves { saved_attempt }
 import ./rules/progress { Attempt }
 
@@ -90,11 +91,7 @@ test "no way of changing road changes a wheel, a win or a count of rolls, whatev
   match doing {
     :nothing => {}
     :rolling => tab.click("Roll")
-    :dragging => for degrees in [10.0, 200.0] {
-      (x, y) = on_bench(tab, degrees, 300.0)
-      tab.point_at(css("#bench"), x, y)
-      if degrees == 10.0 { tab.pointer_down() }
-    }
+    :dragging => hold_and_turn(tab, [10.0, 200.0])
   }
 
   tab.press_in(way, "enter")

@@ -1,5 +1,6 @@
 // Steps that the page tests share.
 import test_tabs { BrowserTab, TestColor, css }
+import ./pointing { on_bench }
 
 pub fn add(tab: BrowserTab, letters: Str) {
   for letter in letters.chars { tab.click("Add {letter}") }
@@ -29,20 +30,8 @@ pub fn order(tab: BrowserTab) -> Text { tab.texts(css(".axle .name b")).join("")
 
 pub fn fullness(tab: BrowserTab) -> Text { tab.texts(css(".bench figcaption")).join("") }
 
-// Where a point of the wheel is on the bench's canvas, which is 1,600 mm across.
-pub fn on_bench(tab: BrowserTab, degrees: F64, radius: F64) -> (F64, F64) {
-  half = tab.bounding_box(css("#bench")).width / 2.0
-  (angle, reach) = (degrees.to_radians(), half * radius / 800.0)
-  (half + reach * angle.sin(), half + reach * angle.cos())
-}
-
-pub fn point_at_bench(tab: BrowserTab, degrees: F64, radius: F64 = 300.0) {
-  (x, y) = on_bench(tab, degrees, radius)
-  tab.point_at(css("#bench"), x, y)
-}
-
 pub fn bench_color(tab: BrowserTab, degrees: F64, radius: F64) -> Text {
-  (x, y) = on_bench(tab, degrees, radius)
+  (x, y) = on_bench(tab, degrees, radius: radius)
   hex(tab.color_at(css("#bench"), x, y))
 }
 
