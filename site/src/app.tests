@@ -1,5 +1,6 @@
 import test_tabs { css, open_tab, role, wait }
-import ./helpers/playing { add, order, roll, verdict }
+import ./helpers/playing { add, roll }
+import ./helpers/reading { order, score, tip, verdict }
 
 with test_tabs
 
@@ -12,11 +13,11 @@ test "a first game goes as README.md shows it" {
   tab.click(css(".jolts button"))
   expect verdict(tab) == "Jolt 1: the rim from 133° to 135°, on wedge B, props the cart up."
   tab.click("Ask the wheelwright")
-  expect tab.texts(css("#tip")) == ["Flip B."]
+  expect tip(tab) == "Flip B."
   tab.click("Do it")
   roll(tab)
   expect verdict(tab) == "Perfectly level! The axle stayed within 1 mm."
-  expect tab.texts(css(".score")) == ["Won in 2 rolls, with 1 tip"]
+  expect score(tab) == "Won in 2 rolls, with 1 tip"
 }
 
 test "the keys that the help lists roll, undo and redo" {
@@ -48,7 +49,7 @@ test "holding any key that rolls does so once, and doesn't add to the score" {
   tab.click("Skip")
   tab.click("Flip B")
   roll(tab)
-  expect tab.texts(css(".score")) == ["Won in 2 rolls"]
+  expect score(tab) == "Won in 2 rolls"
 }
 
 test "the keyboard can find out what the chalk hint is" {

@@ -1,17 +1,13 @@
 import test_tabs { BoundingBox, BrowserTab, css, open_tab, role, wait }
 import ./helpers/opening { open_and_build, open_build_and_roll, open_on_road, open_saved }
-import ./helpers/playing { build, order, roll, verdict }
+import ./helpers/playing { build, roll }
+import ./helpers/reading { blamed, order, score, ticks, tip, verdict }
 import ./helpers/saves { saved_attempt, saved_wheel }
 
 with test_tabs
 
 const ask = "Ask the wheelwright"
 const sound = "This wheel is sound. Roll it!"
-
-fn tip(tab: BrowserTab) -> Text { tab.texts(css("#tip[role=status]")).join("") }
-fn ticks(tab: BrowserTab) -> Text { tab.texts(css(".axle li:has(.tick) .name b")).join("") }
-fn score(tab: BrowserTab) -> Text { tab.texts(css(".score")).join("") }
-fn blamed(tab: BrowserTab) -> Text { tab.texts(css(".axle .blamed b")).join("") }
 
 test "a tip ticks the good run, and changes nothing" {
   (road, wheel, said, ticked) = each(

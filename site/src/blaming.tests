@@ -1,14 +1,13 @@
 import test_tabs { css }
 import ./helpers/opening { open_build_and_roll, open_on_road }
-import ./helpers/playing { bench_color, build, ramps_color, roll, street_color, verdict }
-import ./paint/camera { Camera }
+import ./helpers/pictures { picture_of }
+import ./helpers/pixels { bench_color, ramps_color, street_color }
+import ./helpers/playing { build, roll }
+import ./helpers/reading { blamed, jolt_buttons, verdict }
 import ./paint/colors
 import ./paint/shapes { around }
 import ./paint/trace { axle_now }
 import ./paint/wheels { letter_disc }
-import ./rules/routes { route }
-import ./rules/samples { letters_of, slots_of }
-import ./rules/trials { Trial }
 
 with test_tabs
 
@@ -22,8 +21,8 @@ test "a point on a crown makes one bump in a turn, and only its wedges are blame
   // The point's longest radius is 614.7 mm, and the crown is 438 mm down.
   expect verdict(tab)
     == "1 jolt in the first turn, up to 177 mm off level. Pick one to see its cause."
-  expect tab.texts(css(".jolts button")) == ["1 ▲ 177 mm"]
-  expect tab.texts(css(".axle .name.blamed b")) == ["B", "D"]
+  expect jolt_buttons(tab) == ["1 ▲ 177 mm"]
+  expect blamed(tab) == "BD"
   expect bench_color(tab, 135.0, 610.0) == colors.bump
   expect bench_color(tab, 45.0, 425.0) == colors.of_wedge(2)
 }
@@ -71,7 +70,7 @@ test "a wedge that's too short is blamed in blue for a drop" {
   // It's first over 30 mm down 21° later, since 638.5 cos 21° is 596.
   expect verdict(tab).starts_with("Jolt 1: the rim from 130° to ")
   expect verdict(tab).ends_with("on wedge B, falls short of the road.")
-  expect tab.texts(css(".axle .name.blamed b")) == ["B"]
+  expect blamed(tab) == "B"
   expect bench_color(tab, 140.0, 510.0) == colors.drop
 }
 
@@ -109,7 +108,7 @@ test "a wedge that hangs clear of the road between two corners isn't blamed for 
   build(tab, "B A' C D")
   roll(tab)
   tab.click(css(".jolts button:first-child"))
-  expect tab.texts(css(".axle .name.blamed b")) == ["A", "D"]
+  expect blamed(tab) == "AD"
   expect verdict(tab).contains("on wedges D and A,")
   expect bench_color(tab, 35.0, 490.0) == colors.of_wedge(1)
   expect bench_color(tab, 359.5, 638.0) == colors.bump
@@ -128,29 +127,22 @@ test "no number covers the big wheel's arrow" {
 
 test "neither a number nor the trace covers a letter on the cart's wheel" {
   set_time_limit(2m)
-  (tab, slots) = (open_on_road(8), slots_of("J' D A F' H B E' L"))
+  (tab, wheel) = (open_on_road(8), "J' D A F' H B E' L")
   tab.resize(1280, 800, pixel_ratio: 3.0)
-  build(tab, letters_of(slots))
+  build(tab, wheel)
   roll(tab)
-  (puzzle, box) = (route(8).puzzle, tab.bounding_box(css("#street")))
-  trial = Trial.start(route(8), slots) else panic("the wheel is whole")
-  var shown = trial.playback.moved_to(trial.playback.end())
 
   // The numbers are all in the first turn, so the cart has to go back to be among them.
-  if each("at the flag", "in the first turn") == "in the first turn" {
-    tab.type("Replay", "180")
-    shown = shown.moved_to(180.0)
-  }
-
-  camera = Camera(box.width, box.height, puzzle.road, axle_now(shown).x)
-  for mounted in puzzle.wheel(slots).mounted() {
+  step = each(none, some(180))
+  if step is some(at) { tab.type("Replay", "{at}") }
+  picture = picture_of(tab, 8, wheel, step: step)
+  shown = picture.playback
+  for mounted in picture.wheel.mounted() {
     letter = letter_disc(mounted, F64(shown.step()) + 0.5, 105.0).center.plus(axle_now(shown))
 
     // Ink on a wedge's paint is never as strongly colored as a number or the trace is.
     for degrees in 0..360 by 30 {
-      spot = letter.plus(around(F64(degrees), 46.0))
-      (x, y) = ((spot.x - camera.left) * camera.scale, (spot.y - camera.top) * camera.scale)
-      color = tab.color_at(css("#street"), x, y)
+      color = picture.color_at(letter.plus(around(F64(degrees), 46.0)))
       expect color.r - color.g < 100 and color.b - color.r < 100 and color.g - color.r < 100
     }
   }

@@ -1,5 +1,7 @@
 import test_tabs { css, open_tab }
-import ./helpers/playing { add, bench_color, fullness, order }
+import ./helpers/pixels { bench_color }
+import ./helpers/playing { add }
+import ./helpers/reading { fullness, order }
 import ./paint/colors
 
 with test_tabs

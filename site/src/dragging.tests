@@ -1,8 +1,10 @@
 import random
 import test_tabs { BrowserTab, css, open_tab, wait }
 import ./helpers/opening { open_and_build, open_on_road, open_saved_wheel }
-import ./helpers/playing { add, bench_color, order }
+import ./helpers/pixels { bench_color }
+import ./helpers/playing { add }
 import ./helpers/pointing { Pointer, drag_on_bench, hold_and_turn, on_bench, point_at_bench }
+import ./helpers/reading { order }
 import ./helpers/saves { saved_wheel }
 import ./paint/colors
 import ./rules/routes { route }

@@ -2,8 +2,8 @@
 import random
 import test_tabs { BoundingBox, BrowserTab, css, wait }
 import ./helpers/opening { open_saved_wheel }
-import ./helpers/playing { fullness, order }
 import ./helpers/pointing { Pointer }
+import ./helpers/reading { fullness, order }
 import ./helpers/saves { saved_wheel }
 
 with test_tabs

@@ -1,7 +1,9 @@
 // The page names, paints and judges by the same band.
 import test_tabs { css, open_blank_tab, open_tab }
 import ./helpers/opening { open_build_and_roll, open_on_road }
-import ./helpers/playing { build, roll, street_color, verdict }
+import ./helpers/pixels { street_color }
+import ./helpers/playing { build, roll }
+import ./helpers/reading { score, verdict }
 import ./paint/colors
 
 with test_tabs
@@ -24,7 +26,7 @@ test "a wheel that a wider band would pass loses on a road with a narrow one" {
 test "a wheel with a spare in it wins, if it stays in the band" {
   tab = open_build_and_roll(second_mile, "H' C' D B' I' K J A")
   expect verdict(tab) == "Level enough! The axle stayed within 13 mm."
-  expect tab.texts(css(".score")) == ["Won in 1 roll"] and tab.is_visible("Next road")
+  expect score(tab) == "Won in 1 roll" and tab.is_visible("Next road")
 }
 
 test "each road's band is painted as wide as it's said to be, right across the street" {

@@ -1,5 +1,7 @@
 import test_tabs { BrowserTab, css, open_tab, wait }
-import ./helpers/playing { add, build, build_square, roll, street_color, verdict }
+import ./helpers/pixels { street_color }
+import ./helpers/playing { add, build, build_square, roll }
+import ./helpers/reading { verdict }
 import ./paint/colors
 
 with test_tabs

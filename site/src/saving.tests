@@ -1,6 +1,7 @@
 import test_tabs { css, open_blank_tab, open_tab, role, wait }
 import ./helpers/opening { open_saved }
-import ./helpers/playing { add, build, build_square, order, roll, verdict }
+import ./helpers/playing { add, build, build_square, roll }
+import ./helpers/reading { order, score, verdict }
 import ./rules/samples { slots_of }
 
 with test_tabs
@@ -17,7 +18,7 @@ test "a win is counted once, leads to the next road and outlasts a reload" {
   tab.reload()
   expect tab.is_visible("The Ramps")
   tab.click("Road 1 won")
-  expect tab.is_visible("Won in 2 rolls")
+  expect score(tab) == "Won in 2 rolls"
   expect order(tab) == "CBDEF"
 }
 
@@ -34,7 +35,7 @@ test "a road isn't won until the cart reaches the flag" {
   expect tab.count(css(".won, .score")) == 0
   tab.click("Roll")
   wait(10s)
-  expect tab.count(css(".won, .score, .win")) == 3 and tab.is_visible("Won in 1 roll")
+  expect tab.count(css(".won, .score, .win")) == 3 and score(tab) == "Won in 1 roll"
 }
 
 test "a lost ride is counted once, however often it's replayed" {
@@ -44,7 +45,7 @@ test "a lost ride is counted once, however often it's replayed" {
   for step in ["0", "720", "300", "720"] { tab.type("Replay", step) }
   tab.click("Flip B")
   roll(tab)
-  expect tab.is_visible("Won in 2 rolls")
+  expect score(tab) == "Won in 2 rolls"
 }
 
 test "a ride and its undo steps don't follow the player to another road" {
@@ -77,7 +78,7 @@ test "a winning wheel that was saved for each road still wins it" {
   tab = open_saved(`{"last_road":1,"attempts":[` + attempts.join(",") + "]}")
   for _ in wheels {
     roll(tab)
-    expect tab.is_visible("Won in 3 rolls")
+    expect score(tab) == "Won in 3 rolls"
     tab.click("Next road")
   }
 
@@ -197,7 +198,7 @@ test "the game can be won while storage is full" {
   tab.set_storage_full(true)
   build_square(tab)
   roll(tab)
-  expect tab.is_visible("Won in 1 roll")
+  expect score(tab) == "Won in 1 roll"
 }
 
 test "the open road follows the festival, and its tab goes to the first mile that isn't won" {

@@ -1,8 +1,9 @@
 // A press that was meant for Skip doesn't roll.
 import test_tabs { BrowserTab, becomes_true, css, wait }
 import ./helpers/opening { open_saved_wheel }
-import ./helpers/playing { build, roll, verdict }
+import ./helpers/playing { build, roll }
 import ./helpers/pointing { Pointer }
+import ./helpers/reading { score, verdict }
 import ./helpers/saves { saved_attempt }
 
 with test_tabs
@@ -19,10 +20,10 @@ fn set_off() -> BrowserTab {
 
 fn wait_for_flag(tab: BrowserTab) { expect becomes_true(7s, () => verdict(tab) == one_jolt) }
 
-fn score_once_mended(tab: BrowserTab) -> List<Text> {
+fn score_once_mended(tab: BrowserTab) -> Text {
   tab.click("Flip D")
   roll(tab)
-  tab.texts(css(".score"))
+  score(tab)
 }
 
 test "a press on Skip that's let go after the flag doesn't roll again" {
@@ -33,7 +34,7 @@ test "a press on Skip that's let go after the flag doesn't roll again" {
   wait(2s)
   tab.pointer_up()
   expect verdict(tab) == one_jolt
-  expect score_once_mended(tab) == ["Won in 2 rolls"]
+  expect score_once_mended(tab) == "Won in 2 rolls"
 }
 
 test "Roll and R do nothing just after the flag, and roll a second later" {
@@ -47,7 +48,7 @@ test "Roll and R do nothing just after the flag, and roll a second later" {
   }
 
   wait_for_flag(tab)
-  expect score_once_mended(tab) == ["Won in 3 rolls"]
+  expect score_once_mended(tab) == "Won in 3 rolls"
 }
 
 type Way = pointer(Pointer) | key(Text)
@@ -139,7 +140,7 @@ test "the wait at the flag doesn't hold up another road, even if its wheel has t
   tab.press("r")
   expect verdict(tab) == "Rolling…"
   wait(9s)
-  expect tab.texts(css(".score")) == ["Won in 1 roll"] and saved_attempt(tab, 1).rolls == 1
+  expect score(tab) == "Won in 1 roll" and saved_attempt(tab, 1).rolls == 1
 }
 
 test "with reduced motion there's no wait, so two quick presses are two rolls" {
@@ -150,7 +151,7 @@ test "with reduced motion there's no wait, so two quick presses are two rolls" {
   tab.press("r")
   tab.click("Flip D")
   tab.press("r")
-  expect tab.texts(css(".score")) == ["Won in 3 rolls"]
+  expect score(tab) == "Won in 3 rolls"
 }
 
 test "a double click on Skip shows the result, and doesn't roll again" {
@@ -158,7 +159,7 @@ test "a double click on Skip shows the result, and doesn't roll again" {
   wait(2s)
   tab.double_click("Skip")
   expect verdict(tab) == one_jolt and not tab.is_visible("Skip")
-  expect score_once_mended(tab) == ["Won in 2 rolls"]
+  expect score_once_mended(tab) == "Won in 2 rolls"
 }
 
 test "a press on Skip that's given up doesn't swallow a later one of another kind" {

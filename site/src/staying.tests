@@ -1,8 +1,8 @@
 // The big wheel, the cards and the pile stay where they are, whatever is said about a ride.
 import test_tabs { BoundingBox, BrowserTab, css, wait }
 import ./helpers/opening { open_saved_wheel }
-import ./helpers/playing { verdict }
 import ./helpers/pointing { Pointer, hold_and_turn, on_bench }
+import ./helpers/reading { score, verdict }
 import ./helpers/saves { save_with, saved_attempt, saved_wheel }
 import ./rules/progress { Attempt }
 
@@ -49,7 +49,7 @@ test "nothing moves when a win brings its score and Next road" {
   before = places(tab)
   tab.click("Roll")
   wait(7s)
-  expect tab.is_visible("Won in 1 roll") and tab.is_visible("Next road") and places(tab) == before
+  expect score(tab) == "Won in 1 roll" and tab.is_visible("Next road") and places(tab) == before
 }
 
 test "the street, Roll and the pile are on the first screen, or on a phone the pile's first row" {
@@ -124,7 +124,7 @@ fn is_inside(inner: BoundingBox, outer: BoundingBox) -> Bool {
 fn win_in_another_tab(tab: BrowserTab, road: Int) {
   attempt = Attempt { ..saved_attempt(tab, road), is_won: true, rolls: 1234, tips: 567 }
   tab.store(:local, "progress", save_with(road, attempt))
-  expect tab.is_visible("Won in 1,234 rolls, with 567 tips")
+  expect score(tab) == "Won in 1,234 rolls, with 567 tips"
 }
 
 // The wheels have the longest cause and the most jolts that a search found, the longest tip, no

@@ -1,6 +1,7 @@
 import test_tabs { css, open_tab, wait }
 import ./helpers/opening { open_on_road }
-import ./helpers/playing { add, build_square, hex, ramps_color, roll, street_color }
+import ./helpers/pixels { hex, ramps_color, street_color }
+import ./helpers/playing { add, build_square, roll }
 import ./paint/colors
 
 with test_tabs

@@ -1,7 +1,8 @@
 import test_tabs { BrowserTab, css, open_blank_tab, wait }
 import ./helpers/opening { open_build_and_roll, open_on_road, open_saved }
-import ./helpers/playing { add, build, order, roll, verdict }
+import ./helpers/playing { add, build, roll }
 import ./helpers/pointing { hold_and_turn }
+import ./helpers/reading { order, score, title, verdict }
 import ./helpers/saves { saved_attempt }
 import ./rules/progress { Attempt }
 
@@ -9,8 +10,6 @@ with test_tabs
 
 const first_mile = "C A' F B D E'"
 const second_mile = "H' E' D B' I' K J A"
-
-fn title(tab: BrowserTab) -> Text { tab.texts(css(".stage h2")).join("") }
 
 test "Previous mile goes back to that mile's wheel and score, but not into the festival" {
   tab = open_on_road(8)
@@ -23,7 +22,7 @@ test "Previous mile goes back to that mile's wheel and score, but not into the f
   add(tab, "A")
   tab.click("Previous mile")
   expect title(tab) == "Open Road, mile 1" and order(tab) == "CAFBDE"
-  expect tab.is_visible("Won in 1 roll") and tab.is_disabled("Previous mile")
+  expect score(tab) == "Won in 1 roll" and tab.is_disabled("Previous mile")
   tab.reload()
   expect title(tab) == "Open Road, mile 1"
   tab.click("Next road")
@@ -60,7 +59,7 @@ test "on a phone, Previous mile is on the first screen, and stays put from mile 
   (button, pile) = (tab.bounding_box("Previous mile"), tab.bounding_box(css(".pile")))
   expect button.y >= 0.0 and pile.y + pile.height < 800.0
   tab.tap("Previous mile")
-  expect title(tab) == "Open Road, mile 2" and tab.is_visible("Won in 12 rolls")
+  expect title(tab) == "Open Road, mile 2" and score(tab) == "Won in 12 rolls"
   expect tab.bounding_box("Previous mile") == button
   expect not tab.overflows_horizontally(css("html"))
 }
