@@ -1,5 +1,5 @@
 // Presses and drags, by mouse or by finger.
-import test_tabs { BrowserTab, css }
+import test_tabs { BrowserTab, css, wait }
 
 pub type Pointer = mouse | finger
 
@@ -55,4 +55,10 @@ pub fn hold_and_turn(tab: BrowserTab, angles: [F64]) {
 pub fn drag_on_bench(tab: BrowserTab, points: [(F64, F64)]) {
   spots = points.map(((degrees, radius)) => on_bench(tab, degrees, radius: radius))
   Pointer.mouse.drag(tab, css("#bench"), spots)
+}
+
+// A finger has to rest on a card to lift it.
+pub fn pick_up(tab: BrowserTab, pointer: Pointer, card: Str, x: F64 = 20.0) {
+  pointer.press(tab, card, (x, 70.0))
+  if pointer == :finger { wait(1s) }
 }

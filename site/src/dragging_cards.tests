@@ -1,8 +1,8 @@
-// What a card does depends on where it's let go.
+// What a card does when it's dragged, which depends on where it's let go.
 import random
 import test_tabs { BoundingBox, BrowserTab, css, wait }
 import ./helpers/opening { open_saved_wheel }
-import ./helpers/pointing { Pointer }
+import ./helpers/pointing { Pointer, pick_up }
 import ./helpers/reading { fullness, order }
 import ./helpers/saves { saved_wheel }
 
@@ -10,12 +10,6 @@ with test_tabs
 
 const whole = "A' D G E B F"
 const d_card = ".axle li:nth-child(2)"
-
-// A finger has to rest on a card to lift it.
-fn pick_up(tab: BrowserTab, pointer: Pointer, card: Str, x: F64 = 20.0) {
-  pointer.press(tab, card, (x, 70.0))
-  if pointer == :finger { wait(1s) }
-}
 
 fn drop_d_on(tab: BrowserTab, target: Str, x: F64, y: F64) {
   pick_up(tab, :mouse, css(d_card), x: 40.0)
@@ -123,20 +117,6 @@ test "wherever a card is let go, it's removed over the pile, moved near the card
     if expected.join(" ") != whole { tab.press("ctrl+z") }
     expect saved_wheel(tab, 5) == whole and tab.is_disabled("Undo")
   }
-}
-
-test "a card's drag that's called off over the pile removes nothing" {
-  tab = open_saved_wheel(5, whole)
-  pick_up(tab, :finger, css(d_card))
-  tab.finger_move(css(".pile"), 300.0, 50.0)
-  if each(true, false) {
-    tab.press("escape")
-    tab.finger_up()
-  } else {
-    tab.cancel_touch()
-  }
-
-  expect saved_wheel(tab, 5) == whole
 }
 
 test "only the finger that holds a card lets it go" {
