@@ -1,5 +1,5 @@
 import test_tabs { css, open_tab, role, wait }
-import ./helpers/playing { add, roll }
+import ./helpers/playing { add, ask, roll }
 import ./helpers/reading { order, score, tip, verdict }
 
 with test_tabs
@@ -12,7 +12,7 @@ test "a first game goes as README.md shows it" {
     == "1 jolt in the first turn, up to 177 mm off level. Pick one to see its cause."
   tab.click(css(".jolts button"))
   expect verdict(tab) == "Jolt 1: the rim from 133° to 135°, on wedge B, props the cart up."
-  tab.click("Ask the wheelwright")
+  tab.click(ask)
   expect tip(tab) == "Flip B."
   tab.click("Do it")
   roll(tab)
@@ -34,22 +34,6 @@ test "the keys that the help lists roll, undo and redo" {
   tab.press("ctrl+shift+z")
   tab.press("r")
   expect verdict(tab) == "Rolling…"
-}
-
-test "holding any key that rolls does so once, and doesn't add to the score" {
-  tab = open_tab("/")
-  tab.set_frame_rate(4)
-  add(tab, "CBDEF")
-  tab.focus("Roll")
-  key = each("r", "enter", "space")
-  tab.key_down(key)
-  for _ in 0..5 { tab.key_repeat(key) }
-  tab.key_up(key)
-  expect verdict(tab) == "Rolling…"
-  tab.click("Skip")
-  tab.click("Flip B")
-  roll(tab)
-  expect score(tab) == "Won in 2 rolls"
 }
 
 test "the keyboard can find out what the chalk hint is" {

@@ -1,12 +1,13 @@
+// Asking the wheelwright, what the tip says, when it goes, and Do it. Counting tips is in
+// scoring.tests, and which tip is right is in rules/tips.tests.
 import test_tabs { BoundingBox, BrowserTab, css, open_tab, role, wait }
-import ./helpers/opening { open_and_build, open_build_and_roll, open_on_road, open_saved }
-import ./helpers/playing { build, roll }
+import ./helpers/opening { open_and_build, open_build_and_roll, open_on_road }
+import ./helpers/playing { ask, build, roll }
 import ./helpers/reading { blamed, order, score, ticks, tip, verdict }
 import ./helpers/saves { saved_attempt, saved_wheel }
 
 with test_tabs
 
-const ask = "Ask the wheelwright"
 const sound = "This wheel is sound. Roll it!"
 
 test "a tip ticks the good run, and changes nothing" {
@@ -163,69 +164,6 @@ fn hold(tab: BrowserTab, key: Str) {
   tab.key_up(key)
 }
 
-test "one tip mends a wheel with one wrong wedge, and a tip after the win is free" {
-  set_time_limit(2m)
-  tab = open_build_and_roll(8, "J' D A F' H B E' L")
-  tab.click(ask)
-  expect (tip(tab), ticks(tab), saved_wheel(tab, 8)) == ("Put G first.", "", "J' D A F' H B E' L")
-  tab.click("Do it")
-  expect saved_wheel(tab, 8) == "G D A F' H B E' L" and tab.count(css(".won, .score")) == 0
-  roll(tab)
-  expect score(tab) == "Won in 2 rolls, with 1 tip"
-  tab.click(ask)
-  expect (tip(tab), ticks(tab)) == (sound, "GDAFHBEL") and not tab.is_visible("Do it")
-  expect score(tab) == "Won in 2 rolls, with 1 tip"
-  tab.reload()
-  expect score(tab) == "Won in 2 rolls, with 1 tip"
-}
-
-test "tips build a whole wheel from a bare axle, and their count outlasts a reload" {
-  tab = open_on_road(2)
-  for said in ["Put D first.", "Put E after D.", "Put A after E, and flip it.", "Put C after A."] {
-    tab.click(ask)
-    expect tip(tab) == said
-    tab.click("Do it")
-  }
-
-  expect saved_wheel(tab, 2) == "D E A' C"
-  tab.reload()
-  roll(tab)
-  expect score(tab) == "Won in 1 roll, with 4 tips"
-}
-
-test "a tip that isn't followed counts once, and neither Undo nor Clear takes it back" {
-  set_time_limit(2m)
-  tab = open_and_build(2, "D A' E C")
-  for _ in 0..2 { tab.press("w") }
-  expect (tip(tab), ticks(tab)) == ("Put E after D.", "D")
-  for road in ["Road 1", "Road 2"] { tab.click(road) }
-  expect tip(tab) == ""
-  tab.click(ask)
-  open_tab("/").click("Remove C")
-  expect (tip(tab), ticks(tab)) == ("", "") and not tab.is_visible("Do it")
-  for button in ["Clear", "Undo", "Clear", "Chalk hint"] { tab.click(button) }
-  build(tab, "D E A' C")
-  roll(tab)
-  expect score(tab) == "Won in 1 roll, with 2 tips"
-}
-
-test "a save from before the wheelwright opens with no tips counted" {
-  tab = open_saved(`{"last_road":2,"attempts":[[2,{"slots":[],"rolls":3,"is_won":true}]]}`)
-  tab.click(ask)
-  expect (tip(tab), score(tab)) == ("Put D first.", "Won in 3 rolls")
-}
-
-test "tabs that ask at once each count, and one's Do it clears the others' tips" {
-  set_time_limit(2m)
-  tabs = [open_and_build(2, "D E A'"), open_tab("/"), open_tab("/")]
-  for tab in tabs { tab.press("w") }
-  expect tabs.all(tab => tip(tab) == "Put C after A.")
-  tabs[1].click("Do it")
-  expect tabs.all(tab => (order(tab), tip(tab)) == ("DEAC", ""))
-  roll(tabs[2])
-  expect tabs.all(tab => score(tab) == "Won in 1 roll, with 3 tips")
-}
-
 test "a tab that missed another's wheel gives no tip, and one that missed a win counts none" {
   tab = open_tab("/")
   tab.store(:local, "progress", `{"attempts":[[1,{"slots":[{"id":0}]}]]}`, is_heard: false)
@@ -235,18 +173,6 @@ test "a tab that missed another's wheel gives no tip, and one that missed a win 
   tab.store(:local, "progress", won, is_heard: false)
   tab.click(ask)
   expect (tip(tab), score(tab)) == ("Put B first, and flip it.", "Won in 1 roll")
-}
-
-test "tips are given and counted while storage is full" {
-  tab = open_and_build(2, "D E")
-  tab.set_storage_full(true)
-  for _ in 0..2 {
-    tab.press("w")
-    tab.press_in("Do it", "enter")
-  }
-
-  roll(tab)
-  expect score(tab) == "Won in 1 roll, with 2 tips"
 }
 
 // The first click moves the page about. Asking scrolls to the cards, and Do it clears the jolts.

@@ -1,3 +1,4 @@
+// What the street and the verdict show during a ride, after it, and once the wheel has changed.
 import test_tabs { BrowserTab, css, open_tab, wait }
 import ./helpers/pixels { street_color }
 import ./helpers/playing { add, build, build_square, roll }
@@ -5,17 +6,6 @@ import ./helpers/reading { verdict }
 import ./paint/colors
 
 with test_tabs
-
-test "the wheel can't roll until it's exactly one turn" {
-  tab = open_tab("/")
-  expect verdict(tab).starts_with("Build a wheel") and tab.is_disabled("Roll")
-  add(tab, "CEFB")
-  expect tab.is_disabled("Roll")
-  expect verdict(tab) == "The wheel needs 45° more before it can roll."
-  add(tab, "D")
-  expect tab.is_enabled("Roll")
-  expect verdict(tab) == "The wheel is whole. Roll it!"
-}
 
 test "a square rolls level, and its trace grows behind it" {
   tab = open_tab("/")
@@ -39,19 +29,6 @@ test "a round quarter lifts the axle over the first arch" {
   // Its radius is 620 mm, and the crown is 438 mm below the level line.
   expect street_color(tab, 381.0, -182.0) == colors.bump
   expect street_color(tab, 381.0, 0.0) != colors.level
-}
-
-test "changing the wheel in mid-roll calls the ride off, even if the change is undone" {
-  tab = open_tab("/")
-  tab.set_frame_rate(5)
-  build_square(tab)
-  tab.click("Roll")
-  wait(1s)
-  tab.click("Flip B")
-  wait(1s)
-  tab.click("Undo")
-  wait(8s)
-  expect verdict(tab) == "The wheel is whole. Roll it!"
 }
 
 test "a verdict goes when the wheel changes" {

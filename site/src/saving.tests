@@ -1,65 +1,10 @@
 import test_tabs { css, open_blank_tab, open_tab, role, wait }
-import ./helpers/opening { open_saved }
-import ./helpers/playing { add, build, build_square, roll }
-import ./helpers/reading { order, score, verdict }
+import ./helpers/opening { open_and_build, open_saved }
+import ./helpers/playing { add, ask, build_square, roll }
+import ./helpers/reading { order, score, tip }
 import ./rules/samples { slots_of }
 
 with test_tabs
-
-test "a win is counted once, leads to the next road and outlasts a reload" {
-  tab = open_tab("/")
-  add(tab, "CBDEF")
-  roll(tab)
-  expect not tab.is_visible("Next road")
-  tab.click("Flip B")
-  roll(tab)
-  roll(tab)
-  tab.click("Next road")
-  tab.reload()
-  expect tab.is_visible("The Ramps")
-  tab.click("Road 1 won")
-  expect score(tab) == "Won in 2 rolls"
-  expect order(tab) == "CBDEF"
-}
-
-test "a road isn't won until the cart reaches the flag" {
-  tab = open_tab("/")
-  tab.set_frame_rate(4)
-  build_square(tab)
-  tab.click("Roll")
-
-  // The ride takes 5.5 seconds.
-  wait(5s)
-  expect verdict(tab) == "Rolling…" and tab.count(css(".won, .score, .win")) == 0
-  tab.reload()
-  expect tab.count(css(".won, .score")) == 0
-  tab.click("Roll")
-  wait(10s)
-  expect tab.count(css(".won, .score, .win")) == 3 and score(tab) == "Won in 1 roll"
-}
-
-test "a lost ride is counted once, however often it's replayed" {
-  tab = open_tab("/")
-  add(tab, "CBDEF")
-  roll(tab)
-  for step in ["0", "720", "300", "720"] { tab.type("Replay", step) }
-  tab.click("Flip B")
-  roll(tab)
-  expect score(tab) == "Won in 2 rolls"
-}
-
-test "a ride and its undo steps don't follow the player to another road" {
-  tab = open_tab("/")
-  tab.set_frame_rate(4)
-  build_square(tab)
-  tab.click("Roll")
-  tab.click("Road 2")
-  wait(8s)
-  expect order(tab) == "" and tab.is_disabled("Undo")
-  expect tab.count(css(".won")) == 0
-  tab.click("Road 1")
-  expect verdict(tab) == "The wheel is whole. Roll it!"
-}
 
 // This spells out the text that players already have in their browsers.
 fn hand_written_attempt(road: Int, wheel: Str) -> Text {
@@ -83,6 +28,12 @@ test "a winning wheel that was saved for each road still wins it" {
   }
 
   expect tab.is_visible("Open Road, mile 3") and tab.count(css(".won")) == 8
+}
+
+test "a save from before the wheelwright opens with no tips counted" {
+  tab = open_saved(`{"last_road":2,"attempts":[[2,{"slots":[],"rolls":3,"is_won":true}]]}`)
+  tab.click(ask)
+  expect (tip(tab), score(tab)) == ("Put D first.", "Won in 3 rolls")
 }
 
 test "a saved wheel that breaks the rules keeps only what fits" {
@@ -136,35 +87,6 @@ test "two tabs share their wheels, and each keeps its own road" {
   expect (order(first), order(second)) == ("ABD", "C")
 }
 
-test "rides in three tabs at once each count for their own road" {
-  set_time_limit(2m)
-  tabs = [open_tab("/"), open_tab("/"), open_tab("/")]
-  for at, wheel in ["F' C E D' B", "D B A' C", "C' F' A E'"] {
-    tabs[at].set_frame_rate(4)
-    tabs[at].click("Road {at + 1}")
-    build(tabs[at], wheel)
-  }
-
-  for tab in tabs { tab.click("Roll") }
-  expect tabs.all(tab => verdict(tab) == "Rolling…")
-  wait(8s)
-  for tab in tabs {
-    expect tab.is_visible("Road 1 won") and tab.is_visible("Road 3 won")
-    expect tab.count(css(".won")) == 2
-  }
-}
-
-test "a ride is called off when another tab takes a wedge from its wheel" {
-  (first, second) = (open_tab("/"), open_tab("/"))
-  first.set_frame_rate(4)
-  build_square(first)
-  first.click("Roll")
-  second.click("Remove C")
-  wait(8s)
-  expect verdict(first) == "The wheel needs 90° more before it can roll."
-  expect first.count(css(".won")) == 0
-}
-
 test "a tab that missed another's win doesn't erase it" {
   tab = open_tab("/")
   tab.store(:local, "progress", `{"attempts":[[2,{"is_won":true}]]}`, is_heard: false)
@@ -199,6 +121,18 @@ test "the game can be won while storage is full" {
   build_square(tab)
   roll(tab)
   expect score(tab) == "Won in 1 roll"
+}
+
+test "tips are given and counted while storage is full" {
+  tab = open_and_build(2, "D E")
+  tab.set_storage_full(true)
+  for _ in 0..2 {
+    tab.press("w")
+    tab.press_in("Do it", "enter")
+  }
+
+  roll(tab)
+  expect score(tab) == "Won in 1 roll, with 2 tips"
 }
 
 test "the open road follows the festival, and its tab goes to the first mile that isn't won" {

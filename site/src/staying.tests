@@ -1,6 +1,7 @@
 // The big wheel, the cards and the pile stay where they are, whatever is said about a ride.
 import test_tabs { BoundingBox, BrowserTab, css, wait }
 import ./helpers/opening { open_saved_wheel }
+import ./helpers/playing { ask }
 import ./helpers/pointing { Pointer, hold_and_turn, on_bench }
 import ./helpers/reading { score, verdict }
 import ./helpers/saves { save_with, saved_attempt, saved_wheel }
@@ -150,7 +151,7 @@ test "at no width does anything that's said about a ride or a wheel move them, o
   tab.type("Replay", "{step}")
   win_in_another_tab(tab, road)
   expect survey(tab) == before
-  tab.click("Ask the wheelwright")
+  tab.click(ask)
   expect survey(tab) == before
 }
 

@@ -1,6 +1,8 @@
 // Builds and rolls a wheel by its buttons.
 import test_tabs { BrowserTab }
 
+pub const ask = "Ask the wheelwright"
+
 pub fn add(tab: BrowserTab, letters: Str) {
   for letter in letters.chars { tab.click("Add {letter}") }
 }

@@ -1,7 +1,7 @@
-// A press that was meant for Skip doesn't roll.
-import test_tabs { BrowserTab, becomes_true, css, wait }
+// Which presses of Roll, Skip and R start a ride. One that was meant for Skip never does.
+import test_tabs { BrowserTab, becomes_true, css, open_tab, wait }
 import ./helpers/opening { open_saved_wheel }
-import ./helpers/playing { build, roll }
+import ./helpers/playing { add, build, roll }
 import ./helpers/pointing { Pointer }
 import ./helpers/reading { score, verdict }
 import ./helpers/saves { saved_attempt }
@@ -24,6 +24,33 @@ fn score_once_mended(tab: BrowserTab) -> Text {
   tab.click("Flip D")
   roll(tab)
   score(tab)
+}
+
+test "the wheel can't roll until it's exactly one turn" {
+  tab = open_tab("/")
+  expect verdict(tab).starts_with("Build a wheel") and tab.is_disabled("Roll")
+  add(tab, "CEFB")
+  expect tab.is_disabled("Roll")
+  expect verdict(tab) == "The wheel needs 45° more before it can roll."
+  add(tab, "D")
+  expect tab.is_enabled("Roll")
+  expect verdict(tab) == "The wheel is whole. Roll it!"
+}
+
+test "holding any key that rolls does so once, and doesn't add to the score" {
+  tab = open_tab("/")
+  tab.set_frame_rate(4)
+  add(tab, "CBDEF")
+  tab.focus("Roll")
+  key = each("r", "enter", "space")
+  tab.key_down(key)
+  for _ in 0..5 { tab.key_repeat(key) }
+  tab.key_up(key)
+  expect verdict(tab) == "Rolling…"
+  tab.click("Skip")
+  tab.click("Flip B")
+  roll(tab)
+  expect score(tab) == "Won in 2 rolls"
 }
 
 test "a press on Skip that's let go after the flag doesn't roll again" {
