@@ -1,3 +1,4 @@
+// The page as a whole: a first game, the help and its keys, the tooltips, and random play.
 import test_tabs { css, open_tab, role, wait }
 import ./helpers/playing { add, ask, roll }
 import ./helpers/reading { order, score, tip, verdict }
@@ -51,13 +52,6 @@ test "every tooltip is on a control that can have the focus, or round one that h
   roll(tab)
   expect tab.count(css("[data-tip]")) > 0
   expect tab.count(css("[data-tip]:not(button, input, :has([data-tip]))")) == 0
-}
-
-test "muting is remembered" {
-  tab = open_tab("/")
-  tab.click("Mute")
-  tab.reload()
-  expect tab.is_visible("Unmute")
 }
 
 test "random play doesn't break the page" {

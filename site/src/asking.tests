@@ -214,25 +214,3 @@ fn double_click_at(tab: BrowserTab, button: Str, across: F64) {
   tab.point_at(button, box.width * across, box.height / 2.0)
   tab.double_click(button)
 }
-
-test "on a phone, asking brings the tip, Do it and all the cards onto the screen" {
-  set_time_limit(2m)
-  tab = open_and_build(8, "L J' D A F' H B E'")
-  tab.resize(390, 800)
-  roll(tab)
-  if each(false, true) { tab.press("w") } else { tab.click(ask) }
-  wait(1s)
-  boxes = tab.bounding_boxes(css("#tip, .tip-row .primary, .axle li"))
-  expect boxes.size == 10 and boxes.all(box => box.y >= 0.0 and box.y + box.height <= 800.0)
-  expect not tab.overflows_horizontally(css("html"))
-}
-
-test "in a wide window, the longest tip moves nothing, and the pile stays on the screen" {
-  tab = open_and_build(5, "D G E B F A'")
-  tab.resize(each(1200, 1280), 800)
-  roll(tab)
-  (button, pile) = (tab.bounding_box(ask), tab.bounding_box(css(".pile")))
-  tab.click(ask)
-  expect (tab.bounding_box(ask), tab.bounding_box(css(".pile"))) == (button, pile)
-  expect pile.y + pile.height < 800.0
-}

@@ -1,3 +1,5 @@
+// Which rim and which cards are blamed for a jolt, and how that's shown. Which jolts get a button
+// and a number is in listing.tests.
 import test_tabs { css }
 import ./helpers/opening { open_build_and_roll, open_on_road }
 import ./helpers/pictures { picture_of }

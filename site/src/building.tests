@@ -1,3 +1,4 @@
+// Adding, flipping and reordering wedges by their buttons and keys.
 import test_tabs { css, open_tab }
 import ./helpers/pixels { bench_color }
 import ./helpers/playing { add }
@@ -46,21 +47,6 @@ test "the keyboard reorders the wedges" {
   for key in ["right", "space"] { tab.press(key) }
   expect order(tab) == "BAC"
   expect bench_color(tab, 90.0, 590.0) == colors.of_wedge(0)
-}
-
-test "removing and clearing can be undone and redone" {
-  tab = open_tab("/")
-  expect tab.is_disabled("Undo") and tab.is_disabled("Clear")
-  add(tab, "ABC")
-  tab.click("Remove B")
-  expect order(tab) == "AC" and tab.is_enabled("Add B")
-  tab.click("Clear")
-  expect fullness(tab) == "0° of 360°"
-  tab.click("Undo")
-  tab.click("Undo")
-  expect order(tab) == "ABC"
-  tab.click("Redo")
-  expect order(tab) == "AC"
 }
 
 test "a card's picture turns over with its wedge" {

@@ -1,3 +1,4 @@
+// The thuds, the chime and Mute, as heard by a fake speaker.
 import test_tabs { BrowserTab, css, open_tab, wait }
 import ./helpers/opening { open_and_build }
 import ./helpers/playing { build, roll }
@@ -126,4 +127,11 @@ test "muting in mid-ride, from this tab or another, silences the rest of it" {
   notes = heard()
   wait(8s)
   expect not notes.is_empty() and heard() == notes
+}
+
+test "muting is remembered" {
+  tab = open_tab("/")
+  tab.click("Mute")
+  tab.reload()
+  expect tab.is_visible("Unmute")
 }

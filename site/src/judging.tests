@@ -1,4 +1,4 @@
-// The page names, paints and judges by the same band.
+// The band and the flag, which the page has to name, paint and judge by alike.
 import test_tabs { css, open_blank_tab, open_tab }
 import ./helpers/opening { open_build_and_roll, open_on_road }
 import ./helpers/pixels { street_color }

@@ -1,4 +1,4 @@
-// Only the first turn's jolts are listed.
+// Which jolts get a button and a number, what the summary says of them, and Show me.
 import test_tabs { BrowserTab, css }
 import ./helpers/opening { open_and_build, open_build_and_roll, open_on_road }
 import ./helpers/pictures { picture_of }

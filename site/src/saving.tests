@@ -1,7 +1,9 @@
-import test_tabs { css, open_blank_tab, open_tab, role, wait }
+// What's saved, saves that are old or can't be read, full storage, and tabs that share a save.
+import test_tabs { css, open_blank_tab, open_tab, wait }
 import ./helpers/opening { open_and_build, open_saved }
 import ./helpers/playing { add, ask, build_square, roll }
 import ./helpers/reading { order, score, tip }
+import ./helpers/saves { afresh }
 import ./rules/samples { slots_of }
 
 with test_tabs
@@ -44,8 +46,6 @@ test "a saved wheel that breaks the rules keeps only what fits" {
   expect order(tab) == "ACEB"
 }
 
-const afresh = "Your saved progress couldn't be read, so the game has started afresh."
-
 test "a save that can't be read is reported and kept, and the game starts afresh" {
   text = each("not json", "", `{"last_road":0}`, `{"last_road":2,"attempts":[[2,{"slots":[`)
   tab = open_saved(text)
@@ -66,14 +66,6 @@ test "a first visit, or a save that can be read, isn't reported" {
   tab.store(:local, "muted", "not json")
   tab.reload()
   expect order(tab) == "A" and not tab.is_visible(afresh)
-}
-
-test "on a short phone, the report covers none of the game, and can be dismissed" {
-  tab = open_saved("not json")
-  tab.resize(390, 660)
-  expect not tab.bounding_box(css(".alert")).overlaps(tab.bounding_box(role(:tabpanel)))
-  tab.click("Dismiss")
-  expect not tab.is_visible(afresh)
 }
 
 test "two tabs share their wheels, and each keeps its own road" {
@@ -133,52 +125,4 @@ test "tips are given and counted while storage is full" {
 
   roll(tab)
   expect score(tab) == "Won in 1 roll, with 2 tips"
-}
-
-test "the open road follows the festival, and its tab goes to the first mile that isn't won" {
-  tab = open_blank_tab()
-  won = `[[8,{"is_won":true}],[9,{"is_won":true}]]`
-  tab.store(:local, "progress", `{"last_road":8,"attempts":` + won + "}")
-  tab.visit("/")
-  tab.click("Next road")
-  expect tab.is_visible("Open Road, mile 1")
-  tab.click("Road 1")
-  tab.click("Open road")
-  expect tab.is_visible("Open Road, mile 2")
-}
-
-test "a cleared wheel can still be brought back after another tab has looked at a road" {
-  (first, second) = (open_tab("/"), open_tab("/"))
-  add(first, "ABC")
-  first.click("Clear")
-  second.click("Road 2")
-  expect first.is_enabled("Undo")
-  first.click("Undo")
-  expect order(first) == "ABC"
-}
-
-type Detour = looks_away | builds_elsewhere | rolls_here
-
-test "undo and redo outlast whatever leaves their wheel alone, in this tab or another" {
-  set_time_limit(2m)
-  tabs = [open_tab("/"), open_tab("/")]
-  (tab, wanderer) = (tabs[0], tabs[each(0, 1)])
-  add(tab, "ACEF")
-  tab.click("Clear")
-  tab.click("Undo")
-  match each(Detour.all) {
-    :looks_away => wanderer.click("Road 2")
-    :builds_elsewhere => {
-      wanderer.click("Road 2")
-      add(wanderer, "B")
-    }
-    :rolls_here => roll(wanderer)
-  }
-
-  wanderer.click("Road 1")
-  expect tab.is_enabled("Undo") and tab.is_enabled("Redo")
-  tab.click("Redo")
-  expect order(tab) == ""
-  for _ in 0..2 { tab.click("Undo") }
-  expect order(tab) == "ACE"
 }

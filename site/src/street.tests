@@ -1,7 +1,8 @@
+// The picture of the road and its tracks, the chalk hint, and the canvases' sharpness.
 import test_tabs { css, open_tab, wait }
 import ./helpers/opening { open_on_road }
-import ./helpers/pixels { hex, ramps_color, street_color }
-import ./helpers/playing { add, build_square, roll }
+import ./helpers/pixels { ramps_color, street_color }
+import ./helpers/playing { add }
 import ./paint/colors
 
 with test_tabs
@@ -45,32 +46,6 @@ test "the chalk hint draws the flat road that a round wedge would need" {
   expect street_color(tab, 1150.0, 620.0) == colors.road
   tab.click("Chalk hint")
   expect street_color(tab, 1150.0, 620.0) == colors.of_wedge(0)
-}
-
-test "the busiest road fits a phone, with its whole pile on the first screen" {
-  tab = open_tab("/")
-  tab.resize(390, 800)
-  tab.click("Road 8")
-  pile = tab.bounding_box(css(".pile"))
-  expect pile.y + pile.height < 800.0
-  add(tab, "GDAFHELB")
-  roll(tab)
-  expect not tab.overflows_horizontally(css("html"))
-}
-
-test "on a phone, the view follows the cart" {
-  tab = open_tab("/")
-  tab.resize(390, 800)
-  build_square(tab)
-  roll(tab)
-  for step in ["270", "450"] {
-    tab.type("Replay", step)
-
-    // The canvas is 4,041 mm across, and the hub's brass ring is 36 mm from the axle.
-    box = tab.bounding_box(css("#street"))
-    above_axle = box.height - (880.0 + 36.0) * box.width / 4041.0
-    expect hex(tab.color_at(css("#street"), box.width / 2.0, above_axle)) == colors.brass
-  }
 }
 
 test "both canvases follow the screen's density, each time that the window moves to another" {

@@ -1,4 +1,5 @@
-import test_tabs { BrowserTab, css, open_blank_tab, wait }
+// Going from one road to another, which changes no wheel, win or score.
+import test_tabs { BrowserTab, open_blank_tab, wait }
 import ./helpers/opening { open_build_and_roll, open_on_road, open_saved }
 import ./helpers/playing { add, build, roll }
 import ./helpers/pointing { hold_and_turn }
@@ -10,6 +11,18 @@ with test_tabs
 
 const first_mile = "C A' F B D E'"
 const second_mile = "H' E' D B' I' K J A"
+
+test "the open road follows the festival, and its tab goes to the first mile that isn't won" {
+  tab = open_blank_tab()
+  won = `[[8,{"is_won":true}],[9,{"is_won":true}]]`
+  tab.store(:local, "progress", `{"last_road":8,"attempts":` + won + "}")
+  tab.visit("/")
+  tab.click("Next road")
+  expect tab.is_visible("Open Road, mile 1")
+  tab.click("Road 1")
+  tab.click("Open road")
+  expect tab.is_visible("Open Road, mile 2")
+}
 
 test "Previous mile goes back to that mile's wheel and score, but not into the festival" {
   tab = open_on_road(8)
@@ -48,20 +61,6 @@ test "the shortcuts are heard after Previous mile has disabled itself" {
   tab.press_in("Previous mile", "enter")
   tab.press("r")
   expect verdict(tab) == "Rolling…"
-}
-
-test "on a phone, Previous mile is on the first screen, and stays put from mile to mile" {
-  tab = open_blank_tab()
-  tab.add_touch_screen()
-  tab.resize(390, 800)
-  tab.store(:local, "progress", `{"last_road":11,"attempts":[[10,{"rolls":12,"is_won":true}]]}`)
-  tab.visit("/")
-  (button, pile) = (tab.bounding_box("Previous mile"), tab.bounding_box(css(".pile")))
-  expect button.y >= 0.0 and pile.y + pile.height < 800.0
-  tab.tap("Previous mile")
-  expect title(tab) == "Open Road, mile 2" and score(tab) == "Won in 12 rolls"
-  expect tab.bounding_box("Previous mile") == button
-  expect not tab.overflows_horizontally(css("html"))
 }
 
 test "each click of a double click on Next road goes on one road" {

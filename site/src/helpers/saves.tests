@@ -17,3 +17,6 @@ pub fn saved_attempt(tab: BrowserTab, road: Int) -> Attempt {
 pub fn saved_wheel(tab: BrowserTab, road: Int) -> Text {
   letters_of(saved_attempt(tab, road).slots)
 }
+
+// What the page says about a save that can't be read.
+pub const afresh = "Your saved progress couldn't be read, so the game has started afresh."

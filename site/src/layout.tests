@@ -1,10 +1,13 @@
-// The big wheel, the cards and the pile stay where they are, whatever is said about a ride.
-import test_tabs { BoundingBox, BrowserTab, css, wait }
-import ./helpers/opening { open_saved_wheel }
-import ./helpers/playing { ask }
+// Where things are, in windows from a phone's size up. The workshop stays put whatever is said
+// about a ride, and what the player needs is on the screen.
+import test_tabs { BoundingBox, BrowserTab, css, open_blank_tab, open_tab, role, wait }
+import ./helpers/opening { open_and_build, open_saved, open_saved_wheel }
+import ./helpers/pixels { hex }
+import ./helpers/playing { add, ask, build_square, roll }
 import ./helpers/pointing { Pointer, hold_and_turn, on_bench }
-import ./helpers/reading { score, verdict }
-import ./helpers/saves { save_with, saved_attempt, saved_wheel }
+import ./helpers/reading { score, title, verdict }
+import ./helpers/saves { afresh, save_with, saved_attempt, saved_wheel }
+import ./paint/colors
 import ./rules/progress { Attempt }
 
 with test_tabs
@@ -51,17 +54,6 @@ test "nothing moves when a win brings its score and Next road" {
   tab.click("Roll")
   wait(7s)
   expect score(tab) == "Won in 1 roll" and tab.is_visible("Next road") and places(tab) == before
-}
-
-test "the street, Roll and the pile are on the first screen, or on a phone the pile's first row" {
-  (window, pile) = each(((390, 844), ".pile button:first-child"), ((1280, 800), ".pile"))
-  tab = open_saved_wheel(5, bumpy)
-  use_window(tab, window)
-  tab.click("Roll")
-  tab.click("Skip")
-  expect tab.bounding_box(css(".page")).y == 0.0
-  expect tab.bounding_boxes(css("#street, .roll, {pile}"))
-    .all(box => box.y + box.height <= F64(window.1))
 }
 
 test "a nudge that spans the end of a ride leaves the wheel as it was" {
@@ -186,4 +178,85 @@ test "a mouse, a finger and the keyboard can each reach every jolt's button" {
     if way == "mouse" { tab.click(button) } else if way == "finger" { tab.tap(button) }
     expect verdict(tab).starts_with("Jolt {number}:")
   }
+}
+
+test "the street, Roll and the pile are on the first screen, or on a phone the pile's first row" {
+  (window, pile) = each(((390, 844), ".pile button:first-child"), ((1280, 800), ".pile"))
+  tab = open_saved_wheel(5, bumpy)
+  use_window(tab, window)
+  tab.click("Roll")
+  tab.click("Skip")
+  expect tab.bounding_box(css(".page")).y == 0.0
+  expect tab.bounding_boxes(css("#street, .roll, {pile}"))
+    .all(box => box.y + box.height <= F64(window.1))
+}
+
+test "the busiest road fits a phone, with its whole pile on the first screen" {
+  tab = open_tab("/")
+  tab.resize(390, 800)
+  tab.click("Road 8")
+  pile = tab.bounding_box(css(".pile"))
+  expect pile.y + pile.height < 800.0
+  add(tab, "GDAFHELB")
+  roll(tab)
+  expect not tab.overflows_horizontally(css("html"))
+}
+
+test "on a phone, the view follows the cart" {
+  tab = open_tab("/")
+  tab.resize(390, 800)
+  build_square(tab)
+  roll(tab)
+  for step in ["270", "450"] {
+    tab.type("Replay", step)
+
+    // The canvas is 4,041 mm across, and the hub's brass ring is 36 mm from the axle.
+    box = tab.bounding_box(css("#street"))
+    above_axle = box.height - (880.0 + 36.0) * box.width / 4041.0
+    expect hex(tab.color_at(css("#street"), box.width / 2.0, above_axle)) == colors.brass
+  }
+}
+
+test "on a phone, Previous mile is on the first screen, and stays put from mile to mile" {
+  tab = open_blank_tab()
+  tab.add_touch_screen()
+  tab.resize(390, 800)
+  tab.store(:local, "progress", `{"last_road":11,"attempts":[[10,{"rolls":12,"is_won":true}]]}`)
+  tab.visit("/")
+  (button, pile) = (tab.bounding_box("Previous mile"), tab.bounding_box(css(".pile")))
+  expect button.y >= 0.0 and pile.y + pile.height < 800.0
+  tab.tap("Previous mile")
+  expect title(tab) == "Open Road, mile 2" and score(tab) == "Won in 12 rolls"
+  expect tab.bounding_box("Previous mile") == button
+  expect not tab.overflows_horizontally(css("html"))
+}
+
+test "on a phone, asking brings the tip, Do it and all the cards onto the screen" {
+  set_time_limit(2m)
+  tab = open_and_build(8, "L J' D A F' H B E'")
+  tab.resize(390, 800)
+  roll(tab)
+  if each(false, true) { tab.press("w") } else { tab.click(ask) }
+  wait(1s)
+  boxes = tab.bounding_boxes(css("#tip, .tip-row .primary, .axle li"))
+  expect boxes.size == 10 and boxes.all(box => box.y >= 0.0 and box.y + box.height <= 800.0)
+  expect not tab.overflows_horizontally(css("html"))
+}
+
+test "in a wide window, the longest tip moves nothing, and the pile stays on the screen" {
+  tab = open_and_build(5, "D G E B F A'")
+  tab.resize(each(1200, 1280), 800)
+  roll(tab)
+  (button, pile) = (tab.bounding_box(ask), tab.bounding_box(css(".pile")))
+  tab.click(ask)
+  expect (tab.bounding_box(ask), tab.bounding_box(css(".pile"))) == (button, pile)
+  expect pile.y + pile.height < 800.0
+}
+
+test "on a short phone, the report covers none of the game, and can be dismissed" {
+  tab = open_saved("not json")
+  tab.resize(390, 660)
+  expect not tab.bounding_box(css(".alert")).overlaps(tab.bounding_box(role(:tabpanel)))
+  tab.click("Dismiss")
+  expect not tab.is_visible(afresh)
 }
