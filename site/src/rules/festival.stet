@@ -3,18 +3,18 @@ import ./cut { cut }
 import ./wedge { Wedge, are_wide }
 
 // `band` is in millimeters, on each side of the level line.
-pub table Street | title: Str      | band: Size | tip: Str {
-  arches         | "Four Arches"   | 30         | "A square wheel rides level on these humps. Can you make one?"
-  ramps          | "The Ramps"     | 30         | "Where the road sinks, the wheel has to reach farther down."
-  dips           | "Clover Dips"   | 25         | "Every dip wants a bulge of just its own width and depth."
-  fins           | "Shark Alley"   | 20         | "These dips lean. A wedge that leans the wrong way needs a flip."
-  heart          | "Lovers' Lane"  | 20         | "Neighbors on a good wheel meet edge to edge, with no step."
-  dragon         | "Dragon's Back" | 20         | "A tall arch needs a hollow to pass over it."
-  steps          | "Lantern Steps" | 15         | "Count your degrees. Three of these wedges stay in the pile."
-  parade         | "Grand Parade"  | 15         | "Ramps, dips and arches all at once, and the whole town is watching."
+pub table FestivalRoad | title: Str      | band: Size | subtitle: Str {
+  arches               | "Four Arches"   | 30         | "A square wheel rides level on these humps. Can you make one?"
+  ramps                | "The Ramps"     | 30         | "Where the road sinks, the wheel has to reach farther down."
+  dips                 | "Clover Dips"   | 25         | "Every dip wants a bulge of just its own width and depth."
+  fins                 | "Shark Alley"   | 20         | "These dips lean. A wedge that leans the wrong way needs a flip."
+  heart                | "Lovers' Lane"  | 20         | "Neighbors on a good wheel meet edge to edge, with no step."
+  dragon               | "Dragon's Back" | 20         | "A tall arch needs a hollow to pass over it."
+  steps                | "Lantern Steps" | 15         | "Count your degrees. Three of these wedges stay in the pile."
+  parade               | "Grand Parade"  | 15         | "Ramps, dips and arches all at once, and the whole town is watching."
 }
 
-pub fn Street.wheel(self) -> List<Wedge> {
+pub fn FestivalRoad.wheel(self) -> List<Wedge> {
   claim are_wide(result)
 
   match self {
@@ -83,7 +83,7 @@ pub fn Street.wheel(self) -> List<Wedge> {
 }
 
 // These wedges are in the pile only to mislead.
-pub fn Street.spares(self) -> List<Wedge> {
+pub fn FestivalRoad.spares(self) -> List<Wedge> {
   claim are_wide(result)
 
   match self {

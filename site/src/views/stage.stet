@@ -9,7 +9,7 @@ import ./report { Report }
 import ./roads { PreviousMile }
 
 // This is on the label for a mouse, and on the switch for the keyboard.
-const chalk_tip = "Draw the road that each of your wedges would need"
+const chalk_tooltip = "Draw the road that each of your wedges would need"
 
 pub view Stage() {
   var shows_chalk = false
@@ -33,13 +33,13 @@ pub view Stage() {
       // It comes first, so that it stays under the pointer from one mile to the next.
       <PreviousMile/>
       <h2>{game.route.title}</h2>
-      <p>{game.route.tip}</p>
+      <p>{game.route.subtitle}</p>
       if game.attempt.is_won {
         <span class="score">{words.score(game.attempt)}</span>
       }
       <span class="band">"Level band ±{words.length(game.route.puzzle.band)}"</span>
-      <label class="chalk" data-tip={chalk_tip}>
-        <input type="checkbox" role="switch" data-tip={chalk_tip} checked={edit @shows_chalk}/>
+      <label class="chalk" data-tip={chalk_tooltip}>
+        <input type="checkbox" role="switch" data-tip={chalk_tooltip} checked={edit @shows_chalk}/>
         "Chalk hint"
       </label>
     </header>
