@@ -105,7 +105,7 @@ test "the summary's size is the largest button's, though a later jolt is larger"
   expect jolt_buttons(tab) == ["1 ▼ 112 mm", "2 ▼ 80 mm"]
 }
 
-test "a wheel that only jolts in its second turn loses, and says where to look" {
+test "a wheel that only jolts in its second turn loses, and Show me goes to its first jolt" {
   tab = open_build_and_roll(49, "F' I' E' B' J' A D H")
   expect verdict(tab) == none_listed
   expect tab.count(css(".jolts, .win, .score")) == 0 and not tab.is_visible("Next road")

@@ -3,7 +3,7 @@ import ./rules/blame { blamed_wedges }
 import ./rules/jolts { Jolt, Lurch }
 import ./rules/playback { Playback }
 import ./rules/progress { Attempt }
-import ./rules/ride { Ride }
+import ./rules/ride { Ride, is_later }
 import ./rules/tips { Tip }
 import ./rules/wedge { full_turn, millimeter }
 import ./rules/wheel { Wheel }
@@ -40,8 +40,9 @@ pub fn verdict(wheel: Wheel, playback: Playback?) -> Text {
   shown = playback else return "The wheel is whole. Roll it!"
   if not shown.has_arrived { return "Rolling…" }
   at = shown.current_jolt() else return outcome(shown.ride)
-  name = if at < shown.ride.listed_jolts().size { "Jolt {at + 1}" } else { "Later jolt" }
-  "{name}: {cause(wheel, shown.ride.jolts[at])}"
+  jolt = shown.ride.jolts[at]
+  name = if is_later(jolt) { "Later jolt" } else { "Jolt {at + 1}" }
+  "{name}: {cause(wheel, jolt)}"
 }
 
 fn cause(wheel: Wheel, jolt: Jolt) -> Text {

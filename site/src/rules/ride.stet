@@ -22,15 +22,18 @@ pub fn Ride.is_win(self) -> Bool { @jolts.is_empty() }
 // The farthest that the axle gets from the level line, up or down.
 pub fn Ride.worst_height(self) -> Int { @path.map(pose => pose.height.abs()).max() else 0 }
 
-// The jolts that the player is told of, which are those that begin in the first turn. They're the
-// start of the ride's own list, so a jolt's position, which gives its number, is the same in both.
+// A later jolt is one that begins after the first turn. It has no number.
+pub fn is_later(jolt: Jolt) -> Bool { jolt.steps.first >= full_turn }
+
+// The jolts that are numbered and counted, which are those that begin in the first turn. They're
+// the start of the ride's own list, so a jolt's position, and so its number, is the same in both.
 pub fn Ride.listed_jolts(self) -> [Jolt] {
   claim result.size <= @jolts.size and every at, jolt in result { jolt == @jolts[at] }
 
-  @jolts[..@jolts.find_where(jolt => jolt.steps.first >= full_turn) else @jolts.size]
+  @jolts[..@jolts.find_where(jolt => is_later(jolt)) else @jolts.size]
 }
 
-// The jolts that have a button. If none is listed, that's the ride's first.
+// The jolts that have a button: the listed ones, or else just the first later one, for Show me.
 pub fn Ride.offered_jolts(self) -> [Jolt] {
   claim if @listed_jolts().size > 0 { result == @listed_jolts() }
   claim if @listed_jolts().size == 0 and @jolts.size > 0 { result == [@jolts[0]] }

@@ -1,5 +1,6 @@
 // The Roll button, and what came of the ride.
 import icons { Icon }
+import ../rules/ride { is_later }
 import ../state/game
 import ../state/roll_control
 import ../state/showing
@@ -53,8 +54,8 @@ view Jolts() {
   offered = shown.ride.offered_jolts()
 
   if not shown.has_arrived or offered.is_empty() { return }
-  if shown.ride.listed_jolts().is_empty() {
-    <button class="show-me small" on.click={showing.inspect(offered[0].peak)}>"Show me"</button>
+  if offered is [only] and is_later(only) {
+    <button class="show-me small" on.click={showing.inspect(only.peak)}>"Show me"</button>
     return
   }
 
