@@ -8,10 +8,16 @@ import ./rules/tips { Tip }
 import ./rules/wedge { full_turn, millimeter }
 import ./rules/wheel { Wheel }
 
-// The page keeps room for these, so that nothing moves when a verdict or a tip comes or goes.
+// The page keeps room for the next two, so that nothing moves when a verdict or a tip comes or
+// goes. They're longest by their count of letters, and layout.tests checks that real ones fit.
+//
+// This one is made up, as a jolt's cause with each part at its longest. "Later jolt" is longer than
+// any "Jolt 12", and no wheel has over ten wedges. A drop's ending is longer than a bump's, but a
+// drop is never in parts, which adds more. Other verdicts are far shorter (see words.tests).
 pub const longest_verdict = "Later jolt: parts of the rim from 300° to 300°, "
   + "on wedges A, B, C, D, E, F, G, H, K and L, prop the cart up."
 
+// The other tips are shorter, since none names more than two wedges.
 pub const longest_tip = "Right wheel, wrong start. Begin at G."
 
 pub fn letter(id: Size) -> Text { "{Char(u8('A' + id))}" }

@@ -1,5 +1,7 @@
 import ./rules/cut { cut }
-import ./rules/jolts { Stretch }
+import ./rules/jolts { Stretch, find_jolts }
+import ./rules/rolling { Pose }
+import ./rules/routes { route }
 import ./rules/wheel { Slot }
 
 fn cause_of(lurch: Lurch, parts: [(Int, Int)]) -> Text {
@@ -25,4 +27,37 @@ test "a cause that's in parts says so, and leaves out a wedge that's between the
 
 test "a jolt that's barely outside the band reads as outside it" {
   expect (length(20_000), length(20_001), length(-20_001)) == ("20 mm", "21 mm", "21 mm")
+}
+
+// It's the same on later miles, whose piles have at most eleven wedges and total more than a turn.
+test "no eleven wedges fit on the axle together" {
+  spans = route(each(1..=20)).puzzle.answer.wedges.map(wedge => Int(wedge.span())).sorted()
+  expect spans.size <= 10 or spans[..11].sum(span => span) > 360
+}
+
+test "the longest verdict is as long as any that a wheel of ten wedges can get" {
+  tenths = List.filled(10, cut(36, 500, 500, :spiral))
+  wheel = Wheel.assembled(tenths, List.filled_by(10, id => Slot { id }))
+  room = longest_verdict.char_count()
+
+  // These causes name every wedge, and their degrees have three digits.
+  expect later_cause(wheel, :bump, [(300, 400), (402, 650)]).char_count() == room
+  expect later_cause(wheel, :drop, [(300, 650)]).char_count() < room
+
+  // This ride jolts at every step, by more than any rim could.
+  path = List.filled_by(720, step => {
+    Pose { x: step, height: if step % 2 == 0 { 9_999_000 } else { -9_999_000 }, contact: step }
+  })
+
+  expect outcome(Ride { jolts: find_jolts(path, 15_000), path }).char_count() < room
+  for count in 0..=10 {
+    expect verdict(Wheel.assembled(tenths, wheel.slots[..count]), none).char_count() < room
+  }
+}
+
+fn later_cause(wheel: Wheel, lurch: Lurch, parts: [(Int, Int)]) -> Text {
+  rim = parts.map(((first, last)) => Stretch { first, last })
+  jolt = Jolt { lurch, steps: Stretch { first: 360, last: 360 }, peak: 360, rim }
+  ride = Ride { path: List.filled(361, Pose { x: 0, height: 0, contact: 0 }), jolts: [jolt] }
+  verdict(wheel, Playback { ride: Frozen.of(ride), clock: 360.0, has_arrived: true })
 }
