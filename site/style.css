@@ -47,18 +47,6 @@
   font-weight: 700;
 
   &[aria-selected="true"] { background: var(--brass); color: var(--background); }
-
-  .won {
-    position: absolute;
-    inset: -0.2rem -0.2rem auto auto;
-    display: grid;
-    padding: 0.12rem;
-    border-radius: 50%;
-    background: var(--level);
-    color: var(--background);
-  }
-
-  .won svg { width: 0.7rem; height: 0.7rem; stroke-width: 4; }
 }
 
 main > .alert {
@@ -76,6 +64,32 @@ main > .alert {
 
   li + li { margin-top: 0.5rem; }
   b { color: var(--brass); }
+}
+
+/* Parts that several views share */
+
+/* A button that's quieter than the primary one. */
+button.quiet { background: var(--tile); color: var(--cream); }
+
+/* A round badge on a corner: a won road's check, and a card's tick or "!". */
+.won, .tick, .blamed::after {
+  position: absolute;
+  inset: -0.35rem -0.25rem auto auto;
+  border-radius: 50%;
+  background: var(--level);
+  color: var(--background);
+}
+
+.won { display: grid; inset: -0.2rem -0.2rem auto auto; padding: 0.12rem; }
+.tick { display: grid; padding: 0.15rem; }
+.won svg, .tick svg { width: 0.7rem; height: 0.7rem; stroke-width: 4; }
+
+.blamed::after {
+  content: "!" / "causes a jolt";
+  width: 1rem;
+  background: var(--cream);
+  font: 700 0.75rem / 1rem var(--font-sans);
+  text-align: center;
 }
 
 /* An unseen copy of the longest sentence keeps room for the real one, in any font and width. */
@@ -99,7 +113,6 @@ main > .alert {
 
   h2 { margin: 0; font-size: 1.1rem; }
   > header p { margin: 0 auto 0 0; font-size: 0.9rem; color: var(--dim); }
-  .previous { background: var(--tile); color: var(--cream); }
   > header:has(.previous) { align-items: center; }
   .chalk { align-self: center; margin: 0; min-height: 0; font-size: 0.85rem; }
   .band { font-size: 0.85rem; color: var(--level); }
@@ -131,14 +144,11 @@ main > .alert {
   padding: 0.3rem 0.9rem;
 
   &::before, p { grid-area: verdict; margin: 0; line-height: 1.15rem; }
-  &:not(:has(.jolts, .show-me)) p { grid-row-end: -1; }
-  &:not(:has(.next)) .jolts { grid-column-end: -1; }
   .roll { grid-area: roll; width: 7.5rem; height: 2.9rem; font-size: 1.1rem; font-weight: 700; }
   .win { font-size: 1.15rem; font-weight: 700; color: var(--level); }
   .replay { grid-area: replay; display: flex; align-items: center; gap: 0.6rem; color: var(--dim); }
   .replay input { flex: 1; min-width: 0; height: 1.5rem; min-height: 0; }
   .show-me { grid-area: jolts; justify-self: start; height: 1.9rem; min-height: 0; }
-  .show-me { background: var(--tile); color: var(--cream); }
 
   .next {
     grid-area: next;
@@ -148,6 +158,11 @@ main > .alert {
     color: var(--background);
     font-weight: 700;
   }
+
+  /* A part that's missing leaves its room to a neighbor. With no jolt to pick, the verdict has both
+     rows, and is level with Roll. With no Next road, more jolts fit before they have to scroll. */
+  &:not(:has(.jolts, .show-me)) p { grid-row-end: -1; }
+  &:not(:has(.next)) .jolts { grid-column-end: -1; }
 }
 
 .jolts {
@@ -189,8 +204,16 @@ main > .alert {
   margin: 0;
   text-align: center;
 
-  canvas { display: block; width: 100%; max-width: 18.5rem; aspect-ratio: 1; margin: 0 auto; }
-  canvas { cursor: grab; touch-action: none; }
+  canvas {
+    display: block;
+    width: 100%;
+    max-width: 18.5rem;
+    aspect-ratio: 1;
+    margin: 0 auto;
+    cursor: grab;
+    touch-action: none;
+  }
+
   figcaption { margin: 0; font-weight: 600; color: var(--cream); }
   .whole { color: var(--level); }
 }
@@ -248,30 +271,6 @@ main > .alert {
 
   li:has(.blamed) { border-color: var(--cream); }
   li:has(.tick) { border-color: var(--level); }
-
-  .blamed::after {
-    content: "!" / "causes a jolt";
-    position: absolute;
-    inset: -0.35rem -0.25rem auto auto;
-    width: 1rem;
-    border-radius: 50%;
-    background: var(--cream);
-    color: var(--background);
-    font: 700 0.75rem / 1rem var(--font-sans);
-    text-align: center;
-  }
-
-  .tick {
-    position: absolute;
-    inset: -0.35rem -0.25rem auto auto;
-    display: grid;
-    padding: 0.15rem;
-    border-radius: 50%;
-    background: var(--level);
-    color: var(--background);
-  }
-
-  .tick svg { width: 0.7rem; height: 0.7rem; stroke-width: 4; }
   .name { grid-area: name; padding-right: 0.4rem; font-size: 0.85rem; white-space: nowrap; }
   .wedge { grid-area: picture; justify-self: center; }
   .tools { grid-area: tools; display: grid; }
@@ -288,7 +287,6 @@ main > .alert {
   margin-block: 0.2rem 0.25rem;
 
   &::before, p { grid-area: tip; margin: 0; font-weight: 600; line-height: 1.2; }
-  #ask { background: var(--tile); color: var(--cream); }
   p { outline: none; color: var(--brass); }
 }
 
@@ -349,8 +347,12 @@ main > .alert {
 
   .report .roll { width: 6rem; height: 2.75rem; }
   .report .win { font-size: 1rem; }
+
+  /* Next road is below the verdict here, so the verdict mustn't spread into its row. With no jolt
+     to pick, Next road has that whole row. */
   .report:has(.next) p { grid-row-end: verdict; }
   .report:not(:has(.jolts, .show-me)) .next { grid-column-start: 1; }
+
   .workshop { grid-template-columns: minmax(0, 1fr); gap: 0.6rem; }
   .bench, .axle { order: 1; }
   .bench canvas { max-width: 15rem; }

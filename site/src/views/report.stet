@@ -55,7 +55,7 @@ view Jolts() {
 
   if not shown.has_arrived or offered.is_empty() { return }
   if offered is [only] and is_later(only) {
-    <button class="show-me small" on.click={showing.inspect(only.peak)}>"Show me"</button>
+    <button class="show-me quiet small" on.click={showing.inspect(only.peak)}>"Show me"</button>
     return
   }
 

@@ -40,7 +40,7 @@ view FestivalLabel(number: RoadNumber) {
 pub view PreviousMile() {
   if game.number < open_road { return }
   <button
-    class="previous small"
+    class="previous quiet small"
     disabled={game.number == open_road}
     on.click={game.go_to(game.number - 1)}
   >

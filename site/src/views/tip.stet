@@ -24,7 +24,7 @@ pub view TipRow() {
     on.mount={window.on_click(click => drop_repeat(click), capture: true)}
     on.click={@had_the_first_click = true}
   >
-    <button id="ask" class="small" disabled={not wheelwright.can_ask} on.click={ask()}>
+    <button id="ask" class="quiet small" disabled={not wheelwright.can_ask} on.click={ask()}>
       <Icon name={icons.hammer}/>"Ask the wheelwright"
     </button>
     // It's there even when it's empty, so that a screen reader hears it change.
