@@ -14,14 +14,12 @@ import ./game
 // new one. Only a wedge from the big wheel has a `grab`. `drop` is what letting go would do now.
 pub data Grip { road: RoadNumber, id: Size, grab: Grab? = none, drop: WedgeDrop = :to_pile }
 
-// The browser sends a click after a drag too, so this says whether the next one counts.
-type Stage =
-  | clicking        // Nothing is lifted, and a click counts.
-  | wobbling(Grip)  // A wedge is lifted, but hasn't been to the axle. That may still be a click.
-  | dragging(Grip)
-  | dragged  // The drag is over, and no click counts until there's another press.
+// The browser sends a click after a drag too. It counts while `clicking`, when nothing is lifted,
+// and while `wobbling`, when a wedge from the pile is lifted but hasn't been to the axle. Once a
+// drag is over, the gesture is `dragged` until the next press.
+type Gesture = clicking | wobbling(Grip) | dragging(Grip) | dragged
 
-var stage: Stage = :clicking
+var gesture: Gesture = :clicking
 
 // The road and the wedge that a click on the big wheel is for. It may come anywhere on the canvas.
 var to_flip: (RoadNumber, Size)? = none
@@ -35,12 +33,12 @@ live drag = dragging.drag<Grip>(
 
 pub live pointer = @drag.pointer
 
-pub live held: Grip? = match @stage {
+pub live held: Grip? = match @gesture {
   :wobbling(grip) | :dragging(grip) if grip.road == game.number => grip
   else => none
 }
 
-live is_drag = @stage is :dragged or (@stage is :dragging(_) and @held is not none)
+live is_drag = @gesture is :dragged or (@gesture is :dragging(_) and @held is not none)
 
 // The wheel as it would be if the held wedge were dropped now.
 pub live preview = after_drop(game.wheel, @held)
@@ -50,7 +48,7 @@ task let_go_on_escape {
 
   await Window.wait_for_key("Escape")
   @drag.stop()
-  @stage = :dragged
+  @gesture = :dragged
 }
 
 pub fn press_pile(id: Size, event: PointerEvent) {
@@ -83,7 +81,7 @@ pub fn click_bench() {
 
 // A second pointer's press leaves the first one's drag alone.
 fn start_afresh() {
-  if @stage is :dragged { @stage = :clicking }
+  if @gesture is :dragged { @gesture = :clicking }
 }
 
 fn wedge_under(across: F64, down: F64) -> Size? {
@@ -94,11 +92,11 @@ fn carry(grip: Grip) {
   if grip.road != game.number { return }
   moved = Grip { ..grip, drop: drops.of_wedge(game.wheel, grip.id, grip.grab, @pointer) }
   has_been_to_axle = @is_drag or moved.drop != :to_pile or game.wheel.has(grip.id)
-  @stage = if has_been_to_axle { :dragging(moved) } else { :wobbling(moved) }
+  @gesture = if has_been_to_axle { :dragging(moved) } else { :wobbling(moved) }
 }
 
 fn let_go() {
-  @stage = if @is_drag { :dragged } else { :clicking }
+  @gesture = if @is_drag { :dragged } else { :clicking }
 }
 
 fn put_down() {
