@@ -45,7 +45,7 @@ test "of several starts that would win, the first on the axle is named" {
   expect ask(1, "D F C E B'") == ("Right wheel, wrong start. Begin at F.", 0, "F C E B' D")
 }
 
-// The model below follows README.md's table of tips, and lists a road's true wheels outright.
+// The model below follows README.md's rules for tips, and lists a road's true wheels outright.
 fn rides_level(puzzle: Puzzle, slots: [Slot]) -> Bool {
   rim = puzzle.wheel(slots).rim() else return false
   roll(rim, puzzle.road, puzzle.band).is_win()
